@@ -1,0 +1,75 @@
+// Borrows the oldest buffer, consumes at most `count` bytes of it and puts it back. Returns its id,
+// the offset that it was lent with and the bytes that were consumed.
+fn Ring.nibble(edit self, count: Size) -> (Size, Size, List<u8>)? {
+  var buffer = try @borrow()
+  piece = copy buffer.unread().first_items(count)
+  seen = (buffer.id, buffer.offset, copy piece)
+  buffer.consume(piece.size)
+  @put_back(buffer)
+  seen
+}
+
+test "a partly used buffer is kept with its offset, and returns once it's spent" {
+  var ring = Ring.new(2, 4)
+  expect ring.write("abcdef") == 6 and ring.free_count() == 0
+
+  expect ring.nibble(3) == (0, 0, copy "abc".bytes)
+  expect ring.return_count == 0 and ring.unread_size() == 3
+  expect ring.fill("g") == 0
+
+  expect ring.nibble(9) == (0, 3, copy "d".bytes)
+  expect ring.return_count == 1 and ring.fill("ghijk") == 4
+
+  expect ring.nibble(9) == (1, 0, copy "ef".bytes)
+  expect ring.nibble(9) == (0, 0, copy "ghij".bytes)
+  expect ring.nibble(9) is none and ring.free_count() == 2
+}
+
+test "an empty fill takes no buffer" {
+  var ring = Ring.new(1, 4)
+  expect ring.fill("") == 0 and ring.write("") == 0
+  expect ring.free_count() == 1 and ring.fill_count == 0
+}
+
+test "the producer can't have a buffer that's on loan, even a spent one" {
+  var ring = Ring.new(2, 2)
+  _ = ring.fill("ab")
+  var buffer = ring.borrow() else panic("a buffer was filled")
+  buffer.consume(2)
+  written = ring.write("cdef")
+  ring.put_back(buffer)
+  expect written == 2 and ring.write("ef") == 2
+}
+
+type Small = Size where 1 <= it <= 4
+type Step = fill(List<u8>) | consume(Small) | look
+
+test "a ring behaves like a queue of chunks" (count: Small, size: Small, steps: List<Step>) {
+  var ring = Ring.new(count, size), chunks = List<List<u8>>(), offset: Size = 0, returns = 0
+  for step in steps {
+    if step is :fill(bytes) {
+      fits = if chunks.size < count { min(bytes.size, size) } else { 0 }
+      expect ring.fill(bytes) == fits
+      if fits > 0 { chunks.push(copy bytes[..fits]) }
+    } else {
+      wanted: Size = if step is :consume(n) { n } else { 0 }
+      seen = ring.nibble(wanted)
+      if chunks.is_empty() {
+        expect seen is none
+      } else {
+        piece = copy chunks[0][offset..].first_items(wanted)
+        expect seen == (returns % count, offset, copy piece)
+        offset += piece.size
+        if offset == chunks[0].size {
+          chunks.remove(0)
+          offset = 0
+          returns += 1
+        }
+      }
+    }
+
+    expect ring.return_count == returns and ring.fill_count == returns + chunks.size
+    expect ring.free_count() == count - chunks.size
+    expect ring.unread_size() == chunks.sum(chunk => chunk.size) - offset
+  }
+}
