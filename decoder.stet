@@ -1,0 +1,96 @@
+// Splits a stream of bytes into the values of a record's fields. It can stop after any byte and
+// carry on later, so it never has to gather a record in one place first.
+
+import ./layout { Layout, Value, prefix_size }
+import ./refusal { Refusal }
+
+// The first four are the items that a decoder can be in the middle of. A body is the bytes of a
+// text or a list, and its prefix has the field's limit. In the last two, the decoder has stopped.
+pub type Stage = record_prefix | number | body_prefix(u32) | body | complete | refused(Refusal)
+
+pub type Decoder {
+  pub readonly stage: Stage = :record_prefix,
+
+  // The bytes that the current item still needs, which is 0 only when the decoder has stopped.
+  needed: u64 = prefix_size,
+
+  // The bytes of the record that come after the current item.
+  left: u64 = 0,
+
+  // What has arrived of the current item. A body is the very list that the record will own.
+  number: u64 = 0,
+  body: List<u8> = [],
+
+  // The fields that are finished.
+  values: List<Value> = [],
+}
+
+pub fn Decoder.new() -> Decoder { Decoder {} }
+
+// Consumes bytes until they run out or the decoder stops, and returns how many it consumed.
+pub fn Decoder.feed(edit self, layout: Layout, bytes: [u8]) -> Size {
+  for at, byte in bytes {
+    if @needed == 0 { return at }
+
+    if @stage is :body { @body.push(byte) } else { @number = (@number <<% 8) | u64(byte) }
+    @needed -= 1
+    if @needed == 0 { @finish_item(layout) }
+  }
+
+  bytes.size
+}
+
+// Acts on an item whose last byte has just been consumed.
+fn Decoder.finish_item(edit self, layout: Layout) {
+  match @stage {
+    :record_prefix => {
+      @left = @number
+      if @number > layout.limit { return @refuse(:record_too_long(@number, layout.limit)) }
+    }
+    :number => @values.push(:number(@number))
+    :body_prefix(limit) => {
+      if @number > limit {
+        return @refuse(:field_too_long(layout.fields[@values.size].name, @number, limit))
+      }
+
+      if @number > 0 { return @begin_body(u32(@number)) }
+      @values.push(:bytes([]))
+    }
+    :body => @values.push(:bytes(@body.take()))
+    :complete | :refused(_) => return
+  }
+
+  @begin_field(layout)
+}
+
+// Moves on to the first field that has no value, or ends the record if there's none.
+fn Decoder.begin_field(edit self, layout: Layout) {
+  field = layout.fields.get(@values.size) else {
+    if @left == 0 { @stage = :complete } else { @refuse(:wrong_length) }
+    return
+  }
+
+  match field.shape {
+    :number(width) => @begin_item(:number, u64(width))
+    :bytes(limit) => @begin_item(:body_prefix(limit), prefix_size)
+  }
+}
+
+fn Decoder.begin_body(edit self, length: u32) {
+  @begin_item(:body, length)
+
+  // A list that grew as the pieces came would copy the earlier ones again.
+  if @stage is :body { @body.reserve_exact(length) }
+}
+
+// No item may run past its record, or it would consume bytes of the next one.
+fn Decoder.begin_item(edit self, take stage: Stage, size: u64) {
+  if size > @left { return @refuse(:wrong_length) }
+
+  @stage = stage
+  @needed = size
+  @left -= size
+  @number = 0
+}
+
+fn Decoder.refuse(edit self, take refusal: Refusal) { @stage = :refused(refusal) }

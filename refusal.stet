@@ -1,0 +1,20 @@
+// Why a record wasn't decoded.
+pub type Refusal =
+  // The record's length prefix is over the limit that its fields add up to.
+  | record_too_long(length: u64, limit: u32)
+  // The length prefix of a text or a list of bytes is over that field's limit.
+  | field_too_long(field: Text, length: u64, limit: u32)
+  // The fields run past the record's length, or end before it.
+  | wrong_length
+
+pub Refusal is Shown {
+  fn text(self) -> Text {
+    match self {
+      :record_too_long(length, limit) => "a record has {length} bytes, and its limit is {limit}"
+      :field_too_long(field, length, limit) => {
+        "{field} has {length} bytes, and its limit is {limit}"
+      }
+      :wrong_length => "a record's fields don't add up to its length"
+    }
+  }
+}
