@@ -1,0 +1,71 @@
+import ./layout { Shape }
+
+fn shapes<R: Wire>() -> List<Shape> { layout_of<R>.fields.map(field => field.shape) }
+
+type Name = Text where 1 <= it.size <= 16
+type Shorter = Name where it.size < 7
+type Code = distinct Text where it.size == 3
+type Word = Text where it.size <= 9 and not it.has(' ')
+
+data Limited {
+  name: Name,
+  shorter: Shorter,
+  code: Code,
+  word: Word,
+  inline_limit: Text where it.size <= 44,
+  blob: List<u8>,
+  narrowed: Name,
+  not_widened: Name,
+} where blob.size < 5, 10 >= narrowed.size, not_widened.size <= 99
+
+test "a field has the lowest limit that's written on it, in any of the ways to write one" {
+  limits: List<u32> = [16, 6, 3, 9, 44, 4, 10, 16]
+  expect shapes<Limited>() == limits.map(limit => Shape.bytes(limit))
+  expect layout_of<Limited>.limit == 8 * 4 + 108
+}
+
+data Header { id: u16, size: u8, from: Name }
+data Message { header: Header, pair: (Bool, Name) } where header.size <= 3
+
+test "a nested record's fields are named by their paths, and keep their own limits" {
+  expect layout_of<Message>.fields.map(field => field.name) == [
+    "Message.header.id",
+    "Message.header.size",
+    "Message.header.from",
+    "Message.pair.0",
+    "Message.pair.1",
+  ]
+  expect shapes<Message>() == [:number(2), :number(1), :bytes(16), :number(1), :bytes(16)]
+}
+
+data Unbounded { note: Text }
+data OnlyCharacters { note: Text } where note.char_count() <= 5
+data Sometimes { kind: u8, note: Text } where kind == 0 or note.size <= 5
+data Unclear { a: Text, b: Text } where a.size < 3 and b.size <= 3
+data Huge { a: Text, b: Text } where a.size <= 3_000_000_000, b.size <= 3_000_000_000
+
+fn complaint<R: Wire>() -> Text {
+  _ = describe_record<R>() catch e { return e.message }
+  "none"
+}
+
+test "a type that can't be bounded is refused" {
+  expect complaint<Unbounded>().starts_with("Unbounded.note needs a byte limit")
+  expect complaint<OnlyCharacters>().starts_with("OnlyCharacters.note needs a byte limit")
+  expect complaint<Sometimes>().starts_with("Sometimes.note needs a byte limit")
+  expect complaint<Unclear>().contains("Join its conditions with commas")
+  expect complaint<Huge>().contains("less than 4 GiB")
+}
+
+test "a record is written as its length and then its fields" {
+  message = Message { header: Header { id: 0x102, size: 3, from: "é" }, pair: (true, "ab") }
+  expect encode(message) == [0, 0, 0, 16, 1, 2, 3, 0, 0, 0, 2, 0xc3, 0xa9, 1, 0, 0, 0, 2, 'a', 'b']
+}
+
+test "numbers are big-endian, and signed ones are in two's complement" {
+  expect encode((u32(0x102_0304), i8(-1), i16(-2)))[4..] == [1, 2, 3, 4, 0xff, 0xff, 0xfe]
+  expect encode((i32(-3), F32(1.0)))[4..] == [0xff, 0xff, 0xff, 0xfd, 0x3f, 0x80, 0, 0]
+  expect encode(Int.min_value())[4..] == [0x80, 0, 0, 0, 0, 0, 0, 0]
+  expect encode(u64(0x102))[4..] == [0, 0, 0, 0, 0, 0, 1, 2]
+  expect encode(F64(-2.0))[4..] == [0xc0, 0, 0, 0, 0, 0, 0, 0]
+}
