@@ -6,6 +6,10 @@ pub type Refusal =
   | field_too_long(field: Text, length: u64, limit: u32)
   // The fields run past the record's length, or end before it.
   | wrong_length
+  // A text isn't UTF-8, or a Bool is neither 0 nor 1.
+  | invalid_field(field: Text)
+  // The fields don't meet a `where` or a claim of the caller's types.
+  | broken_rule(rule: Text)
 
 pub Refusal is Shown {
   fn text(self) -> Text {
@@ -15,6 +19,8 @@ pub Refusal is Shown {
         "{field} has {length} bytes, and its limit is {limit}"
       }
       :wrong_length => "a record's fields don't add up to its length"
+      :invalid_field(field) => "{field} isn't a valid value of its type"
+      :broken_rule(rule) => "a record breaks a rule of {rule}"
     }
   }
 }

@@ -1,7 +1,8 @@
 // Connects the caller's types to the stream, by going through their parts.
 
-import type_parts { Limit, Refused, Rule }
-import ./layout { Field, Layout, Width }
+import type_parts { Limit, Refused, Rule, Unmet }
+import ./layout { Field, Layout, Value, Width }
+import ./refusal { Refusal }
 
 // A type that can be a record, or a field of one. A `data` record meets it if its fields do.
 pub trait Wire: Owned reads, builds {
@@ -12,8 +13,14 @@ pub trait Wire: Owned reads, builds {
   // Appends those fields.
   internal put(self, edit out: List<u8>)
 
-  else "A record's fields can be numbers, Bool, Text, List<u8> and other records."
+  // Makes a value of those fields, starting at `next`, and moves `next` past them.
+  internal build(edit values: [Value], edit next: Size) -> Self fails Invalid
+
+  else "Fields can be numbers, Bool, Text, List<u8> and records that are `data` or have a line."
 }
+
+// What's wrong with the value that was taken last, or the rule that its type couldn't meet.
+type Invalid = bad_field | broken_rule(Text)
 
 // A type that can't be bounded stops the build of the program that chose it.
 pub const layout_of<R: Wire>: Layout = describe_record<R>()
@@ -40,6 +47,32 @@ pub fn encode<R: Wire>(record: R) -> List<u8> {
   out
 }
 
+// Makes a record of the values that were decoded with its layout. Their lists are moved into it.
+pub fn assemble<R: Wire>(edit values: [Value]) -> R fails Refusal {
+  var next: Size = 0
+  R.build(edit values, edit next) catch invalid {
+    match invalid {
+      :bad_field => fail :invalid_field(field_name(layout_of<R>, next - 1))
+      :broken_rule(rule) => fail :broken_rule(rule)
+    }
+  }
+}
+
+fn field_name(layout: Layout, index: Int) -> Text {
+  layout.fields.get(index)?.name else panic("each value has a field")
+}
+
+fn take_value(edit values: [Value], edit next: Size) -> Value {
+  edit value = values.get(next) else panic("each field has a value")
+  next += 1
+  replace(edit value, :number(0))
+}
+
+fn take_bytes(edit values: [Value], edit next: Size) -> List<u8> {
+  :bytes(bytes) = take_value(edit values, edit next) else panic("a value has its field's shape")
+  bytes
+}
+
 every record of Wire is Wire {
   fn describe(name: Str, _limit: Int?, edit fields: List<Field>) fails Refused {
     for part<F> in Self {
@@ -52,6 +85,12 @@ every record of Wire is Wire {
 
   fn put(self, edit out: List<u8>) {
     for part in Self { self[part].put(edit out) }
+  }
+
+  fn build(edit values: [Value], edit next: Size) -> Self fails Invalid {
+    (Self { for _<F> => F.build(edit values, edit next) }) catch Unmet(unmet) {
+      fail broken_rule(Self.facts.name, Self.facts.rules, unmet)
+    }
   }
 }
 
@@ -71,6 +110,17 @@ every wrapper of Wire is Wire {
   fn put(self, edit out: List<u8>) {
     for part in Self { self[part].put(edit out) }
   }
+
+  fn build(edit values: [Value], edit next: Size) -> Self fails Invalid {
+    (Self { for _<F> => F.build(edit values, edit next) }) catch Unmet(unmet) {
+      fail broken_rule(Self.facts.name, Self.facts.rules, unmet)
+    }
+  }
+}
+
+fn broken_rule(type_name: Str, rules: [Rule], unmet: Unmet) -> Invalid {
+  rule = rules.get(unmet.rule) else return :broken_rule("{type_name}: one of its claims")
+  :broken_rule("{type_name}: {rule.message else rule.source}")
 }
 
 // The lowest limit that a type's `where` puts on the size of one of its parts.
@@ -125,13 +175,21 @@ Text is Wire {
   }
 
   fn put(self, edit out: List<u8>) { put_bytes(self, edit out) }
+
+  fn build(edit values: [Value], edit next: Size) -> Text fails Invalid {
+    take_bytes(edit values, edit next).into_text() else fail :bad_field
+  }
 }
 
 // A line can't be for List<u8> alone, so it's for lists of this trait, which only u8 meets.
-trait Byte: Owned { as_bytes(items: [Self]) -> [u8] }
+trait Byte: Owned {
+  as_bytes(items: [Self]) -> [u8]
+  from_bytes(take bytes: List<u8>) -> List<Self>
+}
 
 u8 is Byte {
   fn as_bytes(items: [u8]) -> [u8] { items }
+  fn from_bytes(take bytes: List<u8>) -> List<u8> { bytes }
 }
 
 List<T: Byte> is Wire {
@@ -140,12 +198,17 @@ List<T: Byte> is Wire {
   }
 
   fn put(self, edit out: List<u8>) { put_bytes(T.as_bytes(self), edit out) }
+
+  fn build(edit values: [Value], edit next: Size) -> List<T> fails Invalid {
+    T.from_bytes(take_bytes(edit values, edit next))
+  }
 }
 
 // A type that's written as the low `width` bytes of a u64.
 trait Scalar: Owned {
   const width: Width
   to_bits(self) -> u64
+  of_bits(bits: u64) -> Self?
 }
 
 every Scalar is Wire {
@@ -154,59 +217,77 @@ every Scalar is Wire {
   }
 
   fn put(self, edit out: List<u8>) { out.extend(@to_bits().be_bytes()[8 - Self.width..]) }
+
+  fn build(edit values: [Value], edit next: Size) -> Self fails Invalid {
+    :number(bits) = take_value(edit values, edit next) else panic("a value has its field's shape")
+    Self.of_bits(bits) else fail :bad_field
+  }
 }
 
 u8 is Scalar {
   width = 1
   fn to_bits(self) -> u64 { self }
+  fn of_bits(bits: u64) -> u8? { u8.of(bits) }
 }
 
 u16 is Scalar {
   width = 2
   fn to_bits(self) -> u64 { self }
+  fn of_bits(bits: u64) -> u16? { u16.of(bits) }
 }
 
 u32 is Scalar {
   width = 4
   fn to_bits(self) -> u64 { self }
+  fn of_bits(bits: u64) -> u32? { u32.of(bits) }
 }
 
 u64 is Scalar {
   width = 8
   fn to_bits(self) -> u64 { self }
+  fn of_bits(bits: u64) -> u64? { bits }
 }
 
 i8 is Scalar {
   width = 1
   fn to_bits(self) -> u64 { u8.wrap(self) }
+  fn of_bits(bits: u64) -> i8? { i8.wrap(bits) }
 }
 
 i16 is Scalar {
   width = 2
   fn to_bits(self) -> u64 { u16.wrap(self) }
+  fn of_bits(bits: u64) -> i16? { i16.wrap(bits) }
 }
 
 i32 is Scalar {
   width = 4
   fn to_bits(self) -> u64 { u32.wrap(self) }
+  fn of_bits(bits: u64) -> i32? { i32.wrap(bits) }
 }
 
 Int is Scalar {
   width = 8
   fn to_bits(self) -> u64 { u64.wrap(self) }
+  fn of_bits(bits: u64) -> Int? { Int.wrap(bits) }
 }
 
 F32 is Scalar {
   width = 4
   fn to_bits(self) -> u64 { @bits() }
+  fn of_bits(bits: u64) -> F32? { F32.from_bits(try u32.of(bits)) }
 }
 
 F64 is Scalar {
   width = 8
   fn to_bits(self) -> u64 { @bits() }
+  fn of_bits(bits: u64) -> F64? { F64.from_bits(bits) }
 }
 
 Bool is Scalar {
   width = 1
   fn to_bits(self) -> u64 { u64(self) }
+  fn of_bits(bits: u64) -> Bool? {
+    if bits <= 1 { bits == 1 } else { none }
+  }
 }

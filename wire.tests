@@ -1,4 +1,4 @@
-import ./layout { Shape }
+import ./layout { Shape, Value }
 
 fn shapes<R: Wire>() -> List<Shape> { layout_of<R>.fields.map(field => field.shape) }
 
@@ -68,4 +68,36 @@ test "numbers are big-endian, and signed ones are in two's complement" {
   expect encode(Int.min_value())[4..] == [0x80, 0, 0, 0, 0, 0, 0, 0]
   expect encode(u64(0x102))[4..] == [0, 0, 0, 0, 0, 0, 1, 2]
   expect encode(F64(-2.0))[4..] == [0xc0, 0, 0, 0, 0, 0, 0, 0]
+}
+
+test "values become a record, in the order of its fields" {
+  var values: List<Value> = [:number(0x102), :number(3), :bytes(['a']), :number(1), :bytes(['b'])]
+  expect assemble<Message>(edit values)
+    == Message { header: Header { id: 0x102, size: 3, from: "a" }, pair: (true, "b") }
+}
+
+// Assembles a Message whose header has this size and sender, and whose pair has this flag.
+fn message_of(size: u64, take from: List<u8>, flag: u64) -> Message {
+  var values: List<Value> = [:number(1), :number(size), :bytes(from), :number(flag), :bytes(['b'])]
+  assemble<Message>(edit values)
+}
+
+test "a value that its type can't have is refused" {
+  expect message_of(3, [0xff], 1) fails :invalid_field("Message.header.from")
+  expect message_of(3, ['a'], 2) fails :invalid_field("Message.pair.0")
+  expect message_of(3, [], 1) fails :broken_rule("Name: 1 <= it.size <= 16")
+  expect message_of(4, ['a'], 1) fails :broken_rule("Message: header.size <= 3")
+}
+
+type Span { from: u8, to: u8 } where from != 0, "can't start at 0"
+  claim @from <= @to
+
+Span is Wire
+
+test "a broken rule is given in the type's own words, and claims count too" {
+  var values: List<Value> = [:number(0), :number(1)]
+  expect assemble<Span>(edit values) fails :broken_rule("Span: can't start at 0")
+
+  values = [:number(2), :number(1)]
+  expect assemble<Span>(edit values) fails :broken_rule("Span: @from <= @to")
 }
