@@ -2,8 +2,20 @@
 
 pub module
 
+import ./reader
+import ./refusal
 import ./ring
+import ./wire
 
 pub type Ring = ring.Ring
 pub type Buffer = ring.Buffer
 pub type Positive = ring.Positive
+pub type Reader<R: Wire> = reader.Reader<R>
+pub type Refusal = refusal.Refusal
+pub trait Wire = wire.Wire
+
+// Returns a record's bytes in the stream, with its length prefix, for a producer to write.
+pub fn encode<R: Wire>(record: R) -> List<u8> { wire.encode(record) }
+
+// The most that the length prefix of an R may say.
+pub fn record_limit<R: Wire>() -> u32 { wire.layout_of<R>.limit }

@@ -21,11 +21,27 @@ pub type Decoder {
   number: u64 = 0,
   body: List<u8> = [],
 
-  // The fields that are finished.
-  values: List<Value> = [],
+  // The fields that are finished. Once the record is complete, its reader moves their lists out.
+  pub values: List<Value> = [],
 }
 
 pub fn Decoder.new() -> Decoder { Decoder {} }
+
+pub fn Decoder.has_stopped(self) -> Bool { @needed == 0 }
+
+pub fn Decoder.is_between_records(self) -> Bool {
+  @stage is :record_prefix and @needed == prefix_size
+}
+
+// Gets ready for a record that starts at the next byte.
+pub fn Decoder.restart(edit self) {
+  @stage = :record_prefix
+  @needed = prefix_size
+  @left = 0
+  @number = 0
+  @body.clear()
+  @values.clear()
+}
 
 // Consumes bytes until they run out or the decoder stops, and returns how many it consumed.
 pub fn Decoder.feed(edit self, layout: Layout, bytes: [u8]) -> Size {
@@ -93,4 +109,7 @@ fn Decoder.begin_item(edit self, take stage: Stage, size: u64) {
   @number = 0
 }
 
-fn Decoder.refuse(edit self, take refusal: Refusal) { @stage = :refused(refusal) }
+pub fn Decoder.refuse(edit self, take refusal: Refusal) {
+  @stage = :refused(refusal)
+  @needed = 0
+}
