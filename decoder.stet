@@ -4,9 +4,18 @@
 import ./layout { Layout, Value, prefix_size }
 import ./refusal { Refusal }
 
-// The first four are the items that a decoder can be in the middle of. A body is the bytes of a
-// text or a list, and its prefix has the field's limit. In the last two, the decoder has stopped.
-pub type Stage = record_prefix | number | body_prefix(u32) | body | complete | refused(Refusal)
+pub type Stage =
+  // The items that a decoder can be in the middle of. A body is the bytes of a text or a list, and
+  // its prefix has the field's limit.
+  | record_prefix
+  | number
+  | body_prefix(u32)
+  | body
+  // It's passing over the rest of a refused record.
+  | skipping
+  // It has stopped.
+  | complete
+  | refused(Refusal)
 
 pub type Decoder {
   pub readonly stage: Stage = :record_prefix,
@@ -43,12 +52,23 @@ pub fn Decoder.restart(edit self) {
   @values.clear()
 }
 
+// If a record was refused, sets out to pass over as much of it as its prefix says is left.
+pub fn Decoder.skip(edit self) {
+  if @stage is not :refused(_) { return }
+  if @left == 0 { @restart() } else { @begin_item(:skipping, @left) }
+}
+
 // Consumes bytes until they run out or the decoder stops, and returns how many it consumed.
 pub fn Decoder.feed(edit self, layout: Layout, bytes: [u8]) -> Size {
   for at, byte in bytes {
     if @needed == 0 { return at }
 
-    if @stage is :body { @body.push(byte) } else { @number = (@number <<% 8) | u64(byte) }
+    match @stage {
+      :body => @body.push(byte)
+      :skipping => {}
+      else => @number = (@number <<% 8) | u64(byte)
+    }
+
     @needed -= 1
     if @needed == 0 { @finish_item(layout) }
   }
@@ -73,6 +93,7 @@ fn Decoder.finish_item(edit self, layout: Layout) {
       @values.push(:bytes([]))
     }
     :body => @values.push(:bytes(@body.take()))
+    :skipping => return @restart()
     :complete | :refused(_) => return
   }
 

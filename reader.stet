@@ -13,7 +13,8 @@ pub type Reader<R: Wire> { decoder: Decoder }
 pub fn Reader.new() -> Reader<R> { Reader { decoder: Decoder.new() } }
 
 // Returns the next record. If the ring runs out first, it returns none, and a later call carries on
-// from the same byte. After a refusal, it consumes nothing and repeats that refusal.
+// from the same byte. After a refusal, it consumes nothing and repeats that refusal until
+// `skip` is called.
 pub fn Reader.next(edit self, edit ring: Ring) -> R? fails Refusal {
   require ring.lent is none
 
@@ -29,6 +30,10 @@ pub fn Reader.next(edit self, edit ring: Ring) -> R? fails Refusal {
   @decoder.restart()
   record
 }
+
+// Gives up on the record that was refused, if there is one. Later calls of `next` pass over the
+// rest of it without a copy, going by its length prefix, and then read the record after it.
+pub fn Reader.skip(edit self) { @decoder.skip() }
 
 // If this is false when the stream has ended, its last record was cut short or refused.
 pub fn Reader.is_between_records(self) -> Bool { @decoder.is_between_records() }

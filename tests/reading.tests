@@ -63,6 +63,31 @@ test "a record with an invalid text is refused, and the next one is left in the 
   }
 }
 
+test "a refused record can be skipped, even before the rest of it arrives" {
+  var ring = Ring.new(4, 8), reader = Reader<Note>.new()
+  _ = ring.write([0, 0, 0, 30, 9, 9])
+  expect reader.next(edit ring) fails :record_too_long(30, 27)
+
+  reader.skip()
+  expect reader.next(edit ring) is none and not reader.is_between_records()
+  _ = ring.write([9; 28])
+  expect reader.next(edit ring) is none and reader.is_between_records()
+  _ = ring.write(encode(note(2, "bo", "")))
+  expect reader.next(edit ring) == note(2, "bo", "")
+}
+
+test "a skip loses nothing if no record was refused" {
+  var ring = Ring.new(4, 8), reader = Reader<Note>.new()
+  bytes = encode(note(1, "ann", "hi"))
+  cut = each(0..19)
+  _ = ring.write(bytes[..cut])
+  expect reader.next(edit ring) is none
+
+  reader.skip()
+  _ = ring.write(bytes[cut..])
+  expect reader.next(edit ring) == note(1, "ann", "hi")
+}
+
 type Small = Size where 1 <= it <= 9
 
 // Sends records through a ring, and returns those that come out. Each turn says how many bytes the
