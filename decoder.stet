@@ -58,8 +58,30 @@ pub fn Decoder.skip(edit self) {
   if @left == 0 { @restart() } else { @begin_item(:skipping, @left) }
 }
 
-// Consumes bytes until they run out or the decoder stops, and returns how many it consumed.
+// Consumes bytes until they run out or the decoder stops, and returns how many it consumed. It
+// takes all that it can of each item at once.
 pub fn Decoder.feed(edit self, layout: Layout, bytes: [u8]) -> Size {
+  tested claim same as Decoder.plain_feed
+
+  var at: Size = 0
+  while at < bytes.size and @needed > 0 {
+    piece = bytes[at..at + Size(min(@needed, u64(bytes.size - at)))]
+    match @stage {
+      :body => @body.extend(piece)
+      :skipping => {}
+      else => for byte in piece { @number = (@number <<% 8) | u64(byte) }
+    }
+
+    at += piece.size
+    @needed -= u64(piece.size)
+    if @needed == 0 { @finish_item(layout) }
+  }
+
+  at
+}
+
+// What `feed` has to do, one byte at a time.
+fn Decoder.plain_feed(edit self, layout: Layout, bytes: [u8]) -> Size {
   for at, byte in bytes {
     if @needed == 0 { return at }
 

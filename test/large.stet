@@ -1,0 +1,66 @@
+// Sends many small records, and then one that's far larger than the ring, and checks what arrives.
+// It prints how long each took.
+import bufring { Reader, Ring, Wire, encode }
+
+const small_count = 1_000_000
+const large_size = 256 << 20
+
+data Tick { sequence: u64, price: u32, symbol: Text } where symbol.size <= 16
+data Blob { contents: List<u8> } where contents.size <= large_size
+
+data Mismatch { what: Text }
+
+// Writes the bytes to the ring, and passes on each record that they complete.
+fn send<R: Wire, E>(bytes: [u8], edit ring: Ring, edit reader: Reader<R>, receive: fn(R) fails E) {
+  var sent: Size = 0
+  while sent < bytes.size {
+    sent += ring.write(bytes[sent..])
+    while reader.next(edit ring) is some(record) { receive(record) }
+  }
+}
+
+fn small_records() {
+  symbols = ["", "ACME", "INITECH", "SIXTEEN-LETTERS!"]
+  var stream = List<u8>()
+  for i in 0..small_count {
+    stream.extend(encode(Tick { sequence: u64(i), price: u32(i * 7), symbol: symbols[i % 4] }))
+  }
+
+  start = Clock.monotonic()
+  var ring = Ring.new(16, 4096), reader = Reader<Tick>.new(), count = 0
+  send(stream, edit ring, edit reader, tick => {
+    if tick.sequence != count or tick.price != count * 7 or tick.symbol != symbols[count % 4] {
+      fail Mismatch { what: "tick {count}" }
+    }
+
+    count += 1
+  })
+
+  if count != small_count { fail Mismatch { what: "the number of ticks" } }
+  Console.print("{count} records, of {stream.size} bytes in all, in {Clock.monotonic() - start}")
+}
+
+// The producer repeats one block, so the record is the only large thing in memory.
+fn large_record() {
+  block = List.filled_by(1 << 16, i => u8(i % 251))
+  start = Clock.monotonic()
+  var ring = Ring.new(16, 4096), reader = Reader<Blob>.new()
+  _ = ring.write(concat([u32(large_size + 4).be_bytes(), u32(large_size).be_bytes()]))
+
+  var is_intact = false
+  for _ in 0..large_size / block.size {
+    send(block, edit ring, edit reader, blob => {
+      is_intact = blob.contents.size == large_size
+        and blob.contents.chunks(block.size).all(chunk => chunk == block)
+    })
+  }
+
+  if not is_intact { fail Mismatch { what: "the large record" } }
+  if ring.return_count != ring.fill_count { fail Mismatch { what: "the buffers returned" } }
+  Console.print("1 record of {large_size} bytes in {Clock.monotonic() - start}")
+}
+
+fn main() {
+  small_records()
+  large_record()
+}
