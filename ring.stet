@@ -24,11 +24,31 @@ pub type Ring {
   filled: Deque<Slot>,
   free: Deque<Slot>,
 }
+  // Every buffer is free, filled or on loan, and each fill is either still out or came back once.
+  claim @free.size + @filled.size + loans(@lent) == @buffer_count
+  claim @fill_count == @return_count + @filled.size + loans(@lent)
+
+  // Buffers go round in order, so the nth to come back is the one that had the nth fill.
+  claim if @lent is some(id) { id == @return_count % @buffer_count }
+  claim every i, slot in @filled.items() {
+    slot.id == (@return_count + loans(@lent) + i) % @buffer_count
+  }
+  claim every i, slot in @free.items() { slot.id == (@fill_count + i) % @buffer_count }
+
+  // A buffer is free exactly when all of its bytes have been consumed.
+  claim every slot in @free.items() { slot.offset == slot.bytes.size }
+  claim every slot in @filled.items() { slot.offset < slot.bytes.size }
 
 // Makes a ring of empty buffers, whose ids count from 0. Their memory is allocated here, once.
 pub fn Ring.new(buffer_count: Positive, buffer_size: Positive) -> Ring {
+  claim result.buffer_count == buffer_count and result.buffer_size == buffer_size
+  claim result.unread() == [] and result.lent is none and result.fill_count == 0
+
   var free = Deque<Slot>()
   for id in 0..buffer_count {
+    invariant free.size == id
+    invariant every i, slot in free.items() { slot.id == i and slot.bytes.size == 0 }
+
     var bytes = List<u8>()
     bytes.reserve_exact(buffer_size)
     free.push_back(Slot { id, bytes, offset: 0 })
@@ -48,6 +68,11 @@ pub fn Ring.new(buffer_count: Positive, buffer_size: Positive) -> Ring {
 // Fills the next buffer with as many of the bytes as fit, like one completed read, and returns how
 // many that was. It's 0 if no buffer is free.
 pub fn Ring.fill(edit self, bytes: [u8]) -> Size {
+  claim result == if old @free_count() == 0 { 0 } else { min(bytes.size, @buffer_size) }
+  claim @unread() == old @unread() + bytes[..result]
+  claim @fill_count == old @fill_count + if result > 0 { 1 } else { 0 }
+  claim @return_count == old @return_count and @lent == old @lent
+
   if bytes.is_empty() { return 0 }
   Slot { id, bytes: memory, .. } = @free.pop_front() else return 0
 
@@ -62,8 +87,18 @@ pub fn Ring.fill(edit self, bytes: [u8]) -> Size {
 
 // Fills buffers until the bytes or the free buffers run out, and returns how many bytes it wrote.
 pub fn Ring.write(edit self, bytes: [u8]) -> Size {
+  claim result <= bytes.size and (result == bytes.size or @free_count() == 0)
+  claim @unread() == old @unread() + bytes[..result]
+  claim @return_count == old @return_count and @lent == old @lent
+
   var written: Size = 0
-  while written < bytes.size and not @free.is_empty() { written += @fill(bytes[written..]) }
+  while written < bytes.size and not @free.is_empty() {
+    invariant written <= bytes.size and @unread() == old @unread() + bytes[..written]
+    decreases bytes.size - written
+
+    written += @fill(bytes[written..])
+  }
+
   written
 }
 
@@ -71,6 +106,16 @@ pub fn Ring.write(edit self, bytes: [u8]) -> Size {
 // time.
 pub fn Ring.borrow(edit self) -> Buffer? {
   require @lent is none
+  claim match result {
+    some(buffer) => {
+      @lent == buffer.id
+        and buffer.unread().size > 0
+        and buffer.unread() + @unread() == old @unread()
+    }
+    none => @lent is none and old @unread() == [] and @unread() == []
+  }
+
+  claim @return_count == old @return_count and @fill_count == old @fill_count
 
   Slot { id, bytes, offset } = try @filled.pop_front()
   @lent = id
@@ -81,6 +126,9 @@ pub fn Ring.borrow(edit self) -> Buffer? {
 // producer. Any other is kept, with its offset, and is the next to be borrowed.
 pub fn Ring.put_back(edit self, take buffer: Buffer) {
   require @lent == buffer.id
+  claim @lent is none and @unread() == (old buffer).unread() + old @unread()
+  claim @return_count == old @return_count + if (old buffer).unread().is_empty() { 1 } else { 0 }
+  claim @fill_count == old @fill_count
 
   Buffer { id, bytes, offset } = take buffer
   @lent = none
@@ -108,6 +156,16 @@ pub fn Buffer.unread(self) -> [u8] { @bytes[@offset..] }
 // Marks the first `count` unread bytes as consumed.
 pub fn Buffer.consume(edit self, count: Size) {
   require count <= @unread().size
+  claim @unread() == (old self).unread()[count..] and @id == old @id
 
   @offset += count
+}
+
+// The bytes that are waiting in the ring, oldest first, apart from those in a buffer on loan.
+pub spec fn Ring.unread(self) -> [u8] { unread_in(@filled.items()) }
+
+spec fn unread_in(slots: [Slot]) -> [u8] { slots.flat_map(slot => slot.bytes[slot.offset..]) }
+
+spec fn loans(lent: Size?) -> Int {
+  if lent is none { 0 } else { 1 }
 }
