@@ -1,6 +1,8 @@
 // Splits a stream of bytes into the values of a record's fields. It can stop after any byte and
 // carry on later, so it never has to gather a record in one place first.
 
+part proofs/decoder
+
 import ./layout { Layout, Value, prefix_size }
 import ./refusal { Refusal }
 
@@ -61,20 +63,25 @@ pub fn Decoder.skip(edit self) {
 // Consumes bytes until they run out or the decoder stops, and returns how many it consumed. It
 // takes all that it can of each item at once.
 pub fn Decoder.feed(edit self, layout: Layout, bytes: [u8]) -> Size {
-  tested claim same as Decoder.plain_feed
+  claim same as Decoder.plain_feed
 
   var at: Size = 0
   while at < bytes.size and @needed > 0 {
-    piece = bytes[at..at + Size(min(@needed, u64(bytes.size - at)))]
-    match @stage {
-      :body => @body.extend(piece)
-      :skipping => {}
-      else => for byte in piece { @number = (@number <<% 8) | u64(byte) }
+    invariant identical(self, Decoder.plain_feed.after(at).self)
+
+    end = at + Size(min(@needed, u64(bytes.size - at)))
+
+    // Until the piece's last byte, the plain version only adds to the current item.
+    prove every i in at..end {
+      Decoder.plain_feed.after(i).self.has_added(self, bytes[at..i])
     }
 
-    at += piece.size
-    @needed -= u64(piece.size)
+    spec before = self
+    @add_piece(bytes[at..end])
+    prove Decoder.plain_feed.after(end - 1).self.has_added(before, bytes[at..end - 1])
+    prove @has_added(Decoder.plain_feed.after(end - 1).self, [bytes[end - 1]])
     if @needed == 0 { @finish_item(layout) }
+    at = end
   }
 
   at
@@ -85,17 +92,38 @@ fn Decoder.plain_feed(edit self, layout: Layout, bytes: [u8]) -> Size {
   for at, byte in bytes {
     if @needed == 0 { return at }
 
-    match @stage {
-      :body => @body.push(byte)
-      :skipping => {}
-      else => @number = (@number <<% 8) | u64(byte)
-    }
-
-    @needed -= 1
+    @add_byte(byte)
     if @needed == 0 { @finish_item(layout) }
   }
 
   bytes.size
+}
+
+fn Decoder.add_byte(edit self, byte: u8) {
+  require @needed > 0
+  claim @has_added(old self, [byte])
+
+  match @stage {
+    :body => @body.push(byte)
+    :skipping => {}
+    else => @number = (@number <<% 8) | u64(byte)
+  }
+
+  @needed -= 1
+}
+
+// This is the one place where bytes are copied out of a buffer.
+fn Decoder.add_piece(edit self, piece: [u8]) {
+  require piece.size <= @needed
+  claim @has_added(old self, piece)
+
+  match @stage {
+    :body => @body.extend(piece)
+    :skipping => {}
+    else => @number = shift_in(@number, piece)
+  }
+
+  @needed -= u64(piece.size)
 }
 
 // Acts on an item whose last byte has just been consumed.
@@ -155,4 +183,18 @@ fn Decoder.begin_item(edit self, take stage: Stage, size: u64) {
 pub fn Decoder.refuse(edit self, take refusal: Refusal) {
   @stage = :refused(refusal)
   @needed = 0
+}
+
+// Appends bytes to a big-endian number.
+fn shift_in(number: u64, bytes: [u8]) -> u64 {
+  claim result == shifted(number, bytes)
+
+  var sum = number
+  for at, byte in bytes {
+    invariant sum == shifted(number, bytes[..at])
+
+    sum = (sum <<% 8) | u64(byte)
+  }
+
+  sum
 }
