@@ -3,6 +3,7 @@
 
 part proofs/decoder
 
+import ./format { Item, Outcome, Stream, parse, parse_fields }
 import ./layout { Layout, Value, prefix_size }
 import ./refusal { Refusal }
 
@@ -36,7 +37,11 @@ pub type Decoder {
   pub values: List<Value> = [],
 }
 
-pub fn Decoder.new() -> Decoder { Decoder {} }
+pub fn Decoder.new() -> Decoder {
+  claim result.is_fresh()
+
+  Decoder {}
+}
 
 pub fn Decoder.has_stopped(self) -> Bool { @needed == 0 }
 
@@ -46,11 +51,12 @@ pub fn Decoder.is_between_records(self) -> Bool {
 
 // Gets ready for a record that starts at the next byte.
 pub fn Decoder.restart(edit self) {
+  claim @is_fresh()
+
   @stage = :record_prefix
   @needed = prefix_size
   @left = 0
   @number = 0
-  @body.clear()
   @values.clear()
 }
 
@@ -64,10 +70,14 @@ pub fn Decoder.skip(edit self) {
 // takes all that it can of each item at once.
 pub fn Decoder.feed(edit self, layout: Layout, bytes: [u8]) -> Size {
   claim same as Decoder.plain_feed
+  claim result == bytes.size or (result < bytes.size and @has_stopped())
+  claim if (old self).is_valid() { @is_valid() and @follows(old self, layout, bytes[..result]) }
 
   var at: Size = 0
   while at < bytes.size and @needed > 0 {
     invariant identical(self, Decoder.plain_feed.after(at).self)
+    invariant at <= bytes.size
+    invariant if (old self).is_valid() { @is_valid() and @follows(old self, layout, bytes[..at]) }
 
     end = at + Size(min(@needed, u64(bytes.size - at)))
 
@@ -80,7 +90,15 @@ pub fn Decoder.feed(edit self, layout: Layout, bytes: [u8]) -> Size {
     @add_piece(bytes[at..end])
     prove Decoder.plain_feed.after(end - 1).self.has_added(before, bytes[at..end - 1])
     prove @has_added(Decoder.plain_feed.after(end - 1).self, [bytes[end - 1]])
+    spec added = self
     if @needed == 0 { @finish_item(layout) }
+    proof if (old self).is_valid() {
+      adding_follows(before, added, layout, bytes[at..end])
+      follows_on(old self, before, added, layout, bytes[..at], bytes[at..end])
+      prove bytes[..at] + bytes[at..end] == bytes[..end]
+      if added.needed == 0 { follows_on(old self, added, self, layout, bytes[..end], []) }
+    }
+
     at = end
   }
 
@@ -128,6 +146,9 @@ fn Decoder.add_piece(edit self, piece: [u8]) {
 
 // Acts on an item whose last byte has just been consumed.
 fn Decoder.finish_item(edit self, layout: Layout) {
+  require @needed == 0
+  claim @is_valid() and @follows(old self, layout, [])
+
   match @stage {
     :record_prefix => {
       @left = @number
@@ -152,6 +173,13 @@ fn Decoder.finish_item(edit self, layout: Layout) {
 
 // Moves on to the first field that has no value, or ends the record if there's none.
 fn Decoder.begin_field(edit self, layout: Layout) {
+  require @needed == 0
+  claim @is_valid()
+  claim every stream: Stream {
+    @outcome(layout, stream.bytes)
+      == parse_fields(layout, (old self).items(), old @left, stream.bytes)
+  }
+
   field = layout.fields.get(@values.size) else {
     if @left == 0 { @stage = :complete } else { @refuse(:wrong_length) }
     return
@@ -167,6 +195,7 @@ fn Decoder.begin_body(edit self, length: u32) {
   @begin_item(:body, length)
 
   // A list that grew as the pieces came would copy the earlier ones again.
+  @body = []
   if @stage is :body { @body.reserve_exact(length) }
 }
 
@@ -198,3 +227,36 @@ fn shift_in(number: u64, bytes: [u8]) -> u64 {
 
   sum
 }
+
+// What will become of the current record, if these are the bytes that come next.
+pub spec fn Decoder.outcome(self, layout: Layout, stream: [u8]) -> Outcome {
+  match @stage {
+    :complete => return :decoded(@items(), stream)
+    :refused(:record_too_long(_, _) | :field_too_long(_, _, _)) => return :too_long(stream)
+    :refused(_) => return :malformed(stream)
+    else => if stream.size < @needed { return :unfinished }
+  }
+
+  @outcome_after(
+    layout,
+    shifted(@number, stream[..@needed]),
+    @body + stream[..@needed],
+    stream[@needed..],
+  )
+}
+
+// Whether this is the earlier decoder with these bytes consumed: whatever comes after them, the
+// outcome is the same.
+pub spec fn Decoder.follows(self, earlier: Decoder, layout: Layout, bytes: [u8]) -> Bool {
+  every later: Stream {
+    @outcome(layout, later.bytes) == earlier.outcome(layout, bytes + later.bytes)
+  }
+}
+
+pub spec fn Decoder.is_valid(self) -> Bool { (@needed == 0) == (@stage is :complete | :refused(_)) }
+
+pub spec fn Decoder.is_fresh(self) -> Bool {
+  @stage is :record_prefix and @needed == 4 and @number == 0 and @values.size == 0
+}
+
+pub spec fn Decoder.items(self) -> [Item] { @values.map(value => item_of(value)) }

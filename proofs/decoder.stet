@@ -35,3 +35,110 @@ proof fn adds_same(a: Decoder, b: Decoder, c: Decoder, bytes: [u8]) {
   about b.has_added(a, bytes), c.has_added(a, bytes)
   claim identical(b, c)
 }
+
+spec fn item_of(value: Value) -> Item {
+  match value {
+    :number(number) => :number(number)
+    :bytes(bytes) => :bytes(bytes)
+  }
+}
+
+// The outcome once the current item has ended as this number or this body.
+spec fn Decoder.outcome_after(
+  self,
+  layout: Layout,
+  number: Int,
+  body: [u8],
+  rest: [u8],
+) -> Outcome {
+  match @stage {
+    :record_prefix => {
+      if number > layout.limit {
+        :too_long(rest)
+      } else {
+        parse_fields(layout, @items(), number, rest)
+      }
+    }
+    :number => parse_fields(layout, @items() + [Item.number(number)], @left, rest)
+    :body_prefix(limit) => {
+      if number > limit { return :too_long(rest) }
+      if number > @left { return :malformed(rest) }
+      if not (0 <= number <= rest.size) { return :unfinished }
+      parse_fields(layout, @items() + [Item.bytes(rest[..number])], @left - number, rest[number..])
+    }
+    :body => parse_fields(layout, @items() + [Item.bytes(body)], @left, rest)
+    else => parse(layout, rest)
+  }
+}
+
+proof fn shifted_from_zero(bytes: [u8]) {
+  require bytes.size <= 8
+
+  about shifted(0, bytes)
+  claim shifted(0, bytes) == big_endian(bytes)
+}
+
+proof fn shifted_twice(number: Int, first: [u8], second: [u8]) {
+  claim shifted(shifted(number, first), second) == shifted(number, first + second)
+}
+
+pub proof fn fresh_decoder_parses(decoder: Decoder, layout: Layout, stream: [u8]) {
+  require decoder.is_fresh()
+  claim decoder.outcome(layout, stream) == parse(layout, stream)
+}
+
+proof fn adding_keeps_outcome(
+  before: Decoder,
+  after: Decoder,
+  layout: Layout,
+  piece: [u8],
+  stream: [u8],
+) {
+  require after.has_added(before, piece), before.is_valid(), before.needed > 0
+  claim after.outcome(layout, stream) == before.outcome(layout, piece + stream)
+
+  unfold after.has_added(before, piece)
+  if stream.size >= after.needed {
+    shifted_twice(before.number, piece, stream[..after.needed])
+    prove (piece + stream)[..before.needed] == piece + stream[..after.needed]
+    prove (piece + stream)[before.needed..] == stream[after.needed..]
+  }
+}
+
+proof fn adding_follows(before: Decoder, after: Decoder, layout: Layout, piece: [u8]) {
+  require after.has_added(before, piece), before.is_valid(), before.needed > 0
+  claim after.follows(before, layout, piece)
+  claim after.needed == 0 or after.is_valid()
+
+  prove every later: Stream {
+    after.outcome(layout, later.bytes) == before.outcome(layout, piece + later.bytes)
+  } by {
+    adding_keeps_outcome(before, after, layout, piece, later.bytes)
+  }
+}
+
+pub proof fn follows_for(a: Decoder, b: Decoder, layout: Layout, bytes: [u8], later: [u8]) {
+  require b.follows(a, layout, bytes)
+  claim b.outcome(layout, later) == a.outcome(layout, bytes + later)
+
+  stream = Stream { bytes: later }
+  prove b.outcome(layout, stream.bytes) == a.outcome(layout, bytes + stream.bytes)
+}
+
+pub proof fn follows_on(
+  a: Decoder,
+  b: Decoder,
+  c: Decoder,
+  layout: Layout,
+  first: [u8],
+  second: [u8],
+) {
+  require b.follows(a, layout, first), c.follows(b, layout, second)
+  claim c.follows(a, layout, first + second)
+
+  prove every later: Stream {
+    c.outcome(layout, later.bytes) == a.outcome(layout, first + second + later.bytes)
+  } by {
+    follows_for(a, b, layout, first, second + later.bytes)
+  }
+}
