@@ -62,6 +62,8 @@ pub fn Decoder.restart(edit self) {
 
 // If a record was refused, sets out to pass over as much of it as its prefix says is left.
 pub fn Decoder.skip(edit self) {
+  claim if (old self).is_valid() { @is_valid() }
+
   if @stage is not :refused(_) { return }
   if @left == 0 { @restart() } else { @begin_item(:skipping, @left) }
 }

@@ -1,6 +1,8 @@
 // Reads the caller's records out of a ring.
 
-import ./decoder { Decoder }
+part proofs/reader
+
+import ./decoder { Decoder, follows_for, follows_on }
 import ./layout { Layout }
 import ./refusal { Refusal }
 import ./ring { Ring }
@@ -9,14 +11,36 @@ import ./wire { Wire, assemble, layout_of }
 // Reads records of type R from one stream. It holds no buffer between calls, so a record may be
 // larger than the whole ring.
 pub type Reader<R: Wire> { decoder: Decoder }
+  claim @decoder.is_valid()
 
-pub fn Reader.new() -> Reader<R> { Reader { decoder: Decoder.new() } }
+pub fn Reader.new() -> Reader<R> {
+  claim result.decoder.is_fresh()
+
+  Reader { decoder: Decoder.new() }
+}
 
 // Returns the next record. If the ring runs out first, it returns none, and a later call carries on
 // from the same byte. After a refusal, it consumes nothing and repeats that refusal until
 // `skip` is called.
 pub fn Reader.next(edit self, edit ring: Ring) -> R? fails Refusal {
   require ring.lent is none
+  claim ring.lent is none
+  claim match (old @decoder).outcome(layout_of<R>, (old ring).unread()) {
+    :unfinished => {
+      succeeds
+        and result is none
+        and ring.unread() == []
+        and @decoder.follows(old @decoder, layout_of<R>, (old ring).unread())
+    }
+    :decoded(_, rest) =>
+      ring.unread() == rest and (fails or (result is not none and @decoder.is_fresh()))
+    :too_long(rest) =>
+      ring.unread() == rest and (fails :record_too_long(_, _) or fails :field_too_long(_, _, _))
+    :malformed(rest) => ring.unread() == rest and fails
+  }
+
+  // A refusal lasts.
+  claim if fails { @decoder.stage is :refused(_) }
 
   drain(edit ring, layout_of<R>, edit @decoder)
   if @decoder.stage is :refused(refusal) { fail refusal }
@@ -39,12 +63,42 @@ pub fn Reader.skip(edit self) { @decoder.skip() }
 pub fn Reader.is_between_records(self) -> Bool { @decoder.is_between_records() }
 
 // Feeds the ring's unread bytes to the decoder, until they run out or it stops.
-fn drain(edit ring: Ring, layout: Layout, edit decoder: Decoder) {
+pub fn drain(edit ring: Ring, layout: Layout, edit decoder: Decoder) {
   require ring.lent is none
+  proved require decoder.is_valid()
+  spec waiting = (old ring).unread()
+  claim terminates
+  claim ring.lent is none and decoder.is_valid()
+  claim decoder.has_stopped() or ring.unread() == []
+  claim has_moved(waiting, ring.unread(), old decoder, decoder, layout)
+  claim decoder.outcome(layout, ring.unread()) == (old decoder).outcome(layout, waiting)
 
   while not decoder.has_stopped() {
-    var buffer = ring.borrow() else return
-    buffer.consume(decoder.feed(layout, buffer.unread()))
+    invariant ring.lent is none and decoder.is_valid()
+    invariant has_moved(waiting, ring.unread(), old decoder, decoder, layout)
+    decreases ring.unread().size + if decoder.has_stopped() { 0 } else { 1 }
+
+    spec (before, unread) = (decoder, ring.unread())
+    var buffer = ring.borrow() else break
+    count = decoder.feed(layout, buffer.unread())
+    prove buffer.unread()[..count] == unread[..count]
+    buffer.consume(count)
     ring.put_back(buffer)
+    prove ring.unread() == unread[count..]
+    proof moves_on(waiting, unread, count, old decoder, before, decoder, layout)
   }
+
+  proof moving_keeps_outcome(waiting, ring.unread(), old decoder, decoder, layout, [])
+}
+
+// Whether what's `left` is the end of what was `waiting`, and the decoder consumed all before it.
+pub spec fn has_moved(
+  waiting: [u8],
+  left: [u8],
+  before: Decoder,
+  after: Decoder,
+  layout: Layout,
+) -> Bool {
+  count = waiting.size - left.size
+  count >= 0 and left == waiting[count..] and after.follows(before, layout, waiting[..count])
 }

@@ -1,0 +1,53 @@
+// Laws about several calls. This file is only here for its proofs, and users can't import it.
+
+import ./decoder { Decoder, fresh_decoder_parses }
+import ./format { parse }
+import ./layout { Layout }
+import ./reader { Reader, drain, moving_keeps_outcome }
+import ./ring { Positive, Ring }
+
+// The producer offers this many bytes, or the reader consumes what it can.
+pub type Turn = fill(Size) | read
+
+// Whatever the ring's size, and however the two sides take turns, the record at the front of a
+// stream meets the fate that `parse` gives it, at the same byte.
+pub fn buffers_make_no_difference(
+  layout: Layout,
+  stream: [u8],
+  buffer_count: Positive,
+  buffer_size: Positive,
+  turns: [Turn],
+) -> ProofOnly<Bool> {
+  claim result
+
+  var ring = Ring.new(buffer_count, buffer_size), decoder = Decoder.new(), sent: Size = 0
+  proof fresh_decoder_parses(decoder, layout, stream)
+  for turn in turns {
+    invariant sent <= stream.size and ring.lent is none and decoder.is_valid()
+    invariant decoder.outcome(layout, ring.unread() + stream[sent..]) == parse(layout, stream)
+
+    spec (before, waiting, later) = (decoder, ring.unread(), stream[sent..])
+    match turn {
+      :fill(offered) => {
+        sent += ring.fill(stream[sent..].first_items(offered))
+        prove ring.unread() + stream[sent..] == waiting + later
+      }
+      :read => {
+        drain(edit ring, layout, edit decoder)
+        proof moving_keeps_outcome(waiting, ring.unread(), before, decoder, layout, later)
+      }
+    }
+  }
+
+  proof_only(decoder.outcome(layout, ring.unread() + stream[sent..]) == parse(layout, stream))
+}
+
+// A generic function is only proved for the types that it's given.
+pub data Sample { id: u32, is_urgent: Bool, name: Text, payload: List<u8> }
+  where name.size <= 16, payload.size <= 1000
+
+pub fn next_sample(edit reader: Reader<Sample>, edit ring: Ring) -> Sample? {
+  require ring.lent is none
+
+  reader.next(edit ring)
+}
