@@ -1,7 +1,9 @@
 // What a stream means, said for the whole stream at once, with no buffers and no state. None of
 // this is compiled: it's what the reader is proved against.
 
-import ./layout { Layout }
+part proofs/format
+
+import ./layout { Field, Layout, Shape, longest_field, longest_record }
 
 // Unlike a List, this can be of any size.
 pub spec data Stream { bytes: List<u8> }
@@ -47,5 +49,61 @@ pub spec fn parse_fields(layout: Layout, done: [Item], left: Int, stream: [u8]) 
       if length > body.size { return :unfinished }
       parse_fields(layout, done + [Item.bytes(body[..length])], left - 4 - length, body[length..])
     }
+  }
+}
+
+// A record as a producer writes it.
+pub spec fn written(layout: Layout, items: [Item]) -> [u8] {
+  fields = written_fields(layout.fields, items)
+  big_endian_bytes(fields.size, 4) + fields
+}
+
+spec fn written_fields(fields: [Field], items: [Item]) -> [u8] {
+  if fields.size == 0 or items.size == 0 { return [] }
+  written_field(fields[0].shape, items[0]) + written_fields(fields[1..], items[1..])
+}
+
+spec fn written_field(shape: Shape, item: Item) -> [u8] {
+  match item {
+    :number(number) => if shape is :number(width) and number >= 0 {
+      big_endian_bytes(number, width)
+    } else {
+      []
+    }
+    :bytes(bytes) => big_endian_bytes(bytes.size, 4) + bytes
+  }
+}
+
+pub spec fn is_within_limits(fields: [Field], items: [Item]) -> Bool {
+  items.size == fields.size and every i in 0..items.size { fits(fields[i].shape, items[i]) }
+}
+
+spec fn fits(shape: Shape, item: Item) -> Bool {
+  match shape {
+    :number(width) => item is :number(number) and 0 <= number < pow256(width)
+    :bytes(limit) => item is :bytes(bytes) and bytes.size <= limit
+  }
+}
+
+// A record that's within its fields' limits is never refused. It's read exactly as it was written,
+// and what comes after it is left for the next one.
+pub proof fn what_is_written_is_read(layout: Layout, items: [Item], rest: [u8]) {
+  require layout.limit == longest_record(layout.fields), is_within_limits(layout.fields, items)
+  claim parse(layout, written(layout, items) + rest) == :decoded(items, rest)
+
+  fields = written_fields(layout.fields, items)
+  written_is_within_limit(layout.fields, items)
+  prove pow256(4) == 1 << 32
+  prove (written(layout, items) + rest)[..4] == big_endian_bytes(fields.size, 4)
+  prove (written(layout, items) + rest)[4..] == fields + rest
+  fields_are_read(layout, items, 0, rest)
+}
+
+// Whatever the stream holds, no record is decoded with a field that's over its limit.
+pub proof fn what_is_read_is_within_limits(layout: Layout, stream: [u8]) {
+  claim if parse(layout, stream) is :decoded(items, _) { is_within_limits(layout.fields, items) }
+
+  if stream.size >= 4 {
+    parsed_fields_fit(layout, [], big_endian(stream[..4]), stream[4..])
   }
 }

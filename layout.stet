@@ -24,8 +24,16 @@ pub type Value = number(u64) | bytes(List<u8>)
 // Limits a record to the length that it has when every field is at its own limit. Returns none if
 // a prefix couldn't hold that.
 pub fn Layout.of(take fields: List<Field>) -> Layout? {
+  claim match result {
+    some(layout) =>
+      identical(layout.fields, old fields) and layout.limit == longest_record(old fields)
+    none => longest_record(old fields) > u32.max_value()
+  }
+
   var limit: u32 = 0
-  for field in fields {
+  for at, field in fields {
+    invariant limit == longest_record(fields[..at])
+
     longest = match field.shape {
       :number(width) => Int(width)
       :bytes(most) => prefix_size + Int(most)
@@ -35,4 +43,17 @@ pub fn Layout.of(take fields: List<Field>) -> Layout? {
   }
 
   Layout { fields, limit }
+}
+
+pub spec fn longest_record(fields: [Field]) -> Int {
+  fields.sum(field => longest_field(field.shape))
+}
+
+pub spec fn longest_field(shape: Shape) -> Int {
+  claim result > 0
+
+  match shape {
+    :number(width) => width
+    :bytes(limit) => 4 + Int(limit)
+  }
 }
