@@ -2,6 +2,9 @@
 
 pub module
 
+// The stream is outside input, so no index or sum may be left to chance.
+must only panic explicitly
+
 import ./reader
 import ./refusal
 import ./ring

@@ -159,7 +159,7 @@ fn Decoder.finish_item(edit self, layout: Layout) {
     :number => @values.push(:number(@number))
     :body_prefix(limit) => {
       if @number > limit {
-        return @refuse(:field_too_long(layout.fields[@values.size].name, @number, limit))
+        return @refuse(:field_too_long(layout.field_name(@values.size), @number, limit))
       }
 
       if @number > 0 { return @begin_body(u32(@number)) }

@@ -45,6 +45,10 @@ pub fn Layout.of(take fields: List<Field>) -> Layout? {
   Layout { fields, limit }
 }
 
+pub fn Layout.field_name(self, index: Int) -> Text {
+  @fields.get(index)?.name else panic("only a field of the layout is refused")
+}
+
 pub spec fn longest_record(fields: [Field]) -> Int {
   fields.sum(field => longest_field(field.shape))
 }

@@ -146,7 +146,10 @@ pub fn Ring.free_count(self) -> Size { @free.size }
 // How many bytes are waiting to be consumed, apart from those in a buffer that's on loan.
 pub fn Ring.unread_size(self) -> Size {
   var total: Size = 0
-  for slot in @filled { total += slot.bytes.size - slot.offset }
+  for slot in @filled {
+    total = Size.of(total + slot.bytes.size - slot.offset) else panic("the buffers fit in memory")
+  }
+
   total
 }
 

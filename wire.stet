@@ -42,7 +42,7 @@ pub fn encode<R: Wire>(record: R) -> List<u8> {
   record.put(edit out)
 
   length = out.size - layout.prefix_size
-  if length > layout_of<R>.limit { panic("a record is within the limits of its own type") }
+  if not (0 <= length <= layout_of<R>.limit) { panic("a record is within its own type's limits") }
   out.store_be32(0, u32(length))
   out
 }
@@ -52,14 +52,10 @@ pub fn assemble<R: Wire>(edit values: [Value]) -> R fails Refusal {
   var next: Size = 0
   R.build(edit values, edit next) catch invalid {
     match invalid {
-      :bad_field => fail :invalid_field(field_name(layout_of<R>, next - 1))
+      :bad_field => fail :invalid_field(layout_of<R>.field_name(next - 1))
       :broken_rule(rule) => fail :broken_rule(rule)
     }
   }
-}
-
-fn field_name(layout: Layout, index: Int) -> Text {
-  layout.fields.get(index)?.name else panic("each value has a field")
 }
 
 fn take_value(edit values: [Value], edit next: Size) -> Value {
@@ -127,9 +123,8 @@ fn broken_rule(type_name: Str, rules: [Rule], unmet: Unmet) -> Invalid {
 fn declared_limit(part: Str, limits: [Limit], rules: [Rule]) -> Int? {
   var lowest: Int? = none
   for limit in limits {
-    if limit.part == part {
-      lowest = lower(lowest, largest_size(limit, rules[limit.rule]))
-    }
+    rule = rules.get(limit.rule) else panic("each limit comes from a rule")
+    if limit.part == part { lowest = lower(lowest, largest_size(limit, rule)) }
   }
 
   lowest
@@ -185,6 +180,8 @@ Text is Wire {
 trait Byte: Owned {
   as_bytes(items: [Self]) -> [u8]
   from_bytes(take bytes: List<u8>) -> List<Self>
+
+  else "The only list that a record can have is a List<u8>."
 }
 
 u8 is Byte {
