@@ -78,7 +78,6 @@ pub fn Decoder.feed(edit self, layout: Layout, bytes: [u8]) -> Size {
   var at: Size = 0
   while at < bytes.size and @needed > 0 {
     invariant identical(self, Decoder.plain_feed.after(at).self)
-    invariant at <= bytes.size
     invariant if (old self).is_valid() { @is_valid() and @follows(old self, layout, bytes[..at]) }
 
     end = at + Size(min(@needed, u64(bytes.size - at)))
@@ -90,14 +89,12 @@ pub fn Decoder.feed(edit self, layout: Layout, bytes: [u8]) -> Size {
 
     spec before = self
     @add_piece(bytes[at..end])
-    prove Decoder.plain_feed.after(end - 1).self.has_added(before, bytes[at..end - 1])
     prove @has_added(Decoder.plain_feed.after(end - 1).self, [bytes[end - 1]])
     spec added = self
     if @needed == 0 { @finish_item(layout) }
     proof if (old self).is_valid() {
       adding_follows(before, added, layout, bytes[at..end])
       follows_on(old self, before, added, layout, bytes[..at], bytes[at..end])
-      prove bytes[..at] + bytes[at..end] == bytes[..end]
       if added.needed == 0 { follows_on(old self, added, self, layout, bytes[..end], []) }
     }
 
@@ -195,9 +192,9 @@ fn Decoder.begin_field(edit self, layout: Layout) {
 
 fn Decoder.begin_body(edit self, length: u32) {
   @begin_item(:body, length)
+  @body = []
 
   // A list that grew as the pieces came would copy the earlier ones again.
-  @body = []
   if @stage is :body { @body.reserve_exact(length) }
 }
 

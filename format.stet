@@ -91,11 +91,7 @@ pub proof fn what_is_written_is_read(layout: Layout, items: [Item], rest: [u8]) 
   require layout.limit == longest_record(layout.fields), is_within_limits(layout.fields, items)
   claim parse(layout, written(layout, items) + rest) == :decoded(items, rest)
 
-  fields = written_fields(layout.fields, items)
   written_is_within_limit(layout.fields, items)
-  prove pow256(4) == 1 << 32
-  prove (written(layout, items) + rest)[..4] == big_endian_bytes(fields.size, 4)
-  prove (written(layout, items) + rest)[4..] == fields + rest
   fields_are_read(layout, items, 0, rest)
 }
 

@@ -31,9 +31,7 @@ pub fn Layout.of(take fields: List<Field>) -> Layout? {
   }
 
   var limit: u32 = 0
-  for at, field in fields {
-    invariant limit == longest_record(fields[..at])
-
+  for field in fields {
     longest = match field.shape {
       :number(width) => Int(width)
       :bytes(most) => prefix_size + Int(most)

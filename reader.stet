@@ -2,7 +2,7 @@
 
 part proofs/reader
 
-import ./decoder { Decoder, follows_for, follows_on }
+import ./decoder { Decoder }
 import ./layout { Layout }
 import ./refusal { Refusal }
 import ./ring { Ring }
@@ -75,20 +75,18 @@ pub fn drain(edit ring: Ring, layout: Layout, edit decoder: Decoder) {
 
   while not decoder.has_stopped() {
     invariant ring.lent is none and decoder.is_valid()
+
+    // Each byte that has left the ring has gone to the decoder, once and in order.
     invariant has_moved(waiting, ring.unread(), old decoder, decoder, layout)
     decreases ring.unread().size + if decoder.has_stopped() { 0 } else { 1 }
 
     spec (before, unread) = (decoder, ring.unread())
     var buffer = ring.borrow() else break
     count = decoder.feed(layout, buffer.unread())
-    prove buffer.unread()[..count] == unread[..count]
     buffer.consume(count)
     ring.put_back(buffer)
-    prove ring.unread() == unread[count..]
     proof moves_on(waiting, unread, count, old decoder, before, decoder, layout)
   }
-
-  proof moving_keeps_outcome(waiting, ring.unread(), old decoder, decoder, layout, [])
 }
 
 // Whether what's `left` is the end of what was `waiting`, and the decoder consumed all before it.

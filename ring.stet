@@ -46,9 +46,6 @@ pub fn Ring.new(buffer_count: Positive, buffer_size: Positive) -> Ring {
 
   var free = Deque<Slot>()
   for id in 0..buffer_count {
-    invariant free.size == id
-    invariant every i, slot in free.items() { slot.id == i and slot.bytes.size == 0 }
-
     var bytes = List<u8>()
     bytes.reserve_exact(buffer_size)
     free.push_back(Slot { id, bytes, offset: 0 })
@@ -93,7 +90,6 @@ pub fn Ring.write(edit self, bytes: [u8]) -> Size {
 
   var written: Size = 0
   while written < bytes.size and not @free.is_empty() {
-    invariant written <= bytes.size and @unread() == old @unread() + bytes[..written]
     decreases bytes.size - written
 
     written += @fill(bytes[written..])

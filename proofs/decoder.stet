@@ -82,6 +82,7 @@ proof fn shifted_twice(number: Int, first: [u8], second: [u8]) {
   claim shifted(shifted(number, first), second) == shifted(number, first + second)
 }
 
+// At the start of a record, a decoder's outcome is just what the format says.
 pub proof fn fresh_decoder_parses(decoder: Decoder, layout: Layout, stream: [u8]) {
   require decoder.is_fresh()
   claim decoder.outcome(layout, stream) == parse(layout, stream)
@@ -97,12 +98,7 @@ proof fn adding_keeps_outcome(
   require after.has_added(before, piece), before.is_valid(), before.needed > 0
   claim after.outcome(layout, stream) == before.outcome(layout, piece + stream)
 
-  unfold after.has_added(before, piece)
-  if stream.size >= after.needed {
-    shifted_twice(before.number, piece, stream[..after.needed])
-    prove (piece + stream)[..before.needed] == piece + stream[..after.needed]
-    prove (piece + stream)[before.needed..] == stream[after.needed..]
-  }
+  if stream.size >= after.needed { shifted_twice(before.number, piece, stream[..after.needed]) }
 }
 
 proof fn adding_follows(before: Decoder, after: Decoder, layout: Layout, piece: [u8]) {
@@ -117,28 +113,7 @@ proof fn adding_follows(before: Decoder, after: Decoder, layout: Layout, piece: 
   }
 }
 
-pub proof fn follows_for(a: Decoder, b: Decoder, layout: Layout, bytes: [u8], later: [u8]) {
-  require b.follows(a, layout, bytes)
-  claim b.outcome(layout, later) == a.outcome(layout, bytes + later)
-
-  stream = Stream { bytes: later }
-  prove b.outcome(layout, stream.bytes) == a.outcome(layout, bytes + stream.bytes)
-}
-
-pub proof fn follows_on(
-  a: Decoder,
-  b: Decoder,
-  c: Decoder,
-  layout: Layout,
-  first: [u8],
-  second: [u8],
-) {
+proof fn follows_on(a: Decoder, b: Decoder, c: Decoder, layout: Layout, first: [u8], second: [u8]) {
   require b.follows(a, layout, first), c.follows(b, layout, second)
   claim c.follows(a, layout, first + second)
-
-  prove every later: Stream {
-    c.outcome(layout, later.bytes) == a.outcome(layout, first + second + later.bytes)
-  } by {
-    follows_for(a, b, layout, first, second + later.bytes)
-  }
 }

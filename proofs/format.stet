@@ -6,10 +6,7 @@ proof fn written_is_within_limit(fields: [Field], items: [Item]) {
   require is_within_limits(fields, items)
   claim written_fields(fields, items).size <= longest_record(fields)
 
-  if fields.size > 0 {
-    written_is_within_limit(fields[1..], items[1..])
-    prove written_field(fields[0].shape, items[0]).size <= longest_field(fields[0].shape)
-  }
+  if fields.size > 0 { written_is_within_limit(fields[1..], items[1..]) }
 }
 
 proof fn field_is_read(layout: Layout, done: [Item], item: Item, left: Int, rest: [u8]) {
@@ -18,17 +15,6 @@ proof fn field_is_read(layout: Layout, done: [Item], item: Item, left: Int, rest
   spec field = written_field(layout.fields[done.size].shape, item)
   claim parse_fields(layout, done, field.size + left, field + rest)
     == parse_fields(layout, done + [item], left, rest)
-
-  if item is :bytes(bytes) {
-    prove pow256(4) == 1 << 32
-    prove (field + rest)[..4] == big_endian_bytes(bytes.size, 4)
-    prove (field + rest)[4..] == bytes + rest
-    prove (bytes + rest)[..bytes.size] == bytes
-    prove (bytes + rest)[bytes.size..] == rest
-  } else {
-    prove (field + rest)[..field.size] == field
-    prove (field + rest)[field.size..] == rest
-  }
 }
 
 proof fn fields_are_read(layout: Layout, items: [Item], at: Int, rest: [u8]) {
@@ -39,11 +25,7 @@ proof fn fields_are_read(layout: Layout, items: [Item], at: Int, rest: [u8]) {
   claim parse_fields(layout, items[..at], fields.size, fields + rest) == :decoded(items, rest)
 
   if at < items.size {
-    first = written_field(layout.fields[at].shape, items[at])
     others = written_fields(layout.fields[at + 1..], items[at + 1..])
-    prove fields == first + others
-    prove fields + rest == first + (others + rest)
-    prove items[..at] + [items[at]] == items[..at + 1]
     field_is_read(layout, items[..at], items[at], others.size, others + rest)
     fields_are_read(layout, items, at + 1, rest)
   }

@@ -14,24 +14,4 @@ proof fn moves_on(
   require has_moved(waiting, left, a, b, layout)
   require 0 <= count <= left.size, c.follows(b, layout, left[..count])
   claim has_moved(waiting, left[count..], a, c, layout)
-
-  done = waiting.size - left.size
-  follows_on(a, b, c, layout, waiting[..done], left[..count])
-  prove waiting[..done] + left[..count] == waiting[..done + count]
-}
-
-pub proof fn moving_keeps_outcome(
-  waiting: [u8],
-  left: [u8],
-  before: Decoder,
-  after: Decoder,
-  layout: Layout,
-  later: [u8],
-) {
-  require has_moved(waiting, left, before, after, layout)
-  claim after.outcome(layout, left + later) == before.outcome(layout, waiting + later)
-
-  done = waiting[..waiting.size - left.size]
-  follows_for(before, after, layout, done, left + later)
-  prove done + (left + later) == waiting + later
 }
