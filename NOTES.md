@@ -17,3 +17,15 @@
    across buffers.
 5. A record whose length prefix exceeds its declared limit is refused, and no byte past that prefix
    is consumed. The same goes for a text's prefix inside a record.
+
+## Other rules
+- Buffer ids count from 0, and an empty fill takes no buffer.
+- A buffer whose last byte ends a record goes back in the same call that returns the record.
+- A reader sets aside a field's memory when it accepts the field's prefix, before the bytes arrive.
+- A record that's wrong in several ways gets the refusal that its bytes show first. Invalid values
+  and broken rules come last, as they're only tested on a whole record.
+- `skip` does nothing if no record was refused.
+- If a field has several byte limits, the lowest applies. A limit on characters, or one behind an
+  `or`, isn't a byte limit.
+- A condition that joins a byte limit to something else by `and`, and has a `<` or a `>` in it, may
+  stop the build, since the limit can't be read exactly. Joining them by a comma always works.

@@ -1,2 +1,87 @@
 # bufring
-A Stet package that simulates a ring of provided buffers, and reads length-prefixed records out of it.
+A Stet package that simulates a ring of provided buffers, so that you can test record decoding before it meets real I/O. A producer fills the buffers in order. A reader consumes them a piece at a time, decodes length-prefixed records into your own type, and hands each buffer back once it's spent. A record may straddle any number of buffers, and may be larger than the whole ring.
+
+Add it with `stet add PATH/TO/THIS/FOLDER local/bufring`. It needs no grants.
+
+```stet
+import local/bufring { Reader, Ring, encode }
+
+data Message { id: u16, text: Text } where text.size <= 24
+
+fn main() {
+  stream = encode(Message { id: 1, text: "larger than the ring" })
+  var ring = Ring.new(2, 8), reader = Reader<Message>.new(), sent: Size = 0
+  while sent < stream.size {
+    sent += ring.write(stream[sent..])
+    while reader.next(edit ring) is some(message) { Console.print(message.text) }
+  }
+
+  if not reader.is_between_records() { Console.print("the stream was cut short") }
+}
+```
+demo/main.stet goes further: it has a record refused, and skips it.
+
+| Call | What it does |
+|-|-|
+| `Ring.new(count, size)` | Makes a ring of `count` buffers, of `size` bytes each. |
+| `ring.fill(bytes)` | Fills one buffer, like one completed read, and returns how many bytes it took. Use it to choose where a stream is cut. |
+| `ring.write(bytes)` | Fills buffers until the bytes or the free buffers run out, and returns how many bytes it took. |
+| `reader.next(edit ring)` | Returns the next record, or none if it needs more bytes. It fails with a `Refusal` if the record is bad, and repeats that until you skip it. |
+| `reader.skip()` | Gives up on a refused record. `next` then passes over the rest of it, going by its length prefix. |
+| `reader.is_between_records()` | Is false if a stream that ended here would be cut short. |
+| `encode(record)`, `record_limit<R>()` | Give a record's bytes, and the most that its prefix may say. |
+
+To see what the ring is doing, use `free_count()`, `unread_size()`, `fill_count` and `return_count`.
+
+## Records and their limits
+A record is its length and then its fields, in order. A length is a u32 that doesn't count itself, and every number is big-endian.
+
+| A field of type | Is written as |
+|-|-|
+| u8 to u64, i8 to i32, Int, F32, F64 | Its 1, 2, 4 or 8 bytes |
+| Bool | One byte, which is 0 or 1 |
+| Text, `List<u8>` | A length and then the bytes |
+| A record or a tuple | Its fields, with no length |
+| A refined or distinct type | The type beneath it |
+
+Each Text and `List<u8>` needs a byte limit, or your program won't build. Write it on the field's type, as in `Text where it.size <= 24`, or on the record that has the field, as above. A record's limit is its length when every field is at its own limit, and has to be under 4 GiB. Any other `where`, such as one on a field of a nested record, is tested once the whole record has arrived. A record with private fields also needs the line `Message is bufring.Wire { may read, build }`.
+
+| Refusal | When |
+|-|-|
+| `:record_too_long`, `:field_too_long` | A length prefix is over its limit. Nothing past that prefix has been consumed. |
+| `:wrong_length` | The fields don't add up to the record's length. |
+| `:invalid_field`, `:broken_rule` | A text isn't UTF-8, a Bool isn't 0 or 1, or the values break a rule of your type. |
+
+## Borrowing buffers yourself
+To test a decoder of your own, borrow the oldest buffer, consume some of it and put it back. The ring frees a spent buffer, and keeps any other, with its `offset`, for the next loan.
+```stet
+import local/bufring { Ring }
+
+fn main() {
+  var ring = Ring.new(2, 4)
+  _ = ring.write("abcdef")
+  loop {
+    var buffer = ring.borrow() else return
+    piece = buffer.unread().first_items(3)
+    Console.print("buffer {buffer.id} at {buffer.offset}: {piece.utf8_lossy()}")
+    buffer.consume(piece.size)
+    ring.put_back(buffer)
+  }
+}
+```
+A program that drops a buffer, or puts one back twice, doesn't compile.
+
+## What's proved
+These hold for every call that returns.
+- A buffer returns to the producer exactly when all of its bytes have been consumed. Each fill is either still out or has come back once, and buffers come back in the order that they were filled.
+- The ring lends the bytes that were written to it, in order, with none lost or repeated.
+- However a stream falls across buffers, and however the two sides take turns, the reader splits a record into the fields that `parse` in format.stet gives, or refuses it if that does, and stops at the same byte. So a length prefix over its limit is refused with nothing past it consumed.
+- By that `parse`, a record within its limits yields exactly the numbers and bytes that were written, and leaves what follows it. No record is accepted with a field over its limit.
+- Copying a piece at a time gives the same result as decoding one byte at a time.
+
+Those are about fields as plain numbers and bytes, under any limits. `Reader.next` adds your type to that, and is proved for the record types in proved.stet, the demo and the script.
+
+## What's only tested or checked
+- Reading the limits off your type, `encode`, turning fields into your type's values (or refusing them as invalid), and how much `skip` passes over are tested. The tests send generated records through generated rings, and compare damaged streams with a separate plain parser.
+- That no byte is copied twice isn't proved. A text's bytes go straight from the buffer into a list that was reserved at its full size, and that list is moved into your record. It was measured by hand: a record of 4 GiB was read in 1.8 s, with a peak of 4 GiB and under 1 MiB more. Small records take about 60 ns each.
+- It panics if you borrow or call `next` while a buffer is on loan, consume more than a buffer has, or put back a buffer whose id isn't on loan. Swapping two rings' buffers of the same id isn't noticed.
