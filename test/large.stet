@@ -1,9 +1,13 @@
 // Sends many small records, and then one that's far larger than the ring, and checks what arrives.
 // It prints how long each took.
 import bufring { Reader, Ring, Wire, encode }
+import unix { Process }
 
 const small_count = 1_000_000
 const large_size = 256 << 20
+
+// Room for the program itself, and its ring.
+const other_memory = 32 << 20
 
 data Tick { sequence: u64, price: u32, symbol: Text } where symbol.size <= 16
 data Blob { contents: List<u8> } where contents.size <= large_size
@@ -58,9 +62,13 @@ fn large_record() {
   if not is_intact { fail Mismatch { what: "the large record" } }
   if ring.return_count != ring.fill_count { fail Mismatch { what: "the buffers returned" } }
   Console.print("1 record of {large_size} bytes in {Clock.monotonic() - start}")
+
+  // A second copy of the record, or of any large part of it, would show here.
+  :ok(_, _, peak) = Process.resource_usage() else fail Mismatch { what: "an unknown peak" }
+  if peak > large_size + other_memory { fail Mismatch { what: "a peak of {peak} bytes" } }
 }
 
 fn main() {
+  large_record()  // This goes first, so that the peak is its own.
   small_records()
-  large_record()
 }
