@@ -1,0 +1,57 @@
+#!/bin/sh
+# Checks that the compiler refuses programs that misuse the package, and for the right reason. That
+# each buffer goes back exactly once rests on this.
+set -eu
+
+folder=tmp/misuse
+mkdir -p $folder
+trap 'rm -rf $folder' EXIT
+
+# check STATEMENTS: checks a program that borrows a buffer and then runs the statements.
+check() {
+  cat > $folder/main.stet <<END
+import bufring
+
+fn main() {
+  var ring = bufring.Ring.new(2, 4)
+  _ = ring.write("abcdef")
+  var buffer = ring.borrow() else return
+  buffer.consume(1)
+  $1
+}
+END
+  stet check $folder/main.stet > $folder/report 2>&1
+}
+
+wrong() {
+  echo "$1"
+  cat $folder/main.stet $folder/report
+  exit 1
+}
+
+# refused CODE STATEMENTS: expects an error with this code.
+refused() {
+  if check "$2"; then wrong "This shouldn't compile:"; fi
+  grep -q "error: $1:" $folder/report || wrong "This should be refused as $1:"
+}
+
+check 'ring.put_back(buffer)' || wrong "This should compile:"
+
+# A buffer can't be lost.
+refused not-finished ''
+refused not-finished '_ = take buffer'
+refused not-finished 'if ring.free_count() == 0 { ring.put_back(buffer) }'
+refused not-yours 'bufring.Buffer { id, .. } = take buffer; Console.print("{id}")'
+
+# It can't go back twice, or be read once it has gone back.
+refused use-after-move 'ring.put_back(buffer); ring.put_back(buffer)'
+refused unmet-trait 'ring.put_back(copy buffer); ring.put_back(buffer)'
+refused borrow-conflict 'piece = buffer.unread(); ring.put_back(buffer); Console.print("{piece.size}")'
+
+# Nobody else can alter the books.
+refused private-field 'buffer.offset = 4; ring.put_back(buffer)'
+refused private-field 'buffer.id = 1; ring.put_back(buffer)'
+refused private-field 'ring.lent = none; ring.put_back(buffer)'
+
+# A text has to have a byte limit.
+refused refused 'ring.put_back(buffer); _ = bufring.Reader<(u8, Text)>.new().next(edit ring)'
