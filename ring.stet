@@ -3,13 +3,21 @@
 
 pub type Positive = Size where it > 0
 
-// A buffer while the ring has it. `offset` counts the bytes that have been consumed.
-type Slot { id: Size, bytes: List<u8>, offset: Size } where offset <= bytes.size
+// A buffer's bytes. A loan shares them with the ring, with no copy.
+type Memory = Frozen<List<u8>>
 
-// A buffer on loan. It has the buffer's memory, so the producer can't overwrite it, and it can't be
-// copied or dropped, so it has to go to `Ring.put_back` exactly once.
-pub unique type Buffer { pub readonly id: Size, bytes: List<u8>, pub readonly offset: Size }
-  where offset <= bytes.size must finish
+// A buffer as the ring knows it. `offset` counts the bytes that have been consumed.
+type Slot { id: Size, bytes: Memory, offset: Size } where offset <= bytes.size
+
+// A buffer on loan. It can't be copied or dropped, so it has to go to `Ring.put_back` exactly once.
+pub unique type Buffer {
+  pub readonly id: Size,
+  bytes: Memory,
+
+  // The offset that it was lent with, and the one that it has now.
+  start: Size,
+  pub readonly offset: Size,
+} where start <= offset <= bytes.size must finish
 
 pub type Ring {
   pub readonly buffer_count: Positive,
@@ -19,20 +27,19 @@ pub type Ring {
   pub readonly fill_count: Size,
   pub readonly return_count: Size,
 
-  // The id of the buffer that's on loan.
+  // The id of the buffer that's on loan. That's the oldest filled one, which stays in `filled`, so
+  // that the ring never has to take a borrower's word for what it lent.
   pub readonly lent: Size?,
   filled: Deque<Slot>,
   free: Deque<Slot>,
 }
-  // Every buffer is free, filled or on loan, and each fill is either still out or came back once.
-  claim @free.size + @filled.size + loans(@lent) == @buffer_count
-  claim @fill_count == @return_count + @filled.size + loans(@lent)
+  // Every buffer is free or filled, and each fill is either still out or came back once.
+  claim @free.size + @filled.size == @buffer_count
+  claim @fill_count == @return_count + @filled.size
 
   // Buffers go round in order, so the nth to come back is the one that had the nth fill.
-  claim if @lent is some(id) { id == @return_count % @buffer_count }
-  claim every i, slot in @filled.items() {
-    slot.id == (@return_count + loans(@lent) + i) % @buffer_count
-  }
+  claim if @lent is some(id) { @filled.size > 0 and id == @return_count % @buffer_count }
+  claim every i, slot in @filled.items() { slot.id == (@return_count + i) % @buffer_count }
   claim every i, slot in @free.items() { slot.id == (@fill_count + i) % @buffer_count }
 
   // A buffer is free exactly when all of its bytes have been consumed.
@@ -48,7 +55,7 @@ pub fn Ring.new(buffer_count: Positive, buffer_size: Positive) -> Ring {
   for id in 0..buffer_count {
     var bytes = List<u8>()
     bytes.reserve_exact(buffer_size)
-    free.push_back(Slot { id, bytes, offset: 0 })
+    free.push_back(Slot { id, bytes: Frozen.of(bytes), offset: 0 })
   }
 
   Ring {
@@ -68,15 +75,18 @@ pub fn Ring.fill(edit self, bytes: [u8]) -> Size {
   claim result == if old @free_count() == 0 { 0 } else { min(bytes.size, @buffer_size) }
   claim @unread() == old @unread() + bytes[..result]
   claim @fill_count == old @fill_count + if result > 0 { 1 } else { 0 }
-  claim @return_count == old @return_count and @lent == old @lent
+  claim @return_count == old @return_count and @has_same_loan(old self)
 
   if bytes.is_empty() { return 0 }
   Slot { id, bytes: memory, .. } = @free.pop_front() else return 0
 
   size = min(bytes.size, @buffer_size)
   var contents = take memory
-  contents.clear()
-  contents.extend(bytes[..size])
+  contents.edit_value(list => {
+    list.clear()
+    list.extend(bytes[..size])
+  })
+
   @filled.push_back(Slot { id, bytes: contents, offset: 0 })
   @fill_count += 1
   size
@@ -86,7 +96,7 @@ pub fn Ring.fill(edit self, bytes: [u8]) -> Size {
 pub fn Ring.write(edit self, bytes: [u8]) -> Size {
   claim result <= bytes.size and (result == bytes.size or @free_count() == 0)
   claim @unread() == old @unread() + bytes[..result]
-  claim @return_count == old @return_count and @lent == old @lent
+  claim @return_count == old @return_count and @has_same_loan(old self)
 
   var written: Size = 0
   while written < bytes.size and not @free.is_empty() {
@@ -104,7 +114,8 @@ pub fn Ring.borrow(edit self) -> Buffer? {
   require @lent is none
   claim match result {
     some(buffer) => {
-      @lent == buffer.id
+      @has_lent(buffer)
+        and buffer.unread() == @on_loan()
         and buffer.unread().size > 0
         and buffer.unread() + @unread() == old @unread()
     }
@@ -113,25 +124,45 @@ pub fn Ring.borrow(edit self) -> Buffer? {
 
   claim @return_count == old @return_count and @fill_count == old @fill_count
 
-  Slot { id, bytes, offset } = try @filled.pop_front()
-  @lent = id
-  Buffer { id, bytes, offset }
+  slot = try @filled.first()
+  buffer = Buffer { id: slot.id, bytes: slot.bytes, start: slot.offset, offset: slot.offset }
+  @lent = buffer.id
+  buffer
+}
+
+// Whether this is the buffer that's on loan: it has that id and those bytes, and was lent at that
+// offset. Bytes that share their memory are equal at once, so the right buffer isn't read.
+pub fn Ring.has_lent(self, buffer: Buffer) -> Bool {
+  @lent == buffer.id
+    and @filled.first() is some(slot)
+    and slot.offset == buffer.start
+    and slot.bytes == buffer.bytes
 }
 
 // Ends the loan of a buffer that was borrowed from this ring. A spent buffer returns to the
-// producer. Any other is kept, with its offset, and is the next to be borrowed.
+// producer. Any other is kept, with its offset, and is the next to be borrowed. It panics if the
+// buffer isn't the one on loan.
 pub fn Ring.put_back(edit self, take buffer: Buffer) {
-  require @lent == buffer.id
+  require @has_lent(buffer)
   claim @lent is none and @unread() == (old buffer).unread() + old @unread()
   claim @return_count == old @return_count + if (old buffer).unread().is_empty() { 1 } else { 0 }
   claim @fill_count == old @fill_count
 
-  Buffer { id, bytes, offset } = take buffer
+  // Whatever buffer it's given, the ring gains no byte that it didn't lend.
+  claim @unread() == (old self).on_loan().last_items((old buffer).unread().size) + old @unread()
+
+  Buffer { offset, .. } = take buffer
+  var slot = @filled.pop_front() else panic("a buffer on loan is a filled one")
+  prove (old self).unread() == unread_in(@filled.items())
+  slot.offset = offset
+  prove (old buffer).unread() == slot.bytes.value[slot.offset..]
   @lent = none
-  if offset < bytes.size {
-    @filled.push_front(Slot { id, bytes, offset })
+  if offset < slot.bytes.size {
+    spec (first, others) = (slot, @filled.items())
+    @filled.push_front(slot)
+    prove @filled.items() == [first] + others
   } else {
-    @free.push_back(Slot { id, bytes, offset })
+    @free.push_back(slot)
     @return_count += 1
   }
 }
@@ -142,7 +173,8 @@ pub fn Ring.free_count(self) -> Size { @free.size }
 // How many bytes are waiting to be consumed, apart from those in a buffer that's on loan.
 pub fn Ring.unread_size(self) -> Size {
   var total: Size = 0
-  for slot in @filled {
+  for at, slot in @filled {
+    if at == 0 and @lent is not none { continue }
     total = Size.of(total + slot.bytes.size - slot.offset) else panic("the buffers fit in memory")
   }
 
@@ -155,13 +187,24 @@ pub fn Buffer.unread(self) -> [u8] { @bytes[@offset..] }
 // Marks the first `count` unread bytes as consumed.
 pub fn Buffer.consume(edit self, count: Size) {
   require count <= @unread().size
-  claim @unread() == (old self).unread()[count..] and @id == old @id
+  claim @unread() == (old self).unread()[count..] and @is_same_loan(old self)
 
   @offset += count
 }
 
 // The bytes that are waiting in the ring, oldest first, apart from those in a buffer on loan.
-pub spec fn Ring.unread(self) -> [u8] { unread_in(@filled.items()) }
+pub spec fn Ring.unread(self) -> [u8] { unread_in(@filled.items()[loans(@lent)..]) }
+
+// The bytes that the buffer on loan had left when it was lent.
+pub spec fn Ring.on_loan(self) -> [u8] { unread_in(@filled.items()[..loans(@lent)]) }
+
+pub spec fn Ring.has_same_loan(self, other: Ring) -> Bool {
+  @lent == other.lent and (@lent is none or identical(@filled.first(), other.filled.first()))
+}
+
+pub spec fn Buffer.is_same_loan(self, other: Buffer) -> Bool {
+  @id == other.id and @start == other.start and @bytes == other.bytes
+}
 
 spec fn unread_in(slots: [Slot]) -> [u8] { slots.flat_map(slot => slot.bytes[slot.offset..]) }
 

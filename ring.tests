@@ -1,3 +1,6 @@
+import sim
+import tasks
+
 // Borrows the oldest buffer, consumes at most `count` bytes of it and puts it back. Returns its id,
 // the offset that it was lent with and the bytes that were consumed.
 fn Ring.nibble(edit self, count: Size) -> (Size, Size, List<u8>)? {
@@ -72,4 +75,57 @@ test "a ring behaves like a queue of chunks" (count: Small, size: Small, steps: 
     expect ring.free_count() == count - chunks.size
     expect ring.unread_size() == chunks.sum(chunk => chunk.size) - offset
   }
+}
+
+// Borrows from both rings and consumes a byte of each buffer. Returns whether each ring would take
+// the other's buffer.
+fn would_swap(edit a: Ring, edit b: Ring) -> (Bool, Bool) {
+  var from_a = a.borrow() else panic("a buffer was filled")
+  var from_b = b.borrow() else panic("a buffer was filled")
+  from_a.consume(1)
+  from_b.consume(1)
+  answers = (a.has_lent(from_b), b.has_lent(from_a))
+  a.put_back(from_a)
+  b.put_back(from_b)
+  answers
+}
+
+fn ring_with(buffer_size: Positive, bytes: [u8]) -> Ring {
+  var ring = Ring.new(2, buffer_size)
+  _ = ring.write(bytes)
+  ring
+}
+
+test "a ring knows its own buffer from another's of the same id" {
+  var a = ring_with(4, "aaaa"), b = ring_with(8, each("bbbbbbbb", "bbbb", "aaab", "aaaaa", "aaa"))
+  expect would_swap(edit a, edit b) == (false, false)
+}
+
+test "even if they have the same bytes, but were lent at different offsets" {
+  var a = ring_with(4, "aaaa"), b = ring_with(4, "aaaa")
+  _ = b.nibble(1)
+  expect would_swap(edit a, edit b) == (false, false)
+}
+
+test "or differ only in their ids" {
+  var a = ring_with(4, "aaaa"), b = ring_with(4, "aaaaaaaa")
+  _ = b.nibble(4)
+  expect would_swap(edit a, edit b) == (false, false)
+}
+
+// Puts each ring's buffer back in itself, or in the other.
+fn put_back_two(is_swapped: Bool) {
+  var a = ring_with(4, "aaaa"), b = ring_with(8, "bbbbbbbb")
+  var first = a.borrow() else panic("a buffer was filled")
+  var second = b.borrow() else panic("a buffer was filled")
+  if is_swapped { swap(edit first, edit second) }
+  a.put_back(first)
+  b.put_back(second)
+}
+
+test "putting a buffer back in another ring panics" {
+  expect tasks.isolated(() => put_back_two(false)) succeeds
+
+  sim.allow_panics(1)
+  expect tasks.isolated(() => put_back_two(true)) fails tasks.StopReport { reason: :panic, .. }
 }

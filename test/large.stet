@@ -1,5 +1,5 @@
-// Sends many small records, and then one that's far larger than the ring, and checks what arrives.
-// It prints how long each took.
+// Sends a record that's far larger than the ring, and many small ones, and checks what arrives.
+// Then it lends one large buffer many times. It prints how long each took.
 import bufring { Reader, Ring, Wire, encode }
 import unix { Process }
 
@@ -68,7 +68,26 @@ fn large_record() {
   if peak > large_size + other_memory { fail Mismatch { what: "a peak of {peak} bytes" } }
 }
 
+// If `put_back` read the buffer to see that it's the right one, this would take hours.
+fn large_buffer() {
+  size = 64 << 20
+  var ring = Ring.new(1, size), loans = 0
+  _ = ring.fill(List.filled(size, u8(1)))
+
+  start = Clock.monotonic()
+  while ring.return_count == 0 {
+    if Clock.monotonic() - start > 30s { fail Mismatch { what: "the time for {loans} loans" } }
+    var buffer = ring.borrow() else fail Mismatch { what: "the large buffer" }
+    buffer.consume(64)
+    ring.put_back(buffer)
+    loans += 1
+  }
+
+  Console.print("{loans} loans of a buffer of {size} bytes in {Clock.monotonic() - start}")
+}
+
 fn main() {
   large_record()  // This goes first, so that the peak is its own.
   small_records()
+  large_buffer()
 }

@@ -25,30 +25,26 @@ fn letter_of(size: Size) -> Letter {
   }
 }
 
-// Sends the stream through the ring, skipping what's refused, and returns the last record.
-fn last_record<R: Wire>(stream: [u8], edit ring: Ring, edit reader: Reader<R>) -> R? {
-  var sent: Size = 0, last: R? = none
+// Sends the stream through the ring, skipping what's refused. Returns the last record, and how many
+// bytes the reader's calls allocated.
+fn last_record<R: Wire>(stream: [u8], edit ring: Ring, edit reader: Reader<R>) -> (R?, Int) {
+  var sent: Size = 0, last: R? = none, allocated = 0
   while sent < stream.size or ring.unread_size() > 0 {
     sent += ring.write(stream[sent..])
-    next = reader.next(edit ring) catch _ {
-      reader.skip()
-      continue
-    }
-
-    if next is not none { last = next }
+    allocated += sim.bytes_allocated(() => {
+      next = reader.next(edit ring) catch _ { return reader.skip() }
+      if next is not none { last = next }
+    })
   }
 
-  last
+  (last, allocated)
 }
 
-// Returns that record, and how many bytes the ring and the reader allocated between them. A sample
-// goes first, so that they already have room for their own bookkeeping.
+// A sample goes first, so that the ring and the reader already have room for their own bookkeeping.
 fn measure<R: Wire>(sample: R, stream: [u8], buffer_size: Int) -> (R?, Int) {
-  var ring = Ring.new(3, buffer_size), reader = Reader<R>.new(), record: R? = none
+  var ring = Ring.new(3, buffer_size), reader = Reader<R>.new()
   for _ in 0..3 { _ = last_record(encode(sample), edit ring, edit reader) }
-
-  allocated = sim.bytes_allocated(() => { record = last_record(stream, edit ring, edit reader) })
-  (record, allocated)
+  last_record(stream, edit ring, edit reader)
 }
 
 test "reading a record allocates its texts and lists once, and nothing else" {
@@ -66,4 +62,18 @@ test "a record of numbers is read with no allocation" {
 test "a record that's too long is refused and skipped with no allocation" {
   stream = concat([u32(30_000).be_bytes(), List.filled(30_000, u8(9))])
   expect measure(letter_of(1), stream, each(1, 64, 65_536)) == (none, 0)
+}
+
+// A fill allocates a small header for the buffer's memory, whatever its size.
+test "a buffer that was lent is filled again in the same memory" {
+  var ring = Ring.new(1, 4096), costs = List<Int>()
+  bytes = List.filled(4096, u8(1))
+  for size in [1, 1, 4096, 4096] {
+    costs.push(sim.bytes_allocated(() => { _ = ring.fill(bytes[..size]) }))
+    var buffer = ring.borrow() else panic("a buffer was filled")
+    buffer.consume(size)
+    ring.put_back(buffer)
+  }
+
+  expect costs[2] == costs[1] and costs[3] == costs[1] and costs[1] <= 32
 }
