@@ -172,8 +172,12 @@ pub fn Ring.free_count(self) -> Size { @free.size }
 
 // How many bytes are waiting to be consumed, apart from those in a buffer that's on loan.
 pub fn Ring.unread_size(self) -> Size {
+  claim result == @unread().size
+
   var total: Size = 0
   for at, slot in @filled {
+    invariant total == unread_in(@filled.items()[min(loans(@lent), at)..at]).size
+
     if at == 0 and @lent is not none { continue }
     total = Size.of(total + slot.bytes.size - slot.offset) else panic("the buffers fit in memory")
   }

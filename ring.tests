@@ -129,3 +129,11 @@ test "putting a buffer back in another ring panics" {
   sim.allow_panics(1)
   expect tasks.isolated(() => put_back_two(true)) fails tasks.StopReport { reason: :panic, .. }
 }
+
+test "the bytes of a buffer on loan aren't counted as waiting" {
+  var ring = ring_with(4, "abcdef")
+  buffer = ring.borrow() else panic("a buffer was filled")
+  waiting = ring.unread_size()
+  ring.put_back(buffer)
+  expect waiting == 2 and ring.unread_size() == 6
+}
