@@ -121,6 +121,19 @@ fn broken_rule(type_name: Str, rules: [Rule], unmet: Unmet) -> Invalid {
 
 // The lowest limit that a type's `where` puts on the size of one of its parts.
 fn declared_limit(part: Str, limits: [Limit], rules: [Rule]) -> Int? {
+  // No limit on the part is passed over, and none is made up.
+  claim every limit in limits {
+    if succeeds and limit.part == part {
+      result is some(size) and size <= largest_size(limit, rules[limit.rule])
+    }
+  }
+
+  claim if succeeds and result is some(size) {
+    any limit in limits {
+      limit.part == part and size == largest_size(limit, rules[limit.rule])
+    }
+  }
+
   var lowest: Int? = none
   for limit in limits {
     rule = rules.get(limit.rule) else panic("each limit comes from a rule")

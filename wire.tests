@@ -24,6 +24,51 @@ test "a field has the lowest limit that's written on it, in any of the ways to w
   expect layout_of<Limited>.limit == 8 * 4 + 108
 }
 
+// The most bytes that a type of one text can have. It's found by trying each size on the type's own
+// `where`, and not by reading its limits.
+fn longest_value<R: Wire>() -> Shape {
+  for size in reverse 0..20 {
+    var values: List<Value> = [:bytes(List.filled(size, u8('x')))]
+    _ = assemble<R>(edit values) catch _ { continue }
+    return :bytes(u32(size))
+  }
+
+  panic("the type has a value")
+}
+
+fn has_exact_limit<R: Wire>() -> Bool { shapes<R>() == [longest_value<R>()] }
+
+const five = 5
+
+data LowestFirst { t: Text } where t.size <= 5, t.size <= 9
+data LowestLast { t: Text } where t.size <= 9, t.size <= 5
+data LowestInside { t: Text } where t.size <= 7, t.size < 5, t.size <= 9
+data LowestOfOneRule { t: Text } where t.size <= 7 and t != "a" and t.size <= 4 and t.size <= 6
+data LowestOnType { t: Shorter } where t.size <= 9
+data LowestOnRecord { t: Shorter } where t.size <= 2
+type Wider = Shorter where it.size <= 12
+
+test "of several limits, the lowest applies, wherever it stands" {
+  expect has_exact_limit<LowestFirst>() and has_exact_limit<LowestLast>()
+  expect has_exact_limit<LowestInside>() and has_exact_limit<LowestOfOneRule>()
+  expect has_exact_limit<LowestOnType>() and has_exact_limit<LowestOnRecord>()
+  expect has_exact_limit<Wider>()
+}
+
+data Below { t: Text } where t.size < five
+data Above { t: Text } where 3 > t.size
+data Between { t: List<u8> } where 5 > t.size > 1
+data AtMost { t: Text } where five * 2 >= t.size and t != "a"
+data Exactly { t: Text } where t.size == 4 and t != "abcd"
+data Empty { t: Text } where t.size <= 0
+data Boxed { t: Box<Text> } where t.size <= 4
+
+test "a limit is the longest value that the type can have, however it's compared" {
+  expect has_exact_limit<Below>() and has_exact_limit<Above>() and has_exact_limit<Between>()
+  expect has_exact_limit<AtMost>() and has_exact_limit<Exactly>()
+  expect has_exact_limit<Empty>() and has_exact_limit<Boxed>()
+}
+
 data Header { id: u16, size: u8, from: Name }
 data Message { header: Header, pair: (Bool, Name) } where header.size <= 3
 
@@ -42,6 +87,7 @@ data Unbounded { note: Text }
 data OnlyCharacters { note: Text } where note.char_count() <= 5
 data Sometimes { kind: u8, note: Text } where kind == 0 or note.size <= 5
 data Unclear { a: Text, b: Text } where a.size < 3 and b.size <= 3
+data UnclearReversed { a: Text, b: Text } where 3 > a.size and b.size <= 3
 data Huge { a: Text, b: Text } where a.size <= 3_000_000_000, b.size <= 3_000_000_000
 
 fn complaint<R: Wire>() -> Text {
@@ -54,6 +100,7 @@ test "a type that can't be bounded is refused" {
   expect complaint<OnlyCharacters>().starts_with("OnlyCharacters.note needs a byte limit")
   expect complaint<Sometimes>().starts_with("Sometimes.note needs a byte limit")
   expect complaint<Unclear>().contains("Join its conditions with commas")
+  expect complaint<UnclearReversed>().contains("Join its conditions with commas")
   expect complaint<Huge>().contains("less than 4 GiB")
 }
 
