@@ -3,7 +3,7 @@
 
 part proofs/decoder
 
-import ./format { Item, Outcome, Stream, parse, parse_fields }
+import ./format { Item, Outcome, Stream, parse, parse_after, parse_fields }
 import ./layout { Layout, Value, prefix_size }
 import ./refusal { Refusal }
 
@@ -27,7 +27,7 @@ pub type Decoder {
   needed: u64 = prefix_size,
 
   // The bytes of the record that come after the current item.
-  left: u64 = 0,
+  pub readonly left: u64 = 0,
 
   // What has arrived of the current item. A body is the very list that the record will own.
   number: u64 = 0,
@@ -36,6 +36,7 @@ pub type Decoder {
   // The fields that are finished. Once the record is complete, its reader moves their lists out.
   pub values: List<Value> = [],
 }
+  claim if @stage is :complete { @left == 0 }
 
 pub fn Decoder.new() -> Decoder {
   claim result.is_fresh()
@@ -63,6 +64,12 @@ pub fn Decoder.restart(edit self) {
 // If a record was refused, sets out to pass over as much of it as its prefix says is left.
 pub fn Decoder.skip(edit self) {
   claim if (old self).is_valid() { @is_valid() }
+  claim if old @stage is not :refused(_) { identical(self, old self) }
+  claim every layout: Layout, stream: Stream {
+    if old @stage is :refused(_) {
+      @outcome(layout, stream.bytes) == parse_after(layout, old @left, stream.bytes)
+    }
+  }
 
   if @stage is not :refused(_) { return }
   if @left == 0 { @restart() } else { @begin_item(:skipping, @left) }
@@ -200,6 +207,8 @@ fn Decoder.begin_body(edit self, length: u32) {
 
 // No item may run past its record, or it would consume bytes of the next one.
 fn Decoder.begin_item(edit self, take stage: Stage, size: u64) {
+  proved require stage is not :complete
+
   if size > @left { return @refuse(:wrong_length) }
 
   @stage = stage
@@ -231,8 +240,8 @@ fn shift_in(number: u64, bytes: [u8]) -> u64 {
 pub spec fn Decoder.outcome(self, layout: Layout, stream: [u8]) -> Outcome {
   match @stage {
     :complete => return :decoded(@items(), stream)
-    :refused(:record_too_long(_, _) | :field_too_long(_, _, _)) => return :too_long(stream)
-    :refused(_) => return :malformed(stream)
+    :refused(:record_too_long(_, _) | :field_too_long(_, _, _)) => return :too_long(stream, @left)
+    :refused(_) => return :malformed(stream, @left)
     else => if stream.size < @needed { return :unfinished }
   }
 

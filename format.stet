@@ -11,16 +11,17 @@ pub spec data Stream { bytes: List<u8> }
 pub spec type Item = number(Int) | bytes(List<u8>)
 
 // What becomes of the record at the front of a stream. `rest` is what hasn't been consumed by then.
+// `left` is how many more bytes a refused record has, going by its length prefix.
 pub spec type Outcome =
   | unfinished
   | decoded(items: List<Item>, rest: List<u8>)
-  | too_long(rest: List<u8>)
-  | malformed(rest: List<u8>)
+  | too_long(rest: List<u8>, left: Int)
+  | malformed(rest: List<u8>, left: Int)
 
 pub spec fn parse(layout: Layout, stream: [u8]) -> Outcome {
   if stream.size < 4 { return :unfinished }
   length = big_endian(stream[..4])
-  if length > layout.limit { return :too_long(stream[4..]) }
+  if length > layout.limit { return :too_long(stream[4..], length) }
   parse_fields(layout, [], length, stream[4..])
 }
 
@@ -29,27 +30,32 @@ pub spec fn parse_fields(layout: Layout, done: [Item], left: Int, stream: [u8]) 
   decreases layout.fields.size - done.size
 
   if done.size >= layout.fields.size {
-    return if left == 0 { :decoded(done, stream) } else { :malformed(stream) }
+    return if left == 0 { :decoded(done, stream) } else { :malformed(stream, left) }
   }
 
   match layout.fields[done.size].shape {
     :number(width) => {
-      if width > left { return :malformed(stream) }
+      if width > left { return :malformed(stream, left) }
       if width > stream.size { return :unfinished }
       item = Item.number(big_endian(stream[..width]))
       parse_fields(layout, done + [item], left - width, stream[width..])
     }
     :bytes(limit) => {
-      if 4 > left { return :malformed(stream) }
+      if 4 > left { return :malformed(stream, left) }
       if 4 > stream.size { return :unfinished }
       length = big_endian(stream[..4])
       body = stream[4..]
-      if length > limit { return :too_long(body) }
-      if length > left - 4 { return :malformed(body) }
+      if length > limit { return :too_long(body, left - 4) }
+      if length > left - 4 { return :malformed(body, left - 4) }
       if length > body.size { return :unfinished }
       parse_fields(layout, done + [Item.bytes(body[..length])], left - 4 - length, body[length..])
     }
   }
+}
+
+// Parses the record that starts once `count` bytes have been passed over.
+pub spec fn parse_after(layout: Layout, count: Int, stream: [u8]) -> Outcome {
+  if 0 <= count <= stream.size { parse(layout, stream[count..]) } else { :unfinished }
 }
 
 // A record as a producer writes it.
@@ -101,5 +107,23 @@ pub proof fn what_is_read_is_within_limits(layout: Layout, stream: [u8]) {
 
   if stream.size >= 4 {
     parsed_fields_fit(layout, [], big_endian(stream[..4]), stream[4..])
+  }
+}
+
+// A record ends where its length prefix says, whatever is in it. So one that's decoded takes no
+// byte of the next, and passing over what's left of one that's refused leads to the next.
+pub proof fn a_record_ends_where_it_says(layout: Layout, stream: [u8]) {
+  require stream.size >= 4
+  claim ends_at(parse(layout, stream), stream, 4 + big_endian(stream[..4]))
+
+  fields_end_at(layout, [], big_endian(stream[..4]), stream[4..])
+}
+
+spec fn ends_at(outcome: Outcome, stream: [u8], end: Int) -> Bool {
+  match outcome {
+    :unfinished => stream.size < end
+    :decoded(_, rest) => 0 <= end <= stream.size and rest == stream[end..]
+    :too_long(rest, left) | :malformed(rest, left) =>
+      0 <= left <= end and end - left <= stream.size and rest == stream[end - left..]
   }
 }

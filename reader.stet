@@ -3,6 +3,7 @@
 part proofs/reader
 
 import ./decoder { Decoder }
+import ./format { Outcome, Stream, parse_after }
 import ./layout { Layout }
 import ./refusal { Refusal }
 import ./ring { Ring }
@@ -25,18 +26,23 @@ pub fn Reader.new() -> Reader<R> {
 pub fn Reader.next(edit self, edit ring: Ring) -> R? fails Refusal {
   require ring.lent is none
   claim ring.lent is none
-  claim match (old @decoder).outcome(layout_of<R>, (old ring).unread()) {
+  claim match (old self).outcome((old ring).unread()) {
     :unfinished => {
       succeeds
         and result is none
         and ring.unread() == []
         and @decoder.follows(old @decoder, layout_of<R>, (old ring).unread())
     }
-    :decoded(_, rest) =>
-      ring.unread() == rest and (fails or (result is not none and @decoder.is_fresh()))
-    :too_long(rest) =>
-      ring.unread() == rest and (fails :record_too_long(_, _) or fails :field_too_long(_, _, _))
-    :malformed(rest) => ring.unread() == rest and fails
+    :decoded(_, rest) => {
+      ring.unread() == rest
+        and if fails { @refused_left() == 0 } else { result is not none and @decoder.is_fresh() }
+    }
+    :too_long(rest, left) => {
+      ring.unread() == rest
+        and (fails :record_too_long(_, _) or fails :field_too_long(_, _, _))
+        and @refused_left() == left
+    }
+    :malformed(rest, left) => ring.unread() == rest and fails and @refused_left() == left
   }
 
   // A refusal lasts.
@@ -57,7 +63,16 @@ pub fn Reader.next(edit self, edit ring: Ring) -> R? fails Refusal {
 
 // Gives up on the record that was refused, if there is one. Later calls of `next` pass over the
 // rest of it without a copy, going by its length prefix, and then read the record after it.
-pub fn Reader.skip(edit self) { @decoder.skip() }
+pub fn Reader.skip(edit self) {
+  claim match (old self).refused_left() {
+    none => identical(self, old self)
+    some(left) => every layout: Layout, stream: Stream {
+      @decoder.outcome(layout, stream.bytes) == parse_after(layout, left, stream.bytes)
+    }
+  }
+
+  @decoder.skip()
+}
 
 // If this is false when the stream has ended, its last record was cut short or refused.
 pub fn Reader.is_between_records(self) -> Bool { @decoder.is_between_records() }
@@ -87,6 +102,16 @@ pub fn drain(edit ring: Ring, layout: Layout, edit decoder: Decoder) {
     ring.put_back(buffer)
     proof moves_on(waiting, unread, count, old decoder, before, decoder, layout)
   }
+}
+
+// What will become of the current record, if these are the bytes that come next.
+internal spec fn Reader.outcome(self, stream: [u8]) -> Outcome {
+  @decoder.outcome(layout_of<R>, stream)
+}
+
+// If a record has been refused, how many of its bytes haven't been consumed.
+internal spec fn Reader.refused_left(self) -> Int? {
+  if @decoder.stage is :refused(_) { Int(@decoder.left) } else { none }
 }
 
 // Whether what's `left` is the end of what was `waiting`, and the decoder consumed all before it.

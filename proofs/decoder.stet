@@ -54,15 +54,15 @@ spec fn Decoder.outcome_after(
   match @stage {
     :record_prefix => {
       if number > layout.limit {
-        :too_long(rest)
+        :too_long(rest, number)
       } else {
         parse_fields(layout, @items(), number, rest)
       }
     }
     :number => parse_fields(layout, @items() + [Item.number(number)], @left, rest)
     :body_prefix(limit) => {
-      if number > limit { return :too_long(rest) }
-      if number > @left { return :malformed(rest) }
+      if number > limit { return :too_long(rest, @left) }
+      if number > @left { return :malformed(rest, @left) }
       if not (0 <= number <= rest.size) { return :unfinished }
       parse_fields(layout, @items() + [Item.bytes(rest[..number])], @left - number, rest[number..])
     }

@@ -59,3 +59,30 @@ proof fn parsed_fields_fit(layout: Layout, done: [Item], left: Int, stream: [u8]
     }
   }
 }
+
+proof fn fields_end_at(layout: Layout, done: [Item], left: Int, stream: [u8]) {
+  require left >= 0
+  decreases layout.fields.size - done.size
+  claim ends_at(parse_fields(layout, done, left, stream), stream, left)
+
+  if done.size < layout.fields.size {
+    shape = layout.fields[done.size].shape
+    if shape is :number(width) and width <= min(left, stream.size) {
+      item = Item.number(big_endian(stream[..width]))
+      fields_end_at(layout, done + [item], left - width, stream[width..])
+    }
+
+    if shape is :bytes(_) and stream.size >= 4 {
+      length = big_endian(stream[..4])
+      body = stream[4..]
+      if length <= min(left - 4, body.size) {
+        fields_end_at(
+          layout,
+          done + [Item.bytes(body[..length])],
+          left - 4 - length,
+          body[length..],
+        )
+      }
+    }
+  }
+}
