@@ -3,7 +3,7 @@
 
 part proofs/decoder
 
-import ./format { Item, Outcome, Stream, parse, parse_after, parse_fields }
+import ./format { Item, Outcome, Stream, items_of, parse, parse_after, parse_fields }
 import ./layout { Layout, Value, prefix_size }
 import ./refusal { Refusal }
 
@@ -267,4 +267,4 @@ pub spec fn Decoder.is_fresh(self) -> Bool {
   @stage is :record_prefix and @needed == 4 and @number == 0 and @values.size == 0
 }
 
-pub spec fn Decoder.items(self) -> [Item] { @values.map(value => item_of(value)) }
+pub spec fn Decoder.items(self) -> [Item] { items_of(@values) }

@@ -3,12 +3,21 @@
 
 part proofs/format
 
-import ./layout { Field, Layout, Shape, longest_field, longest_record }
+import ./layout { Field, Layout, Shape, Value, longest_field, longest_record }
 
 // Unlike a List, this can be of any size.
 pub spec data Stream { bytes: List<u8> }
 
 pub spec type Item = number(Int) | bytes(List<u8>)
+
+pub spec fn items_of(values: [Value]) -> [Item] { values.map(value => item_of(value)) }
+
+pub spec fn item_of(value: Value) -> Item {
+  match value {
+    :number(number) => :number(number)
+    :bytes(bytes) => :bytes(bytes)
+  }
+}
 
 // What becomes of the record at the front of a stream. `rest` is what hasn't been consumed by then.
 // `left` is how many more bytes a refused record has, going by its length prefix.

@@ -35,8 +35,18 @@ pub fn buffers_make_no_difference(
 }
 
 // A generic function is only proved for the types that it's given.
-pub data Sample { id: u32, is_urgent: Bool, name: Text, payload: List<u8> }
-  where name.size <= 16, payload.size <= 1000
+pub type Name = Text where it.size <= 16
+pub type Meters = distinct i32
+pub data Sender { id: u32, name: Name }
+
+pub data Sample {
+  is_urgent: Bool,
+  sender: Sender,
+  unsigned: (u8, u16, u64),
+  signed: (i8, i16, Meters, Int),
+  floats: (F32, F64),
+  payload: List<u8>,
+} where payload.size <= 1000
 
 pub fn next_sample(edit reader: Reader<Sample>, edit ring: Ring) -> Sample? {
   require ring.lent is none

@@ -1,6 +1,7 @@
 // Connects the caller's types to the stream, by going through their parts.
 
 import type_parts { Limit, Refused, Rule, Unmet }
+import ./format { Item, item_of, items_of }
 import ./layout { Field, Layout, Value, Width }
 import ./refusal { Refusal }
 
@@ -10,11 +11,27 @@ pub trait Wire: Owned reads, builds {
   // that the types around it have put on it.
   internal describe(name: Str, limit: Int?, edit fields: List<Field>) fails Refused
 
+  // What a value has in those fields, as plain numbers and bytes.
+  internal spec wire_items(self) -> [Item]
+
+  // Whether the items start with this value's. That's so of its own, and it only allows others if
+  // they differ in which NaN they hold, since Stet has just one.
+  internal spec is_read_from(self, items: [Item]) -> Bool
+
   // Appends those fields.
   internal put(self, edit out: List<u8>)
 
   // Makes a value of those fields, starting at `next`, and moves `next` past them.
   internal build(edit values: [Value], edit next: Size) -> Self fails Invalid
+    claim if succeeds {
+      result.is_read_from(ahead(old values, old next))
+        and ahead(values, next) == past(result.wire_items().size, ahead(old values, old next))
+    }
+    claim every value: Self {
+      if value.wire_items().is_prefix_of(ahead(old values, old next)) {
+        succeeds and identical(result, value)
+      }
+    }
 
   else "Fields can be numbers, Bool, Text, List<u8> and records that are `data` or have a line."
 }
@@ -49,6 +66,11 @@ pub fn encode<R: Wire>(record: R) -> List<u8> {
 
 // Makes a record of the values that were decoded with its layout. Their lists are moved into it.
 pub fn assemble<R: Wire>(edit values: [Value]) -> R fails Refusal {
+  claim if succeeds { result.is_read_from(items_of(old values)) }
+  claim every record: R {
+    if record.wire_items() == items_of(old values) { succeeds and identical(result, record) }
+  }
+
   var next: Size = 0
   R.build(edit values, edit next) catch invalid {
     match invalid {
@@ -58,7 +80,16 @@ pub fn assemble<R: Wire>(edit values: [Value]) -> R fails Refusal {
   }
 }
 
+// The items that haven't been taken yet.
+spec fn ahead(values: [Value], next: Int) -> [Item] { past(next, items_of(values)) }
+
+spec fn past(count: Int, items: [Item]) -> [Item] {
+  if 0 <= count <= items.size { items[count..] } else { [] }
+}
+
 fn take_value(edit values: [Value], edit next: Size) -> Value {
+  claim ahead(old values, old next) == [item_of(result)] + ahead(values, next)
+
   edit value = values.get(next) else panic("each field has a value")
   next += 1
   replace(edit value, :number(0))
@@ -77,6 +108,22 @@ every record of Wire is Wire {
       limit = declared_limit(part.name, Self.facts.limits, Self.facts.rules)
       F.describe(path, limit, edit fields)
     }
+  }
+
+  spec fn wire_items(self) -> [Item] {
+    var items: [Item] = []
+    for part in Self { items = items + self[part].wire_items() }
+    items
+  }
+
+  spec fn is_read_from(self, items: [Item]) -> Bool {
+    var rest = items, agrees = true
+    for part in Self {
+      agrees = agrees and self[part].is_read_from(rest)
+      rest = past(self[part].wire_items().size, rest)
+    }
+
+    agrees
   }
 
   fn put(self, edit out: List<u8>) {
@@ -101,6 +148,22 @@ every wrapper of Wire is Wire {
         edit fields,
       )
     }
+  }
+
+  spec fn wire_items(self) -> [Item] {
+    var items: [Item] = []
+    for part in Self { items = items + self[part].wire_items() }
+    items
+  }
+
+  spec fn is_read_from(self, items: [Item]) -> Bool {
+    var rest = items, agrees = true
+    for part in Self {
+      agrees = agrees and self[part].is_read_from(rest)
+      rest = past(self[part].wire_items().size, rest)
+    }
+
+    agrees
   }
 
   fn put(self, edit out: List<u8>) {
@@ -182,6 +245,10 @@ Text is Wire {
     fields.push(bytes_field(name, limit))
   }
 
+  spec fn wire_items(self) -> [Item] { [Item.bytes(@bytes)] }
+
+  spec fn is_read_from(self, items: [Item]) -> Bool { items.first() == Item.bytes(@bytes) }
+
   fn put(self, edit out: List<u8>) { put_bytes(self, edit out) }
 
   fn build(edit values: [Value], edit next: Size) -> Text fails Invalid {
@@ -192,7 +259,12 @@ Text is Wire {
 // A line can't be for List<u8> alone, so it's for lists of this trait, which only u8 meets.
 trait Byte: Owned {
   as_bytes(items: [Self]) -> [u8]
+
   from_bytes(take bytes: List<u8>) -> List<Self>
+    claim Self.as_bytes(result) == old bytes
+    claim every list: List<Self> {
+      if Self.as_bytes(list) == old bytes { identical(result, list) }
+    }
 
   else "The only list that a record can have is a List<u8>."
 }
@@ -207,6 +279,12 @@ List<T: Byte> is Wire {
     fields.push(bytes_field(name, limit))
   }
 
+  spec fn wire_items(self) -> [Item] { [Item.bytes(T.as_bytes(self))] }
+
+  spec fn is_read_from(self, items: [Item]) -> Bool {
+    items.first() == Item.bytes(T.as_bytes(self))
+  }
+
   fn put(self, edit out: List<u8>) { put_bytes(T.as_bytes(self), edit out) }
 
   fn build(edit values: [Value], edit next: Size) -> List<T> fails Invalid {
@@ -218,12 +296,25 @@ List<T: Byte> is Wire {
 trait Scalar: Owned {
   const width: Width
   to_bits(self) -> u64
+
   of_bits(bits: u64) -> Self?
+    claim if result is some(value) { value.has_bits(bits) }
+    claim every value: Self {
+      if value.to_bits() == bits { identical(result, some(value)) }
+    }
+
+  spec has_bits(self, bits: Int) -> Bool { @to_bits() == bits }
 }
 
 every Scalar is Wire {
   fn describe(name: Str, _limit: Int?, edit fields: List<Field>) fails Refused {
     fields.push(Field { name, shape: :number(Self.width) })
+  }
+
+  spec fn wire_items(self) -> [Item] { [Item.number(@to_bits())] }
+
+  spec fn is_read_from(self, items: [Item]) -> Bool {
+    items.first() is some(:number(bits)) and @has_bits(bits)
   }
 
   fn put(self, edit out: List<u8>) { out.extend(@to_bits().be_bytes()[8 - Self.width..]) }
@@ -261,19 +352,19 @@ u64 is Scalar {
 i8 is Scalar {
   width = 1
   fn to_bits(self) -> u64 { u8.wrap(self) }
-  fn of_bits(bits: u64) -> i8? { i8.wrap(bits) }
+  fn of_bits(bits: u64) -> i8? { i8.wrap(try u8.of(bits)) }
 }
 
 i16 is Scalar {
   width = 2
   fn to_bits(self) -> u64 { u16.wrap(self) }
-  fn of_bits(bits: u64) -> i16? { i16.wrap(bits) }
+  fn of_bits(bits: u64) -> i16? { i16.wrap(try u16.of(bits)) }
 }
 
 i32 is Scalar {
   width = 4
   fn to_bits(self) -> u64 { u32.wrap(self) }
-  fn of_bits(bits: u64) -> i32? { i32.wrap(bits) }
+  fn of_bits(bits: u64) -> i32? { i32.wrap(try u32.of(bits)) }
 }
 
 Int is Scalar {
@@ -286,12 +377,18 @@ F32 is Scalar {
   width = 4
   fn to_bits(self) -> u64 { @bits() }
   fn of_bits(bits: u64) -> F32? { F32.from_bits(try u32.of(bits)) }
+  spec fn has_bits(self, bits: Int) -> Bool {
+    u32.of(bits) is some(n) and identical(self, F32.from_bits(n))
+  }
 }
 
 F64 is Scalar {
   width = 8
   fn to_bits(self) -> u64 { @bits() }
   fn of_bits(bits: u64) -> F64? { F64.from_bits(bits) }
+  spec fn has_bits(self, bits: Int) -> Bool {
+    u64.of(bits) is some(n) and identical(self, F64.from_bits(n))
+  }
 }
 
 Bool is Scalar {

@@ -36,13 +36,6 @@ proof fn adds_same(a: Decoder, b: Decoder, c: Decoder, bytes: [u8]) {
   claim identical(b, c)
 }
 
-spec fn item_of(value: Value) -> Item {
-  match value {
-    :number(number) => :number(number)
-    :bytes(bytes) => :bytes(bytes)
-  }
-}
-
 // The outcome once the current item has ended as this number or this body.
 spec fn Decoder.outcome_after(
   self,
