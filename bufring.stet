@@ -18,7 +18,11 @@ pub type Refusal = refusal.Refusal
 pub trait Wire = wire.Wire
 
 // Returns a record's bytes in the stream, with its length prefix, for a producer to write.
-pub fn encode<R: Wire>(record: R) -> List<u8> { wire.encode(record) }
+pub fn encode<R: Wire>(record: R) -> List<u8> {
+  claim result == wire.bytes_of(record)
+
+  wire.encode(record)
+}
 
 // The most that the length prefix of an R may say.
 pub fn record_limit<R: Wire>() -> u32 { wire.layout_of<R>.limit }

@@ -73,7 +73,7 @@ pub spec fn written(layout: Layout, items: [Item]) -> [u8] {
   big_endian_bytes(fields.size, 4) + fields
 }
 
-spec fn written_fields(fields: [Field], items: [Item]) -> [u8] {
+pub spec fn written_fields(fields: [Field], items: [Item]) -> [u8] {
   if fields.size == 0 or items.size == 0 { return [] }
   written_field(fields[0].shape, items[0]) + written_fields(fields[1..], items[1..])
 }

@@ -1,10 +1,13 @@
 // Laws about several calls. This file is only here for its proofs, and users can't import it.
 
+part proofs/proved
+
 import ./decoder { Decoder }
-import ./format { parse }
-import ./layout { Layout }
+import ./format { is_within_limits, parse, what_is_written_is_read, written, written_fields }
+import ./layout { Layout, longest_record }
 import ./reader { Reader, drain }
 import ./ring { Positive, Ring }
+import ./wire { Wire, bytes_of, encode, fields_of, layout_of }
 
 // The producer offers this many bytes, or the reader consumes what it can.
 pub type Turn = fill(Size) | read
@@ -52,4 +55,12 @@ pub fn next_sample(edit reader: Reader<Sample>, edit ring: Ring) -> Sample? {
   require ring.lent is none
 
   reader.next(edit ring)
+}
+
+// Every record is within the limits that were read off its type, and `encode` writes it as the
+// format says. So it parses to its own fields, and leaves what follows it.
+pub proof fn samples_round_trip(record: Sample, rest: [u8]) {
+  claim parse(layout_of<Sample>, encode(record) + rest) == :decoded(fields_of(record), rest)
+
+  parses_back(record, rest)
 }

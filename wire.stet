@@ -18,8 +18,12 @@ pub trait Wire: Owned reads, builds {
   // they differ in which NaN they hold, since Stet has just one.
   internal spec is_read_from(self, items: [Item]) -> Bool
 
-  // Appends those fields.
+  // Those fields, as bytes.
+  internal spec wire_bytes(self) -> [u8]
+
+  // Appends them.
   internal put(self, edit out: List<u8>)
+    claim out == old out + @wire_bytes()
 
   // Makes a value of those fields, starting at `next`, and moves `next` past them.
   internal build(edit values: [Value], edit next: Size) -> Self fails Invalid
@@ -54,6 +58,8 @@ fn too_large() -> Refused {
 
 // Returns a record's bytes in the stream, with its length prefix.
 pub fn encode<R: Wire>(record: R) -> List<u8> {
+  claim result == bytes_of(record)
+
   var out = List<u8>()
   out.put_be32(0)
   record.put(edit out)
@@ -78,6 +84,13 @@ pub fn assemble<R: Wire>(edit values: [Value]) -> R fails Refusal {
       :broken_rule(rule) => fail :broken_rule(rule)
     }
   }
+}
+
+pub spec fn fields_of<R: Wire>(record: R) -> [Item] { record.wire_items() }
+
+// A record's length, and then its fields.
+pub spec fn bytes_of<R: Wire>(record: R) -> [u8] {
+  big_endian_bytes(record.wire_bytes().size, 4) + record.wire_bytes()
 }
 
 // The items that haven't been taken yet.
@@ -126,6 +139,12 @@ every record of Wire is Wire {
     agrees
   }
 
+  spec fn wire_bytes(self) -> [u8] {
+    var bytes: [u8] = []
+    for part in Self { bytes = bytes + self[part].wire_bytes() }
+    bytes
+  }
+
   fn put(self, edit out: List<u8>) {
     for part in Self { self[part].put(edit out) }
   }
@@ -164,6 +183,12 @@ every wrapper of Wire is Wire {
     }
 
     agrees
+  }
+
+  spec fn wire_bytes(self) -> [u8] {
+    var bytes: [u8] = []
+    for part in Self { bytes = bytes + self[part].wire_bytes() }
+    bytes
   }
 
   fn put(self, edit out: List<u8>) {
@@ -249,6 +274,8 @@ Text is Wire {
 
   spec fn is_read_from(self, items: [Item]) -> Bool { items.first() == Item.bytes(@bytes) }
 
+  spec fn wire_bytes(self) -> [u8] { big_endian_bytes(@size, 4) + @bytes }
+
   fn put(self, edit out: List<u8>) { put_bytes(self, edit out) }
 
   fn build(edit values: [Value], edit next: Size) -> Text fails Invalid {
@@ -285,6 +312,10 @@ List<T: Byte> is Wire {
     items.first() == Item.bytes(T.as_bytes(self))
   }
 
+  spec fn wire_bytes(self) -> [u8] {
+    big_endian_bytes(T.as_bytes(self).size, 4) + T.as_bytes(self)
+  }
+
   fn put(self, edit out: List<u8>) { put_bytes(T.as_bytes(self), edit out) }
 
   fn build(edit values: [Value], edit next: Size) -> List<T> fails Invalid {
@@ -316,6 +347,8 @@ every Scalar is Wire {
   spec fn is_read_from(self, items: [Item]) -> Bool {
     items.first() is some(:number(bits)) and @has_bits(bits)
   }
+
+  spec fn wire_bytes(self) -> [u8] { big_endian_bytes(@to_bits(), Self.width) }
 
   fn put(self, edit out: List<u8>) { out.extend(@to_bits().be_bytes()[8 - Self.width..]) }
 

@@ -1,0 +1,21 @@
+// The lemmas that the laws about several calls use.
+
+part of proved
+
+proof fn fits_its_layout<R: Wire>(record: R) {
+  spec layout = layout_of<R>
+  claim layout.limit == longest_record(layout.fields)
+  claim is_within_limits(layout.fields, record.wire_items())
+  claim bytes_of(record) == written(layout, record.wire_items())
+
+  prove record.wire_bytes() == written_fields(layout.fields, record.wire_items()) by {
+    unfold written_fields(layout.fields, record.wire_items()) 14
+  }
+}
+
+proof fn parses_back<R: Wire>(record: R, rest: [u8]) {
+  claim parse(layout_of<R>, bytes_of(record) + rest) == :decoded(record.wire_items(), rest)
+
+  fits_its_layout(record)
+  what_is_written_is_read(layout_of<R>, record.wire_items(), rest)
+}
