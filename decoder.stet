@@ -3,7 +3,10 @@
 
 part proofs/decoder
 
-import ./format { Item, Outcome, Stream, items_of, parse, parse_after, parse_fields }
+import ./format {
+  Item, Outcome, Stream, fields_are_final, followed_by, items_of, parse, parse_after, parse_fields,
+  parse_is_final,
+}
 import ./layout { Layout, Value, prefix_size }
 import ./refusal { Refusal }
 

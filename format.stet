@@ -67,6 +67,16 @@ pub spec fn parse_after(layout: Layout, count: Int, stream: [u8]) -> Outcome {
   if 0 <= count <= stream.size { parse(layout, stream[count..]) } else { :unfinished }
 }
 
+// The same outcome, in a stream that goes on with these bytes.
+pub spec fn followed_by(outcome: Outcome, later: [u8]) -> Outcome {
+  match outcome {
+    :unfinished => :unfinished
+    :decoded(items, rest) => :decoded(items, rest + later)
+    :too_long(rest, left) => :too_long(rest + later, left)
+    :malformed(rest, left) => :malformed(rest + later, left)
+  }
+}
+
 // A record as a producer writes it.
 pub spec fn written(layout: Layout, items: [Item]) -> [u8] {
   fields = written_fields(layout.fields, items)

@@ -3,9 +3,11 @@
 part proofs/proved
 
 import ./decoder { Decoder }
-import ./format { is_within_limits, parse, what_is_written_is_read, written, written_fields }
+import ./format {
+  Stream, is_within_limits, parse, what_is_written_is_read, written, written_fields,
+}
 import ./layout { Layout, longest_record }
-import ./reader { Reader, drain }
+import ./reader { Reader, drain, fresh_reader_parses, later_bytes_change_nothing }
 import ./ring { Positive, Ring }
 import ./wire { Wire, bytes_of, encode, fields_of, layout_of }
 
@@ -63,4 +65,87 @@ pub proof fn samples_round_trip(record: Sample, rest: [u8]) {
   claim parse(layout_of<Sample>, encode(record) + rest) == :decoded(fields_of(record), rest)
 
   parses_back(record, rest)
+}
+
+// Whatever the ring's size, and however the two sides take turns, the records that are read are
+// exactly those that were written, in order. None is refused.
+pub fn records_arrive_in_order(
+  records: [Sample],
+  buffer_count: Positive,
+  buffer_size: Positive,
+  turns: [Turn],
+) -> List<Sample> {
+  claim terminates
+  claim succeeds and identical(result, records)
+
+  stream = records.flat_map(record => encode(record))
+  var ring = Ring.new(buffer_count, buffer_size), reader = Reader<Sample>.new()
+  var sent: Size = 0, received = List<Sample>()
+  prove stream == stream_of(records)
+  proof fresh_reader_parses(reader, stream)
+  for turn in turns {
+    invariant ring.lent is none and sent <= stream.size
+    invariant is_in_step(records, received, reader, ring.unread() + stream[sent..])
+
+    match turn {
+      :fill(offered) => sent += ring.fill(stream[sent..].first_items(offered))
+      :read => _ = receive(records, stream[sent..], edit received, edit reader, edit ring)
+    }
+  }
+
+  // Once the turns run out, the two sides alternate until there's nothing left to do.
+  loop {
+    invariant ring.lent is none and sent <= stream.size
+    invariant is_in_step(records, received, reader, ring.unread() + stream[sent..])
+    decreases (records.size - received.size, ring.unread().size + stream.size - sent)
+
+    sent += ring.write(stream[sent..])
+    has_read = receive(records, stream[sent..], edit received, edit reader, edit ring)
+    if not has_read and sent == stream.size { return received }
+  }
+}
+
+// Keeps the next record, and returns whether there was one.
+fn receive(
+  records: [Sample],
+  unsent: [u8],
+  edit received: List<Sample>,
+  edit reader: Reader<Sample>,
+  edit ring: Ring,
+) -> Bool {
+  require ring.lent is none
+  proved require is_in_step(records, received, reader, ring.unread() + unsent)
+  claim terminates
+  claim succeeds and ring.lent is none
+  claim is_in_step(records, received, reader, ring.unread() + unsent)
+  claim succeeds and received.size == old received.size + if result { 1 } else { 0 }
+  claim succeeds and (result or ring.unread() == [])
+  claim succeeds and (result or unsent.size > 0 or received.size == records.size)
+
+  spec (count, waiting) = (received.size, ring.unread())
+  proof later_bytes_change_nothing(reader, waiting, unsent)
+  proof if count < records.size { first_is_read(records[count..]) }
+  record = reader.next(edit ring) else {
+    prove reader.outcome(Stream { bytes: unsent }.bytes) == (old reader).outcome(waiting + unsent)
+    return false
+  }
+
+  proof fresh_reader_parses(reader, ring.unread() + unsent)
+  received.push(record)
+  true
+}
+
+spec fn stream_of(records: [Sample]) -> [u8] { records.flat_map(record => bytes_of(record)) }
+
+// Whether the first records have been received, and the reader will take the bytes that are
+// `coming` for the others.
+spec fn is_in_step(
+  records: [Sample],
+  received: [Sample],
+  reader: Reader<Sample>,
+  coming: [u8],
+) -> Bool {
+  received.size <= records.size
+    and identical(received, records[..received.size])
+    and reader.outcome(coming) == parse(layout_of<Sample>, stream_of(records[received.size..]))
 }

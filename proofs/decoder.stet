@@ -110,3 +110,30 @@ proof fn follows_on(a: Decoder, b: Decoder, c: Decoder, layout: Layout, first: [
   require b.follows(a, layout, first), c.follows(b, layout, second)
   claim c.follows(a, layout, first + second)
 }
+
+// Once a record's fate is settled, no later byte changes it.
+pub proof fn outcome_is_final(decoder: Decoder, layout: Layout, stream: [u8], later: [u8]) {
+  spec outcome = decoder.outcome(layout, stream)
+  claim outcome is :unfinished
+    or decoder.outcome(layout, stream + later) == followed_by(outcome, later)
+
+  if stream.size >= decoder.needed {
+    (piece, rest) = (stream[..decoder.needed], stream[decoder.needed..])
+    (done, left, number) = (decoder.items(), decoder.left, shifted(decoder.number, piece))
+    prove (stream + later)[..decoder.needed] == piece
+    prove (stream + later)[decoder.needed..] == rest + later
+    parse_is_final(layout, rest, later)
+    fields_are_final(layout, done, number, rest, later)
+    fields_are_final(layout, done + [Item.number(number)], left, rest, later)
+    fields_are_final(layout, done + [Item.bytes(decoder.body + piece)], left, rest, later)
+    if 0 <= number <= rest.size {
+      fields_are_final(
+        layout,
+        done + [Item.bytes(rest[..number])],
+        left - number,
+        rest[number..],
+        later,
+      )
+    }
+  }
+}

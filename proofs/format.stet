@@ -86,3 +86,37 @@ proof fn fields_end_at(layout: Layout, done: [Item], left: Int, stream: [u8]) {
     }
   }
 }
+
+pub proof fn parse_is_final(layout: Layout, stream: [u8], later: [u8]) {
+  spec outcome = parse(layout, stream)
+  claim outcome is :unfinished or parse(layout, stream + later) == followed_by(outcome, later)
+
+  if stream.size >= 4 {
+    fields_are_final(layout, [], big_endian(stream[..4]), stream[4..], later)
+  }
+}
+
+pub proof fn fields_are_final(layout: Layout, done: [Item], left: Int, stream: [u8], later: [u8]) {
+  decreases layout.fields.size - done.size
+
+  spec outcome = parse_fields(layout, done, left, stream)
+  claim outcome is :unfinished
+    or parse_fields(layout, done, left, stream + later) == followed_by(outcome, later)
+
+  if done.size < layout.fields.size {
+    shape = layout.fields[done.size].shape
+    if shape is :number(width) and width <= stream.size {
+      item = Item.number(big_endian(stream[..width]))
+      fields_are_final(layout, done + [item], left - width, stream[width..], later)
+    }
+
+    if shape is :bytes(_) and stream.size >= 4 {
+      length = big_endian(stream[..4])
+      body = stream[4..]
+      if length <= body.size {
+        item = Item.bytes(body[..length])
+        fields_are_final(layout, done + [item], left - 4 - length, body[length..], later)
+      }
+    }
+  }
+}

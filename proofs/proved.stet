@@ -19,3 +19,14 @@ proof fn parses_back<R: Wire>(record: R, rest: [u8]) {
   fits_its_layout(record)
   what_is_written_is_read(layout_of<R>, record.wire_items(), rest)
 }
+
+proof fn first_is_read(records: [Sample]) {
+  require records.size > 0
+  claim parse(layout_of<Sample>, stream_of(records))
+    == :decoded(fields_of(records[0]), stream_of(records[1..]))
+
+  prove identical(records, [records[0]] + records[1..])
+  prove stream_of(records) == bytes_of(records[0]) + stream_of(records[1..])
+
+  parses_back(records[0], stream_of(records[1..]))
+}

@@ -15,3 +15,16 @@ proof fn moves_on(
   require 0 <= count <= left.size, c.follows(b, layout, left[..count])
   claim has_moved(waiting, left[count..], a, c, layout)
 }
+
+pub proof fn fresh_reader_parses<R: Wire>(reader: Reader<R>, stream: [u8]) {
+  claim if reader.is_fresh() { reader.outcome(stream) == parse(layout_of<R>, stream) }
+
+  if reader.is_fresh() { fresh_decoder_parses(reader.decoder, layout_of<R>, stream) }
+}
+
+pub proof fn later_bytes_change_nothing<R: Wire>(reader: Reader<R>, stream: [u8], later: [u8]) {
+  spec outcome = reader.outcome(stream)
+  claim outcome is :unfinished or reader.outcome(stream + later) == followed_by(outcome, later)
+
+  outcome_is_final(reader.decoder, layout_of<R>, stream, later)
+}
