@@ -2,6 +2,7 @@
 
 part proofs/proved
 
+import ./bufring { encode }
 import ./decoder { Decoder }
 import ./format {
   Stream, is_within_limits, parse, what_is_written_is_read, written, written_fields,
@@ -9,7 +10,7 @@ import ./format {
 import ./layout { Layout, longest_record }
 import ./reader { Reader, drain, fresh_reader_parses, later_bytes_change_nothing }
 import ./ring { Positive, Ring }
-import ./wire { Wire, bytes_of, encode, fields_of, layout_of }
+import ./wire { Wire, bytes_of, fields_of, layout_of }
 
 // The producer offers this many bytes, or the reader consumes what it can.
 pub type Turn = fill(Size) | read
@@ -124,7 +125,11 @@ fn receive(
 
   spec (count, waiting) = (received.size, ring.unread())
   proof later_bytes_change_nothing(reader, waiting, unsent)
-  proof if count < records.size { first_is_read(records[count..]) }
+  proof if count < records.size {
+    first_is_read(records[count..])
+    parses_back(records[count], [])
+  }
+
   record = reader.next(edit ring) else {
     prove reader.outcome(Stream { bytes: unsent }.bytes) == (old reader).outcome(waiting + unsent)
     return false

@@ -23,19 +23,9 @@ pub trait Wire: Owned reads, builds {
 
   // Appends them.
   internal put(self, edit out: List<u8>)
-    claim out == old out + @wire_bytes()
 
   // Makes a value of those fields, starting at `next`, and moves `next` past them.
   internal build(edit values: [Value], edit next: Size) -> Self fails Invalid
-    claim if succeeds {
-      result.is_read_from(ahead(old values, old next))
-        and ahead(values, next) == past(result.wire_items().size, ahead(old values, old next))
-    }
-    claim every value: Self {
-      if value.wire_items().is_prefix_of(ahead(old values, old next)) {
-        succeeds and identical(result, value)
-      }
-    }
 
   else "Fields can be numbers, Bool, Text, List<u8> and records that are `data` or have a line."
 }
@@ -62,7 +52,7 @@ pub fn encode<R: Wire>(record: R) -> List<u8> {
 
   var out = List<u8>()
   out.put_be32(0)
-  record.put(edit out)
+  put_one(record, edit out)
 
   length = out.size - layout.prefix_size
   if not (0 <= length <= layout_of<R>.limit) { panic("a record is within its own type's limits") }
@@ -74,11 +64,11 @@ pub fn encode<R: Wire>(record: R) -> List<u8> {
 pub fn assemble<R: Wire>(edit values: [Value]) -> R fails Refusal {
   claim if succeeds { result.is_read_from(items_of(old values)) }
   claim every record: R {
-    if record.wire_items() == items_of(old values) { succeeds and identical(result, record) }
+    if record.is_read_from(items_of(old values)) { succeeds and identical(result, record) }
   }
 
   var next: Size = 0
-  R.build(edit values, edit next) catch invalid {
+  build_one<R>(edit values, edit next) catch invalid {
     match invalid {
       :bad_field => fail :invalid_field(layout_of<R>.field_name(next - 1))
       :broken_rule(rule) => fail :broken_rule(rule)
@@ -98,6 +88,27 @@ spec fn ahead(values: [Value], next: Int) -> [Item] { past(next, items_of(values
 
 spec fn past(count: Int, items: [Item]) -> [Item] {
   if 0 <= count <= items.size { items[count..] } else { [] }
+}
+
+// These two hold the claims on Wire's members. If those stood in the trait, every program that
+// imports the package would have to prove them for its own types, which a wide record makes slow.
+fn put_one<F: Wire>(value: F, edit out: List<u8>) {
+  claim out == old out + value.wire_bytes()
+
+  value.put(edit out)
+}
+
+fn build_one<F: Wire>(edit values: [Value], edit next: Size) -> F fails Invalid {
+  claim if succeeds {
+    result.is_read_from(ahead(old values, old next))
+      and ahead(values, next) == past(result.wire_items().size, ahead(old values, old next))
+  }
+
+  claim every value: F {
+    if value.is_read_from(ahead(old values, old next)) { succeeds and identical(result, value) }
+  }
+
+  F.build(edit values, edit next)
 }
 
 fn take_value(edit values: [Value], edit next: Size) -> Value {
@@ -146,11 +157,11 @@ every record of Wire is Wire {
   }
 
   fn put(self, edit out: List<u8>) {
-    for part in Self { self[part].put(edit out) }
+    for part in Self { put_one(self[part], edit out) }
   }
 
   fn build(edit values: [Value], edit next: Size) -> Self fails Invalid {
-    (Self { for _<F> => F.build(edit values, edit next) }) catch Unmet(unmet) {
+    (Self { for _<F> => build_one<F>(edit values, edit next) }) catch Unmet(unmet) {
       fail broken_rule(Self.facts.name, Self.facts.rules, unmet)
     }
   }
@@ -192,11 +203,11 @@ every wrapper of Wire is Wire {
   }
 
   fn put(self, edit out: List<u8>) {
-    for part in Self { self[part].put(edit out) }
+    for part in Self { put_one(self[part], edit out) }
   }
 
   fn build(edit values: [Value], edit next: Size) -> Self fails Invalid {
-    (Self { for _<F> => F.build(edit values, edit next) }) catch Unmet(unmet) {
+    (Self { for _<F> => build_one<F>(edit values, edit next) }) catch Unmet(unmet) {
       fail broken_rule(Self.facts.name, Self.facts.rules, unmet)
     }
   }
@@ -331,7 +342,7 @@ trait Scalar: Owned {
   of_bits(bits: u64) -> Self?
     claim if result is some(value) { value.has_bits(bits) }
     claim every value: Self {
-      if value.to_bits() == bits { identical(result, some(value)) }
+      if value.has_bits(bits) { identical(result, some(value)) }
     }
 
   spec has_bits(self, bits: Int) -> Bool { @to_bits() == bits }
