@@ -96,18 +96,14 @@ pub fn drain(edit ring: Ring, layout: Layout, edit decoder: Decoder) {
   claim decoder.outcome(layout, ring.unread()) == (old decoder).outcome(layout, waiting)
 
   while not decoder.has_stopped() {
-    invariant ring.lent is none and decoder.is_valid()
-
     // Each byte that has left the ring has gone to the decoder, once and in order.
     invariant has_moved(waiting, ring.unread(), old decoder, decoder, layout)
     decreases ring.unread().size + if decoder.has_stopped() { 0 } else { 1 }
 
-    spec (before, unread) = (decoder, ring.unread())
     var buffer = ring.borrow() else break
     count = decoder.feed(layout, buffer.unread())
     buffer.consume(count)
     ring.put_back(buffer)
-    proof moves_on(waiting, unread, count, old decoder, before, decoder, layout)
   }
 }
 

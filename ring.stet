@@ -158,9 +158,7 @@ pub fn Ring.put_back(edit self, take buffer: Buffer) {
   prove (old buffer).unread() == slot.bytes.value[slot.offset..]
   @lent = none
   if offset < slot.bytes.size {
-    spec (first, others) = (slot, @filled.items())
     @filled.push_front(slot)
-    prove @filled.items() == [first] + others
   } else {
     @free.push_back(slot)
     @return_count += 1

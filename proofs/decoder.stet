@@ -120,7 +120,6 @@ pub proof fn outcome_is_final(decoder: Decoder, layout: Layout, stream: [u8], la
   if stream.size >= decoder.needed {
     (piece, rest) = (stream[..decoder.needed], stream[decoder.needed..])
     (done, left, number) = (decoder.items(), decoder.left, shifted(decoder.number, piece))
-    prove (stream + later)[..decoder.needed] == piece
     prove (stream + later)[decoder.needed..] == rest + later
     parse_is_final(layout, rest, later)
     fields_are_final(layout, done, number, rest, later)

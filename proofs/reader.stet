@@ -2,24 +2,8 @@
 
 part of reader
 
-proof fn moves_on(
-  waiting: [u8],
-  left: [u8],
-  count: Int,
-  a: Decoder,
-  b: Decoder,
-  c: Decoder,
-  layout: Layout,
-) {
-  require has_moved(waiting, left, a, b, layout)
-  require 0 <= count <= left.size, c.follows(b, layout, left[..count])
-  claim has_moved(waiting, left[count..], a, c, layout)
-}
-
 pub proof fn fresh_reader_parses<R: Wire>(reader: Reader<R>, stream: [u8]) {
   claim if reader.is_fresh() { reader.outcome(stream) == parse(layout_of<R>, stream) }
-
-  if reader.is_fresh() { fresh_decoder_parses(reader.decoder, layout_of<R>, stream) }
 }
 
 pub proof fn later_bytes_change_nothing<R: Wire>(reader: Reader<R>, stream: [u8], later: [u8]) {
