@@ -47,8 +47,8 @@ pub fn Reader.next(edit self, edit ring: Ring) -> R? fails Refusal {
 
   // The record is made of the fields that were decoded, and if any R has those, it isn't refused.
   claim if (old self).outcome((old ring).unread()) is :decoded(items, _) {
-    (fails or (result is some(record) and record.is_read_from(items))) and every sent: R {
-      if sent.is_read_from(items) { succeeds and identical(result, some(sent)) }
+    (fails or (result is some(record) and record.is_read_from(items, 0))) and every sent: R {
+      if sent.is_read_from(items, 0) { succeeds and identical(result, some(sent)) }
     }
   }
 

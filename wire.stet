@@ -14,9 +14,9 @@ pub trait Wire: Owned reads, builds {
   // What a value has in those fields, as plain numbers and bytes.
   internal spec wire_items(self) -> [Item]
 
-  // Whether the items start with this value's. That's so of its own, and it only allows others if
-  // they differ in which NaN they hold, since Stet has just one.
-  internal spec is_read_from(self, items: [Item]) -> Bool
+  // Whether the items from `at` on start with this value's. That's so of its own, and it only
+  // allows others if they differ in which NaN they hold, since Stet has just one.
+  internal spec is_read_from(self, items: [Item], at: Int) -> Bool
 
   // Those fields, as bytes.
   internal spec wire_bytes(self) -> [u8]
@@ -62,12 +62,13 @@ pub fn encode<R: Wire>(record: R) -> List<u8> {
 
 // Makes a record of the values that were decoded with its layout. Their lists are moved into it.
 pub fn assemble<R: Wire>(edit values: [Value]) -> R fails Refusal {
-  claim if succeeds { result.is_read_from(items_of(old values)) }
+  claim if succeeds { result.is_read_from(items_of(old values), 0) }
   claim every record: R {
-    if record.is_read_from(items_of(old values)) { succeeds and identical(result, record) }
+    if record.is_read_from(items_of(old values), 0) { succeeds and identical(result, record) }
   }
 
   var next: Size = 0
+  prove agrees_from(0, values, Items { items: items_of(values) }.items)
   build_one<R>(edit values, edit next) catch invalid {
     match invalid {
       :bad_field => fail :invalid_field(layout_of<R>.field_name(next - 1))
@@ -83,11 +84,14 @@ pub spec fn bytes_of<R: Wire>(record: R) -> [u8] {
   big_endian_bytes(record.wire_bytes().size, 4) + record.wire_bytes()
 }
 
-// The items that haven't been taken yet.
-spec fn ahead(values: [Value], next: Int) -> [Item] { past(next, items_of(values)) }
+// Unlike a List, this can be of any size.
+spec data Items { items: List<Item> }
 
-spec fn past(count: Int, items: [Item]) -> [Item] {
-  if 0 <= count <= items.size { items[count..] } else { [] }
+// Whether the values that haven't been taken yet are still those items.
+spec fn agrees_from(next: Int, values: [Value], items: [Item]) -> Bool {
+  opaque
+  values.size == items.size
+    and every i in max(next, 0)..items.size { items[i] == item_of(values[i]) }
 }
 
 // These two hold the claims on Wire's members. If those stood in the trait, every program that
@@ -99,20 +103,29 @@ fn put_one<F: Wire>(value: F, edit out: List<u8>) {
 }
 
 fn build_one<F: Wire>(edit values: [Value], edit next: Size) -> F fails Invalid {
-  claim if succeeds {
-    result.is_read_from(ahead(old values, old next))
-      and ahead(values, next) == past(result.wire_items().size, ahead(old values, old next))
+  claim if succeeds { next == old next + result.wire_items().size }
+  claim every all: Items {
+    if succeeds and agrees_from(old next, old values, all.items) {
+      result.is_read_from(all.items, old next) and agrees_from(next, values, all.items)
+    }
   }
 
-  claim every value: F {
-    if value.is_read_from(ahead(old values, old next)) { succeeds and identical(result, value) }
+  claim every all: Items, value: F {
+    if agrees_from(old next, old values, all.items) and value.is_read_from(all.items, old next) {
+      succeeds and identical(result, value)
+    }
   }
 
   F.build(edit values, edit next)
 }
 
 fn take_value(edit values: [Value], edit next: Size) -> Value {
-  claim ahead(old values, old next) == [item_of(result)] + ahead(values, next)
+  claim next == old next + 1
+  claim every all: Items {
+    if agrees_from(old next, old values, all.items) {
+      all.items.get(old next) == item_of(result) and agrees_from(next, values, all.items)
+    }
+  }
 
   edit value = values.get(next) else panic("each field has a value")
   next += 1
@@ -140,11 +153,11 @@ every record of Wire is Wire {
     items
   }
 
-  spec fn is_read_from(self, items: [Item]) -> Bool {
-    var rest = items, agrees = true
+  spec fn is_read_from(self, items: [Item], at: Int) -> Bool {
+    var next = at, agrees = true
     for part in Self {
-      agrees = agrees and self[part].is_read_from(rest)
-      rest = past(self[part].wire_items().size, rest)
+      agrees = agrees and self[part].is_read_from(items, next)
+      next += self[part].wire_items().size
     }
 
     agrees
@@ -186,11 +199,11 @@ every wrapper of Wire is Wire {
     items
   }
 
-  spec fn is_read_from(self, items: [Item]) -> Bool {
-    var rest = items, agrees = true
+  spec fn is_read_from(self, items: [Item], at: Int) -> Bool {
+    var next = at, agrees = true
     for part in Self {
-      agrees = agrees and self[part].is_read_from(rest)
-      rest = past(self[part].wire_items().size, rest)
+      agrees = agrees and self[part].is_read_from(items, next)
+      next += self[part].wire_items().size
     }
 
     agrees
@@ -283,7 +296,7 @@ Text is Wire {
 
   spec fn wire_items(self) -> [Item] { [Item.bytes(@bytes)] }
 
-  spec fn is_read_from(self, items: [Item]) -> Bool { items.first() == Item.bytes(@bytes) }
+  spec fn is_read_from(self, items: [Item], at: Int) -> Bool { items.get(at) == Item.bytes(@bytes) }
 
   spec fn wire_bytes(self) -> [u8] { big_endian_bytes(@size, 4) + @bytes }
 
@@ -319,8 +332,8 @@ List<T: Byte> is Wire {
 
   spec fn wire_items(self) -> [Item] { [Item.bytes(T.as_bytes(self))] }
 
-  spec fn is_read_from(self, items: [Item]) -> Bool {
-    items.first() == Item.bytes(T.as_bytes(self))
+  spec fn is_read_from(self, items: [Item], at: Int) -> Bool {
+    items.get(at) == Item.bytes(T.as_bytes(self))
   }
 
   spec fn wire_bytes(self) -> [u8] {
@@ -355,8 +368,8 @@ every Scalar is Wire {
 
   spec fn wire_items(self) -> [Item] { [Item.number(@to_bits())] }
 
-  spec fn is_read_from(self, items: [Item]) -> Bool {
-    items.first() is some(:number(bits)) and @has_bits(bits)
+  spec fn is_read_from(self, items: [Item], at: Int) -> Bool {
+    items.get(at) is some(:number(bits)) and @has_bits(bits)
   }
 
   spec fn wire_bytes(self) -> [u8] { big_endian_bytes(@to_bits(), Self.width) }

@@ -15,7 +15,7 @@ proof fn fits_its_layout<R: Wire>(record: R) {
 
 proof fn parses_back<R: Wire>(record: R, rest: [u8]) {
   claim parse(layout_of<R>, bytes_of(record) + rest) == :decoded(record.wire_items(), rest)
-  claim record.is_read_from(record.wire_items())
+  claim record.is_read_from(record.wire_items(), 0)
 
   fits_its_layout(record)
   what_is_written_is_read(layout_of<R>, record.wire_items(), rest)
