@@ -8,7 +8,7 @@ import ./format {
   Stream, is_within_limits, parse, what_is_written_is_read, written, written_fields,
 }
 import ./layout { Layout, longest_record }
-import ./reader { Reader, drain, fresh_reader_parses, later_bytes_change_nothing }
+import ./reader { Reader, drain, later_bytes_change_nothing }
 import ./ring { Positive, Ring }
 import ./wire { Wire, bytes_of, fields_of, layout_of }
 
@@ -40,7 +40,8 @@ pub fn buffers_make_no_difference(
   proof_only(decoder.outcome(layout, ring.unread() + stream[sent..]) == parse(layout, stream))
 }
 
-// A generic function is only proved for the types that it's given.
+// A generic function is only proved for the types that it's given, so Sample has a field of each
+// kind.
 pub type Name = Text where it.size <= 16
 pub type Meters = distinct i32
 pub data Sender { id: u32, name: Name }
@@ -53,12 +54,6 @@ pub data Sample {
   floats: (F32, F64),
   payload: List<u8>,
 } where payload.size <= 1000
-
-pub fn next_sample(edit reader: Reader<Sample>, edit ring: Ring) -> Sample? {
-  require ring.lent is none
-
-  reader.next(edit ring)
-}
 
 // Every record is within the limits that were read off its type, and `encode` writes it as the
 // format says. So it parses to its own fields, and leaves what follows it.
@@ -83,7 +78,6 @@ pub fn records_arrive_in_order(
   var ring = Ring.new(buffer_count, buffer_size), reader = Reader<Sample>.new()
   var sent: Size = 0, received = List<Sample>()
   prove stream == stream_of(records)
-  proof fresh_reader_parses(reader, stream)
   for turn in turns {
     invariant ring.lent is none and sent <= stream.size
     invariant is_in_step(records, received, reader, ring.unread() + stream[sent..])
@@ -135,7 +129,6 @@ fn receive(
     return false
   }
 
-  proof fresh_reader_parses(reader, ring.unread() + unsent)
   received.push(record)
   true
 }

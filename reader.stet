@@ -2,8 +2,8 @@
 
 part proofs/reader
 
-import ./decoder { Decoder, fresh_decoder_parses, outcome_is_final }
-import ./format { Outcome, Stream, followed_by, parse, parse_after }
+import ./decoder { Decoder, outcome_is_final }
+import ./format { Outcome, Stream, followed_by, parse_after }
 import ./layout { Layout }
 import ./refusal { Refusal }
 import ./ring { Ring }
@@ -111,8 +111,6 @@ pub fn drain(edit ring: Ring, layout: Layout, edit decoder: Decoder) {
 internal spec fn Reader.outcome(self, stream: [u8]) -> Outcome {
   @decoder.outcome(layout_of<R>, stream)
 }
-
-internal spec fn Reader.is_fresh(self) -> Bool { @decoder.is_fresh() }
 
 // If a record has been refused, how many of its bytes haven't been consumed.
 internal spec fn Reader.refused_left(self) -> Int? {

@@ -68,7 +68,6 @@ pub fn assemble<R: Wire>(edit values: [Value]) -> R fails Refusal {
   }
 
   var next: Size = 0
-  prove agrees_from(0, values, Items { items: items_of(values) }.items)
   build_one<R>(edit values, edit next) catch invalid {
     match invalid {
       :bad_field => fail :invalid_field(layout_of<R>.field_name(next - 1))

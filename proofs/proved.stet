@@ -27,7 +27,6 @@ proof fn first_is_read(records: [Sample]) {
     == :decoded(fields_of(records[0]), stream_of(records[1..]))
 
   prove identical(records, [records[0]] + records[1..])
-  prove stream_of(records) == bytes_of(records[0]) + stream_of(records[1..])
 
   parses_back(records[0], stream_of(records[1..]))
 }

@@ -2,10 +2,6 @@
 
 part of reader
 
-pub proof fn fresh_reader_parses<R: Wire>(reader: Reader<R>, stream: [u8]) {
-  claim if reader.is_fresh() { reader.outcome(stream) == parse(layout_of<R>, stream) }
-}
-
 pub proof fn later_bytes_change_nothing<R: Wire>(reader: Reader<R>, stream: [u8], later: [u8]) {
   spec outcome = reader.outcome(stream)
   claim outcome is :unfinished or reader.outcome(stream + later) == followed_by(outcome, later)
