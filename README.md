@@ -44,7 +44,7 @@ A record is its length and then its fields, in order. A length is a u32 that doe
 | A record or a tuple | Its fields, with no length |
 | A refined or distinct type | The type beneath it |
 
-Each Text and `List<u8>` needs a byte limit, or your program won't build. Write it on the field's type, as in `Text where it.size <= 24`, or on the record that has the field, as above. A record's limit is its length when every field is at its own limit, and has to be under 4 GiB. Any other `where`, such as one on a field of a nested record, is tested once the whole record has arrived. A record with private fields also needs the line `Message is bufring.Wire { may read, build }`.
+Each Text and `List<u8>` needs a byte limit, or your program won't build. Write it on the field's type, as in `Text where it.size <= 24`, or on the record that has the field, as above. It has to compare the field's own `.size` with a constant. A record's limit is its length when every field is at its own limit, and has to be under 4 GiB. Any other `where`, such as one on `text.bytes.size` or on a field of a nested record, is tested once the whole record has arrived. A record with private fields also needs the line `Message is bufring.Wire { may read, build }`.
 
 | Refusal | When |
 |-|-|
@@ -69,19 +69,34 @@ fn main() {
   }
 }
 ```
-A program that drops a buffer, or puts one back twice, doesn't compile.
+A program that drops a buffer, or puts one back twice, doesn't compile. Putting one back in another ring panics, and `ring.has_lent(buffer)` asks first.
 
 ## What's proved
 These hold for every call that returns.
+
+**The ring**
 - A buffer returns to the producer exactly when all of its bytes have been consumed. Each fill is either still out or has come back once, and buffers come back in the order that they were filled.
-- The ring lends the bytes that were written to it, in order, with none lost or repeated.
+- The ring lends the bytes that were written to it, in order, with none lost or repeated. No buffer that's put back can give it other bytes.
+- `unread_size` is the number of bytes that are waiting.
+
+**Fields, as plain numbers and bytes, under any limits**
 - However a stream falls across buffers, and however the two sides take turns, the reader splits a record into the fields that `parse` in format.stet gives, or refuses it if that does, and stops at the same byte. So a length prefix over its limit is refused with nothing past it consumed.
-- By that `parse`, a record within its limits yields exactly the numbers and bytes that were written, and leaves what follows it. No record is accepted with a field over its limit.
+- By that `parse`, a record within its limits yields exactly the numbers and bytes that were written, and leaves what follows it. No record is accepted with a field over its limit. A record ends where its length prefix says, even if it's refused.
 - Copying a piece at a time gives the same result as decoding one byte at a time.
 
-Those are about fields as plain numbers and bytes, under any limits. `Reader.next` adds your type to that, and is proved for the record types in proved.stet, the demo and the script.
+**Records of a type.** Generic code is only proved for the types that it's given. These are proved for `Sample` in proved.stet, which has every kind of number, a Bool, a text, a list, a nested record, tuples, and a refined and a distinct type. For your own types, the same code is only tested.
+- Any list of records that's encoded and sent through any ring is read back exactly, in order, and none is refused.
+- On any stream, a record that `next` returns has the fields that were decoded. It only refuses a whole record if no value of the type has those fields.
+- After `skip`, reading goes on at the byte where the refused record ends. If none was refused, `skip` changes nothing.
 
-## What's only tested or checked
-- Reading the limits off your type, `encode`, turning fields into your type's values (or refusing them as invalid), and how much `skip` passes over are tested. The tests send generated records through generated rings, and compare damaged streams with a separate plain parser.
-- That no byte is copied twice isn't proved. A text's bytes go straight from the buffer into a list that was reserved at its full size, and that list is moved into your record. It was measured by hand: a record of 4 GiB was read in 1.8 s, with a peak of 4 GiB and under 1 MiB more. Small records take about 60 ns each.
-- It panics if you borrow or call `next` while a buffer is on loan, consume more than a buffer has, or put back a buffer whose id isn't on loan. Swapping two rings' buffers of the same id isn't noticed.
+## What's only tested
+- **That no byte is copied twice.** Tests count what the reader allocates, which has to be exactly the size of a record's texts and lists. A script reads a record of 256 MiB, and checks its peak memory. A copy that allocated nothing wouldn't show.
+- **That a limit is no looser than your `where`.** It's proved that a field gets the lowest of the limits that were read from one `where`. Reading each one, and combining those of the types around a field, are tested against the longest value that the type accepts.
+- **Which refusal is given, and what it says.** Damaged streams are compared with a separate plain parser. That a prefix over its limit gets one of the two refusals for that is proved.
+- **That misuse doesn't compile.** test/misuse.sh tries to drop, copy, reuse and alter a buffer.
+- `is_between_records`, and that no stream makes the reader panic.
+
+## What's checked at run time
+It panics if you borrow or call `next` while a buffer is on loan, consume more than a buffer has, or put back a buffer that isn't the one on loan.
+
+A ring knows its buffer by its id, its bytes and the offset that it was lent at. So if two rings have loans that are alike in all three, either one takes either buffer.
