@@ -84,7 +84,7 @@ These hold for every call that returns.
 - By that `parse`, a record within its limits yields exactly the numbers and bytes that were written, and leaves what follows it. No record is accepted with a field over its limit. A record ends where its length prefix says, even if it's refused.
 - Copying a piece at a time gives the same result as decoding one byte at a time.
 
-**Records of a type.** Generic code is only proved for the types that it's given. These are proved for `Sample` in proved.stet, which has every kind of number, a Bool, a text, a list, a nested record, tuples, and a refined and a distinct type. For your own types, the same code is only tested.
+**Records of a type.** Generic code is only proved for the types that it's given. These are proved for `Sample` in sample.stet, which has every kind of number, a Bool, a text, a list, a nested record, tuples, and a refined and a distinct type. For your own types, the same code is only tested.
 - Any list of records that's encoded and sent through any ring is read back exactly, in order, and none is refused.
 - On any stream, a record that `next` returns has the fields that were decoded. It only refuses a whole record if no value of the type has those fields.
 - After `skip`, reading goes on at the byte where the refused record ends. If none was refused, `skip` changes nothing.

@@ -5,6 +5,8 @@ pub module
 // The stream is outside input, so no index or sum may be left to chance.
 must only panic explicitly
 
+part sample
+
 import ./reader
 import ./refusal
 import ./ring

@@ -2,7 +2,7 @@
 
 part proofs/proved
 
-import ./bufring { encode }
+import ./bufring { Sample, encode }
 import ./decoder { Decoder }
 import ./format {
   Stream, is_within_limits, parse, what_is_written_is_read, written, written_fields,
@@ -39,21 +39,6 @@ pub fn buffers_make_no_difference(
 
   proof_only(decoder.outcome(layout, ring.unread() + stream[sent..]) == parse(layout, stream))
 }
-
-// A generic function is only proved for the types that it's given, so Sample has a field of each
-// kind.
-pub type Name = Text where it.size <= 16
-pub type Meters = distinct i32
-pub data Sender { id: u32, name: Name }
-
-pub data Sample {
-  is_urgent: Bool,
-  sender: Sender,
-  unsigned: (u8, u16, u64),
-  signed: (i8, i16, Meters, Int),
-  floats: (F32, F64),
-  payload: List<u8>,
-} where payload.size <= 1000
 
 // Every record is within the limits that were read off its type, and `encode` writes it as the
 // format says. So it parses to its own fields, and leaves what follows it.
