@@ -1,29 +1,27 @@
 # Notes
 
 ## Open questions about the spec
-- **What happens after a refusal?** The spec only says that nothing past the prefix is consumed.
-  Here the reader stays where it is, and repeats the refusal, until its caller asks it to skip the
-  record. It doesn't skip by itself, since a length that was refused may not be worth trusting.
-- **What bounds a text field that has no byte limit?** Here nothing does, so such a record type is
-  refused when the program is built. Otherwise a few bytes of input could reserve 4 GiB.
-- **May the producer add to a buffer that's partly full?** Here it may not. Each fill takes a new
-  buffer, as a short read does, and it's the reader that uses a buffer a piece at a time.
-- **Must a ring refuse another ring's buffer that's just like its own?** Here it can't tell them
-  apart if they have the same id, bytes and starting offset, and it takes either. It still gets one
-  buffer back for each loan, and lends only its own bytes. Telling them apart would take a random id
-  for each ring, which every user would have to grant, or a name that the caller gives it.
+None.
 
 ## Rules that must always hold
 1. A buffer goes back to the ring only after every byte of it has been consumed.
 2. Each buffer that's filled goes back exactly once, to the ring that lent it. None is lost, and none
-   is handed out twice.
+   is handed out twice. But a ring may take another ring's buffer that has the same id, bytes and
+   starting offset as its own loan, and README.md has to give that limit.
 3. No byte is copied more than once on its way from a buffer to a decoded record.
 4. The records that I read are exactly those that were written, in order, however their bytes fell
    across buffers.
 5. A record whose length prefix exceeds its declared limit is refused, and no byte past that prefix
    is consumed. The same goes for a text's prefix inside a record.
+6. A new project can add the package as README.md says, and then build and prove README.md's
+   examples, with every step passing. No claim is reported as unproved, whether or not the project
+   already uses the package.
 
 ## Other rules
+- A refusal repeats until the caller skips the record.
+- A text or a list with no byte limit stops the build.
+- Each fill takes a new buffer, even if the last one has room.
+- A project with a wide record of its own passes its proofs, in seconds for 70 fields.
 - Buffer ids count from 0, and an empty fill takes no buffer.
 - A buffer whose last byte ends a record goes back in the same call that returns the record.
 - A reader sets aside a field's memory when it accepts the field's prefix, before the bytes arrive.

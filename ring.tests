@@ -34,6 +34,12 @@ test "an empty fill takes no buffer" {
   expect ring.free_count() == 1 and ring.fill_count == 0
 }
 
+test "each fill takes a new buffer, even if the last one has room" {
+  var ring = Ring.new(2, 4)
+  expect ring.fill("a") == 1 and ring.fill("b") == 1 and ring.fill("c") == 0
+  expect ring.free_count() == 0
+}
+
 test "the producer can't have a buffer that's on loan, even a spent one" {
   var ring = Ring.new(2, 2)
   _ = ring.fill("ab")
@@ -128,6 +134,15 @@ test "putting a buffer back in another ring panics" {
 
   sim.allow_panics(1)
   expect tasks.isolated(() => put_back_two(true)) fails tasks.StopReport { reason: :panic, .. }
+}
+
+test "a ring takes another's buffer that has the same id, bytes and offset as its own" {
+  var a = ring_with(4, "aaaa"), b = ring_with(4, "aaaa")
+  from_a = a.borrow() else panic("a buffer was filled")
+  from_b = b.borrow() else panic("a buffer was filled")
+  a.put_back(from_b)
+  b.put_back(from_a)
+  expect a.nibble(9) == (0, 0, copy "aaaa".bytes) and b.nibble(9) == (0, 0, copy "aaaa".bytes)
 }
 
 test "the bytes of a buffer on loan aren't counted as waiting" {
