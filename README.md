@@ -94,6 +94,7 @@ These hold for every call that returns.
 - **That a limit is no looser than your `where`.** It's proved that a field gets the lowest of the limits that were read from one `where`. Reading each one, and combining those of the types around a field, are tested against the longest value that the type accepts.
 - **Which refusal is given, and what it says.** Damaged streams are compared with a separate plain parser. That a prefix over its limit gets one of the two refusals for that is proved.
 - **That misuse doesn't compile.** test/misuse.sh tries to drop, copy, reuse and alter a buffer.
+- **That a new project can use the package.** test/add.sh adds it, and builds, runs and proves the examples above and a record of 70 fields.
 - `is_between_records`, and that no stream makes the reader panic.
 
 ## What's checked at run time
