@@ -37,7 +37,12 @@ pub type Ring {
   pub readonly lent: Size?,
   filled: Deque<Slot>,
   free: Deque<Slot>,
+
+  // The bytes that haven't been consumed, apart from those in a buffer on loan.
+  waiting: Size,
 }
+  claim @waiting == unread_in(@filled.items()[loans(@lent)..]).size
+
   // Every buffer is free or filled, and each fill is either still out or came back once.
   claim @free.size + @filled.size == @buffer_count
   claim @fill_count == @return_count + @filled.size
@@ -71,6 +76,7 @@ pub fn Ring.new(buffer_count: Positive, buffer_size: Positive) -> Ring {
     lent: none,
     filled: Deque(),
     free,
+    waiting: 0,
   }
 }
 
@@ -93,6 +99,7 @@ pub fn Ring.fill(edit self, bytes: [u8]) -> Size {
   })
 
   @filled.push_back(Slot { id, bytes: contents, offset: 0 })
+  @waiting = grown(@waiting, size)
   @fill_count += 1
   size
 }
@@ -133,6 +140,7 @@ pub fn Ring.borrow(edit self) -> Buffer? {
   slot = try @filled.first()
   buffer = Buffer { id: slot.id, bytes: slot.bytes, start: slot.offset, offset: slot.offset }
   @lent = buffer.id
+  @waiting -= buffer.unread().size
   buffer
 }
 
@@ -163,6 +171,7 @@ pub fn Ring.put_back(edit self, take buffer: Buffer) {
   slot.offset = offset
   prove (old buffer).unread() == slot.bytes.value[slot.offset..]
   @lent = none
+  @waiting = grown(@waiting, slot.bytes.size - offset)
   if offset < slot.bytes.size {
     @filled.push_front(slot)
   } else {
@@ -183,15 +192,11 @@ pub fn Ring.unread_size(self) -> Size {
   claim result == @unread().size
   claim cost.steps() <= few_steps
 
-  var total: Size = 0
-  for at, slot in @filled {
-    invariant total == unread_in(@filled.items()[min(loans(@lent), at)..at]).size
+  @waiting
+}
 
-    if at == 0 and @lent is not none { continue }
-    total = Size.of(total + slot.bytes.size - slot.offset) else panic("the buffers fit in memory")
-  }
-
-  total
+fn grown(waiting: Size, more: Size) -> Size {
+  Size.of(waiting + more) else panic("the buffers fit in memory")
 }
 
 // The bytes that haven't been consumed yet, without a copy.
