@@ -104,6 +104,12 @@ test "a type that can't be bounded is refused" {
   expect complaint<Huge>().contains("less than 4 GiB")
 }
 
+data Packet { header: Header } where header.size < 3 and header.id != 0
+
+test "a rule on a nested record's field named `size` doesn't stop the build" {
+  expect complaint<Packet>() == "none"
+}
+
 test "a record is written as its length and then its fields" {
   message = Message { header: Header { id: 0x102, size: 3, from: "é" }, pair: (true, "ab") }
   expect encode(message) == [0, 0, 0, 16, 1, 2, 3, 0, 0, 0, 2, 0xc3, 0xa9, 1, 0, 0, 0, 2, 'a', 'b']
