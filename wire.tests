@@ -110,6 +110,23 @@ test "a rule on a nested record's field named `size` doesn't stop the build" {
   expect complaint<Packet>() == "none"
 }
 
+type SmallHeader = Header where 3 > it.size and it.id != 0
+type NamedHeader = Header where it.from != "a"
+data BoxedHeader { header: Box<Header> } where header.size < 3 and header.id != 0
+data FrozenHeader { header: Frozen<Header> } where header.size <= 3 and header.id > 0
+data RefinedHeader { header: NamedHeader } where header.size == 3 and header.id < 9
+data InlineHeader { header: Header where it.size < 3 and it.id != 0 }
+
+fn is_laid_out_as_header<R: Wire>() -> Bool {
+  describe_record<R>().fields.map(field => field.shape) == shapes<Header>()
+}
+
+test "only a text or a list has a byte limit, whatever is around a record and is said of it" {
+  expect is_laid_out_as_header<SmallHeader>() and is_laid_out_as_header<InlineHeader>()
+  expect is_laid_out_as_header<BoxedHeader>() and is_laid_out_as_header<FrozenHeader>()
+  expect is_laid_out_as_header<RefinedHeader>()
+}
+
 test "a record is written as its length and then its fields" {
   message = Message { header: Header { id: 0x102, size: 3, from: "é" }, pair: (true, "ab") }
   expect encode(message) == [0, 0, 0, 16, 1, 2, 3, 0, 0, 0, 2, 0xc3, 0xa9, 1, 0, 0, 0, 2, 'a', 'b']
