@@ -11,6 +11,9 @@ pub trait Wire: Owned reads, builds {
   // that the types around it have put on it.
   internal describe(name: Str, limit: Int?, edit fields: List<Field>) fails Refused
 
+  // Whether it's a text or a list, under any wrappers. Any other `.size` is a field of that name.
+  internal needs_byte_limit() -> Bool { false }
+
   // What a value has in those fields, as plain numbers and bytes.
   internal spec wire_items(self) -> [Item]
 
@@ -141,7 +144,7 @@ every record of Wire is Wire {
     for part<F> in Self {
       label: Text = if Self.facts.is_tuple { "{part.index}" } else { part.name }
       path = "{if name.is_empty() { Self.facts.name } else { name }}.{label}"
-      limit = declared_limit(part.name, Self.facts.limits, Self.facts.rules)
+      limit = byte_limit<F>(part.name, Self.facts.limits, Self.facts.rules)
       F.describe(path, limit, edit fields)
     }
   }
@@ -182,7 +185,7 @@ every record of Wire is Wire {
 // A refined or distinct type is written as the type beneath it.
 every wrapper of Wire is Wire {
   fn describe(name: Str, limit: Int?, edit fields: List<Field>) fails Refused {
-    own = declared_limit("", Self.facts.limits, Self.facts.rules)
+    own = byte_limit<Self>("", Self.facts.limits, Self.facts.rules)
     for _<F> in Self {
       F.describe(
         if name.is_empty() { Self.facts.name } else { name },
@@ -190,6 +193,11 @@ every wrapper of Wire is Wire {
         edit fields,
       )
     }
+  }
+
+  fn needs_byte_limit() -> Bool {
+    for _<F> in Self { return F.needs_byte_limit() }
+    false
   }
 
   spec fn wire_items(self) -> [Item] {
@@ -228,6 +236,12 @@ every wrapper of Wire is Wire {
 fn broken_rule(type_name: Str, rules: [Rule], unmet: Unmet) -> Invalid {
   rule = rules.get(unmet.rule) else return :broken_rule("{type_name}: one of its claims")
   :broken_rule("{type_name}: {rule.message else rule.source}")
+}
+
+// The byte limit that a type's `where` puts on its part of type F.
+fn byte_limit<F: Wire>(part: Str, limits: [Limit], rules: [Rule]) -> Int? {
+  if not F.needs_byte_limit() { return none }
+  declared_limit(part, limits, rules)
 }
 
 // The lowest limit that a type's `where` puts on the size of one of its parts.
@@ -293,6 +307,8 @@ Text is Wire {
     fields.push(bytes_field(name, limit))
   }
 
+  fn needs_byte_limit() -> Bool { true }
+
   spec fn wire_items(self) -> [Item] { [Item.bytes(@bytes)] }
 
   spec fn is_read_from(self, items: [Item], at: Int) -> Bool { items.get(at) == Item.bytes(@bytes) }
@@ -328,6 +344,8 @@ List<T: Byte> is Wire {
   fn describe(name: Str, limit: Int?, edit fields: List<Field>) fails Refused {
     fields.push(bytes_field(name, limit))
   }
+
+  fn needs_byte_limit() -> Bool { true }
 
   spec fn wire_items(self) -> [Item] { [Item.bytes(T.as_bytes(self))] }
 
