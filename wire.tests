@@ -127,6 +127,15 @@ test "only a text or a list has a byte limit, whatever is around a record and is
   expect is_laid_out_as_header<RefinedHeader>()
 }
 
+const computed = 2.pow(2)
+
+data Narrowed { name: Name } where name.size <= computed
+
+test "a limit that's a computed constant doesn't give way to a looser one" {
+  expect complaint<Narrowed>()
+    .starts_with("The byte limit in `name.size <= computed` can't be read")
+}
+
 test "a record is written as its length and then its fields" {
   message = Message { header: Header { id: 0x102, size: 3, from: "é" }, pair: (true, "ab") }
   expect encode(message) == [0, 0, 0, 16, 1, 2, 3, 0, 0, 0, 2, 0xc3, 0xa9, 1, 0, 0, 0, 2, 'a', 'b']
