@@ -136,6 +136,64 @@ test "a limit that's a computed constant doesn't give way to a looser one" {
     .starts_with("The byte limit in `name.size <= computed` can't be read")
 }
 
+data Settings { name: Int }
+
+const settings = Settings { name: 4 }
+const sizes = [3, 4]
+
+fn most_for(name: Str) -> Int { name.size + 1 }
+
+// Name allows 16 bytes, so each of these has a looser limit to fall back on.
+data ByCall { name: Name } where name.size < most_for("abc")
+data ByField { name: Name } where settings.name >= name.size
+data ByIndex { name: Name } where @name.size == sizes[1]
+data BySize<n> { name: Name } where 1 <= name.size <= n
+data AfterLooser { name: Name } where name.size <= 9 and name.size <= computed
+data AmongOthers { name: Name } where (name == "a" or name != ")") and (name.size <= computed)
+data AfterPattern { name: Name } where name.get(0) is some('x') and name.size <= computed
+data OnField { name: Name where it.size <= computed }
+data OnList { list: List<u8> } where list.size <= 9, computed > list.size
+data OnBox { name: Box<Name> } where name.size <= computed
+type OnType = Name where it.size <= computed
+
+fn is_exact_or_unreadable<R: Wire>() -> Bool {
+  layout = describe_record<R>() catch e { return e.message.contains("can't be read") }
+  layout.fields.map(field => field.shape) == [longest_value<R>()]
+}
+
+test "a size that's compared with a constant gets exactly that limit, or the build stops" {
+  expect is_exact_or_unreadable<ByCall>() and is_exact_or_unreadable<ByField>()
+  expect is_exact_or_unreadable<ByIndex>() and is_exact_or_unreadable<BySize<4>>()
+  expect is_exact_or_unreadable<AfterLooser>() and is_exact_or_unreadable<AmongOthers>()
+  expect is_exact_or_unreadable<AfterPattern>() and is_exact_or_unreadable<OnField>()
+  expect is_exact_or_unreadable<OnList>() and is_exact_or_unreadable<OnBox>()
+  expect is_exact_or_unreadable<OnType>()
+}
+
+type OtherRules { name: Name, other: Name, most: u8, cache: Int = 9 }
+  where name.size <= most,
+    name.size <= other.size,
+    name.size <= most_for(@other),
+    name.size <= cache,
+    name.size >= computed,
+    computed < name.size,
+    name.size % computed == 0,
+    Int(name.size) <= computed,
+    name.size <= computed or most == 0,
+    not 1 <= name.size <= computed,
+    if most == 1 and name.size <= computed { false },
+    other.to_int() is some(n) and name.size <= n,
+    other != "a and name.size <= computed and b"
+
+OtherRules is Wire { skip cache }
+
+data ComputedHeader { header: Header } where header.size <= computed
+
+test "any other rule about a size builds, and leaves the limits as they were" {
+  expect shapes<OtherRules>() == [:bytes(16), :bytes(16), :number(1)]
+  expect is_laid_out_as_header<ComputedHeader>()
+}
+
 test "a record is written as its length and then its fields" {
   message = Message { header: Header { id: 0x102, size: 3, from: "é" }, pair: (true, "ab") }
   expect encode(message) == [0, 0, 0, 16, 1, 2, 3, 0, 0, 0, 2, 0xc3, 0xa9, 1, 0, 0, 0, 2, 'a', 'b']
