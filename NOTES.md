@@ -30,5 +30,7 @@ None.
 - Every NaN in a stream is read as the same NaN, since Stet has only one.
 - If a field has several byte limits, the lowest applies. A limit on characters, or one behind an
   `or`, isn't a byte limit.
+- A limit whose constant has to be computed, or that's written in a claim, stops the build, even if
+  the field has another. Stet doesn't give the package its value, and it could be the lowest.
 - A condition that joins a byte limit to something else by `and`, and has a `<` or a `>` in it, may
   stop the build, since the limit can't be read exactly. Joining them by a comma always works.

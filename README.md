@@ -44,7 +44,9 @@ A record is its length and then its fields, in order. A length is a u32 that doe
 | A record or a tuple | Its fields, with no length |
 | A refined or distinct type | The type beneath it |
 
-Each Text and `List<u8>` needs a byte limit, or your program won't build. Write it on the field's type, as in `Text where it.size <= 24`, or on the record that has the field, as above. It has to compare the field's own `.size` with a constant. A record's limit is its length when every field is at its own limit, and has to be under 4 GiB. Any other `where`, such as one on `text.bytes.size` or on a field of a nested record, is tested once the whole record has arrived. A record with private fields also needs the line `Message is bufring.Wire { may read, build }`.
+Each Text and `List<u8>` needs a byte limit, or your program won't build. Write it on the field's type, as in `Text where it.size <= 24`, or on the record that has the field, as above. It has to compare the field's own `.size` with a number, or with a constant that's just arithmetic on numbers. One that has to be computed, such as `u8.max_value()` or a generic size, stops the build. A record's limit is its length when every field is at its own limit, and has to be under 4 GiB.
+
+Any other `where` is only tested once the whole record has arrived. That includes `text.size is 1..=5`, `Int(text.size) <= n`, and one on `text.bytes.size`, on a field of a nested record or with an `if`. A record with private fields also needs the line `Message is bufring.Wire { may read, build }`.
 
 | Refusal | When |
 |-|-|

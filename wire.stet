@@ -1,6 +1,7 @@
 // Connects the caller's types to the stream, by going through their parts.
 
 import type_parts { Limit, Refused, Rule, Unmet }
+import ./conditions { count_limits }
 import ./format { Item, item_of, items_of }
 import ./layout { Field, Layout, Value, Width }
 import ./refusal { Refusal }
@@ -141,10 +142,14 @@ fn take_bytes(edit values: [Value], edit next: Size) -> List<u8> {
 
 every record of Wire is Wire {
   fn describe(name: Str, _limit: Int?, edit fields: List<Field>) fails Refused {
+    var variables: List<Str> = ["self"]
+    variables.extend(Self.facts.skipped)
+    for part in Self { variables.push(part.name) }
+
     for part<F> in Self {
       label: Text = if Self.facts.is_tuple { "{part.index}" } else { part.name }
       path = "{if name.is_empty() { Self.facts.name } else { name }}.{label}"
-      limit = byte_limit<F>(part.name, Self.facts.limits, Self.facts.rules)
+      limit = byte_limit<F>(part.name, variables, Self.facts.limits, Self.facts.rules)
       F.describe(path, limit, edit fields)
     }
   }
@@ -185,7 +190,7 @@ every record of Wire is Wire {
 // A refined or distinct type is written as the type beneath it.
 every wrapper of Wire is Wire {
   fn describe(name: Str, limit: Int?, edit fields: List<Field>) fails Refused {
-    own = byte_limit<Self>("", Self.facts.limits, Self.facts.rules)
+    own = byte_limit<Self>("", ["it"], Self.facts.limits, Self.facts.rules)
     for _<F> in Self {
       F.describe(
         if name.is_empty() { Self.facts.name } else { name },
@@ -238,10 +243,25 @@ fn broken_rule(type_name: Str, rules: [Rule], unmet: Unmet) -> Invalid {
   :broken_rule("{type_name}: {rule.message else rule.source}")
 }
 
-// The byte limit that a type's `where` puts on its part of type F.
-fn byte_limit<F: Wire>(part: Str, limits: [Limit], rules: [Rule]) -> Int? {
+// The byte limit that a type's `where` puts on its part of type F. A wrapper's part has no name.
+fn byte_limit<F: Wire>(part: Str, variables: [Str], limits: [Limit], rules: [Rule]) -> Int? {
   if not F.needs_byte_limit() { return none }
+
+  // If a limit were passed over, a looser one would take its place.
+  size = "{if part.is_empty() { "it" } else { part }}.size"
+  own = limits.filter(limit => limit.part == part)
+  for at, rule in rules {
+    known = own.count(limit => limit.rule == at)
+    if count_limits(rule.source, size, variables) > known { fail unreadable(rule) }
+  }
+
   declared_limit(part, limits, rules)
+}
+
+fn unreadable(rule: Rule) -> Refused {
+  Refused {
+    message: "The byte limit in `{rule.source}` can't be read. Write it in a `where`, as a number or as a constant that's just arithmetic on numbers.",
+  }
 }
 
 // The lowest limit that a type's `where` puts on the size of one of its parts.

@@ -28,8 +28,8 @@ test "a field has the lowest limit that's written on it, in any of the ways to w
 // `where`, and not by reading its limits.
 fn longest_value<R: Wire>() -> Shape {
   for size in reverse 0..20 {
-    var values: List<Value> = [:bytes(List.filled(size, u8('x')))]
-    _ = assemble<R>(edit values) catch _ { continue }
+    var values: List<Value> = [:bytes(List.filled(size, u8('x')))], next: Size = 0
+    _ = build_one<R>(edit values, edit next) catch _ { continue }
     return :bytes(u32(size))
   }
 
