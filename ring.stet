@@ -98,7 +98,11 @@ pub fn Ring.fill(edit self, bytes: [u8]) -> Size {
     list.extend(bytes[..size])
   })
 
+  spec earlier = @filled.items()[loans(@lent)..]
   @filled.push_back(Slot { id, bytes: contents, offset: 0 })
+
+  // Without this step, the proof needs a long search.
+  prove identical(@filled.items()[loans(@lent)..], earlier + [@filled.items()[@filled.size - 1]])
   @waiting = grown(@waiting, size)
   @fill_count += 1
   size
