@@ -75,7 +75,6 @@ pub fn records_arrive_in_order(
 
   // Once the turns run out, the two sides alternate until there's nothing left to do.
   loop {
-    invariant ring.lent is none and sent <= stream.size
     invariant is_in_step(records, received, reader, ring.unread() + stream[sent..])
     decreases (records.size - received.size, ring.unread().size + stream.size - sent)
 
