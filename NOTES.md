@@ -1,7 +1,16 @@
 # Notes
 
 ## Open questions about the spec
-None.
+1. Should a limit whose value can't be read, such as `name.size <= u8.max_value()`, stop the build?
+   It does, since a looser limit in its place would break rule 5. That also stops a type whose other
+   limit is the lower one. The alternative is to build it, and test that limit after the record.
+2. Is every bound on a size a "declared limit"? Only a plain comparison of the field's own `.size` is.
+   With `name.size is 1..=5`, or `inner.name.size <= 5` on an outer record, a longer name is consumed
+   up to the field's other limit, and is then refused as a broken rule. The alternative is to stop
+   the build for those too.
+3. Should `skip` trust the prefix of a record that's too long? It does, so one damaged prefix can
+   make it pass over up to 4 GiB of good records, with no further refusal. The alternative is a call
+   that says how many bytes a skip would drop, or a limit on them.
 
 ## Rules that must always hold
 1. A buffer goes back to the ring only after every byte of it has been consumed.

@@ -27,7 +27,7 @@ demo/main.stet goes further: it has a record refused, and skips it.
 | `ring.fill(bytes)` | Fills one buffer, like one completed read, and returns how many bytes it took. Use it to choose where a stream is cut. |
 | `ring.write(bytes)` | Fills buffers until the bytes or the free buffers run out, and returns how many bytes it took. |
 | `reader.next(edit ring)` | Returns the next record, or none if it needs more bytes. It fails with a `Refusal` if the record is bad, and repeats that until you skip it. |
-| `reader.skip()` | Gives up on a refused record. `next` then passes over the rest of it, going by its length prefix. |
+| `reader.skip()` | Gives up on a refused record. `next` then passes over the rest of it, going by its length prefix. If the prefix itself was damaged, that passes over good records too. |
 | `reader.is_between_records()` | Is false if a stream that ended here would be cut short. |
 | `encode(record)`, `record_limit<R>()` | Give a record's bytes, and the most that its prefix may say. |
 
@@ -79,7 +79,7 @@ These hold for every call that returns.
 **The ring**
 - A buffer returns to the producer exactly when all of its bytes have been consumed. Each fill is either still out or has come back once, and buffers come back in the order that they were filled.
 - The ring lends the bytes that were written to it, in order, with none lost or repeated. No buffer that's put back can give it other bytes.
-- `unread_size` is the number of bytes that are waiting.
+- `unread_size` is the number of bytes that are waiting, apart from those in a buffer on loan. It, `free_count`, `borrow` and `consume` take a few steps, however large the ring is.
 
 **Fields, as plain numbers and bytes, under any limits**
 - However a stream falls across buffers, and however the two sides take turns, the reader splits a record into the fields that `parse` in format.stet gives, or refuses it if that does, and stops at the same byte. So a length prefix over its limit is refused with nothing past it consumed.
@@ -93,13 +93,16 @@ These hold for every call that returns.
 
 ## What's only tested
 - **That no byte is copied twice.** Tests count what the reader allocates, which has to be exactly the size of a record's texts and lists. A script reads a record of 256 MiB, and checks its peak memory. A copy that allocated nothing wouldn't show.
-- **That a limit is no looser than your `where`.** It's proved that a field gets the lowest of the limits that were read from one `where`. Reading each one, and combining those of the types around a field, are tested against the longest value that the type accepts.
+- **That a limit is no looser than your `where`.** It's proved that a field gets the lowest of the limits that were read from one `where`. Reading each one, and combining those of the types around a field, are tested against the longest value that the type accepts. That a computed limit stops the build is only tested too, and goes by the text of the condition.
+- **That signed numbers, floats and Bools have the usual bits.** The proofs only say that what `encode` writes is read back.
 - **Which refusal is given, and what it says.** Damaged streams are compared with a separate plain parser. That a prefix over its limit gets one of the two refusals for that is proved.
 - **That misuse doesn't compile.** test/misuse.sh tries to drop, copy, reuse and alter a buffer.
 - **That a new project can use the package.** test/add.sh adds it, and builds, runs and proves the examples above and a record of 70 fields.
-- `is_between_records`, and that no stream makes the reader panic.
+- `is_between_records`, and that no stream makes the package's own code panic.
 
 ## What's checked at run time
 It panics if you borrow or call `next` while a buffer is on loan, consume more than a buffer has, or put back a buffer that isn't the one on loan.
+
+Your type's `where` runs on whatever the stream holds. If a function that it calls panics, say on an empty text, so does `next`. Have it return false.
 
 A ring knows its buffer by its id, its bytes and the offset that it was lent at. So if two rings have loans that are alike in all three, either one takes either buffer.
