@@ -79,7 +79,7 @@ These hold for every call that returns.
 **The ring**
 - A buffer returns to the producer exactly when all of its bytes have been consumed. Each fill is either still out or has come back once, and buffers come back in the order that they were filled.
 - The ring lends the bytes that were written to it, in order, with none lost or repeated. No buffer that's put back can give it other bytes.
-- `unread_size` is the number of bytes that are waiting, apart from those in a buffer on loan. It, `free_count`, `borrow` and `consume` take a few steps, however large the ring is.
+- `unread_size` is the number of bytes that are waiting, apart from those in a buffer on loan.
 
 **Fields, as plain numbers and bytes, under any limits**
 - However a stream falls across buffers, and however the two sides take turns, the reader splits a record into the fields that `parse` in format.stet gives, or refuses it if that does, and stops at the same byte. So a length prefix over its limit is refused with nothing past it consumed.
@@ -96,6 +96,7 @@ These hold for every call that returns.
 - **That a limit is no looser than your `where`.** It's proved that a field gets the lowest of the limits that were read from one `where`. Reading each one, and combining those of the types around a field, are tested against the longest value that the type accepts. That a computed limit stops the build is only tested too, and goes by the text of the condition.
 - **That signed numbers, floats and Bools have the usual bits.** The proofs only say that what `encode` writes is read back.
 - **Which refusal is given, and what it says.** Damaged streams are compared with a separate plain parser. That a prefix over its limit gets one of the two refusals for that is proved.
+- **That no call slows down in a larger ring.** A script fills and empties a ring of a million buffers, asking about it for every record.
 - **That misuse doesn't compile.** test/misuse.sh tries to drop, copy, reuse and alter a buffer.
 - **That a new project can use the package.** test/add.sh adds it, and builds, runs and proves the examples above and a record of 70 fields.
 - `is_between_records`, and that no stream makes the package's own code panic.

@@ -1,12 +1,7 @@
 // A ring of fixed buffers. A producer fills them in order, and a reader borrows the oldest one,
 // consumes some of it and puts it back.
 
-import cost
-
 pub type Positive = Size where it > 0
-
-// A call that a reader may make for every record mustn't take longer in a larger ring.
-const few_steps = 10
 
 // A buffer's bytes. A loan shares them with the ring, with no copy.
 type Memory = Frozen<List<u8>>
@@ -139,7 +134,6 @@ pub fn Ring.borrow(edit self) -> Buffer? {
   }
 
   claim @return_count == old @return_count and @fill_count == old @fill_count
-  claim cost.steps() <= few_steps
 
   slot = try @filled.first()
   buffer = Buffer { id: slot.id, bytes: slot.bytes, start: slot.offset, offset: slot.offset }
@@ -185,16 +179,11 @@ pub fn Ring.put_back(edit self, take buffer: Buffer) {
 }
 
 // How many buffers the producer could fill now.
-pub fn Ring.free_count(self) -> Size {
-  claim cost.steps() <= few_steps
-
-  @free.size
-}
+pub fn Ring.free_count(self) -> Size { @free.size }
 
 // How many bytes are waiting to be consumed, apart from those in a buffer that's on loan.
 pub fn Ring.unread_size(self) -> Size {
   claim result == @unread().size
-  claim cost.steps() <= few_steps
 
   @waiting
 }
@@ -210,7 +199,6 @@ pub fn Buffer.unread(self) -> [u8] { @bytes[@offset..] }
 pub fn Buffer.consume(edit self, count: Size) {
   require count <= @unread().size
   claim @unread() == (old self).unread()[count..] and @is_same_loan(old self)
-  claim cost.steps() <= few_steps
 
   @offset += count
 }

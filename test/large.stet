@@ -1,6 +1,6 @@
 // Sends a record that's far larger than the ring, and many small ones, and checks what arrives.
-// Then it lends one large buffer many times, and empties a ring of many buffers. It prints how long
-// each took.
+// Then it lends one large buffer many times, and fills and empties a ring of many buffers. It
+// prints how long each took.
 import bufring { Reader, Ring, Wire, encode }
 import unix { Process }
 
@@ -91,16 +91,19 @@ fn large_buffer() {
 fn many_buffers() {
   tick = encode(Tick { sequence: 1, price: 2, symbol: "ACME" })
   var ring = Ring.new(small_count, tick.size), reader = Reader<Tick>.new(), count = 0
-  while ring.free_count() > 0 { _ = ring.write(tick) }
-
   start = Clock.monotonic()
+  while ring.free_count() > 0 {
+    if Clock.monotonic() - start > 30s { fail Mismatch { what: "the time to fill the ring" } }
+    _ = ring.write(tick)
+  }
+
   while ring.unread_size() > 0 {
     if Clock.monotonic() - start > 30s { fail Mismatch { what: "the time for {count} records" } }
     if reader.next(edit ring) is not none { count += 1 }
   }
 
   if count != small_count { fail Mismatch { what: "the number of ticks" } }
-  Console.print("a ring of {count} buffers emptied in {Clock.monotonic() - start}")
+  Console.print("a ring of {count} buffers filled and emptied in {Clock.monotonic() - start}")
 }
 
 fn main() {
