@@ -3,6 +3,7 @@
 
 part proofs/decoder
 
+import ./cursor { Cursor }
 import ./format {
   Item, Outcome, Stream, fields_are_final, followed_by, items_of, parse, parse_after, parse_fields,
   parse_is_final,
@@ -11,11 +12,10 @@ import ./layout { Layout, Value, prefix_size }
 import ./refusal { Refusal }
 
 pub type Stage =
-  // The items that a decoder can be in the middle of. A body is the bytes of a text or a list, and
-  // its prefix has the field's limit.
+  // The items that a decoder can be in the middle of. A head is the number that a field starts
+  // with, and a body is the bytes of a text or a list.
   | record_prefix
-  | number
-  | body_prefix(u32)
+  | head
   | body
   // It's passing over the rest of a refused record.
   | skipping
@@ -31,6 +31,9 @@ pub type Decoder {
 
   // The bytes of the record that come after the current item.
   pub readonly left: u64 = 0,
+
+  // Where the current item is in the layout.
+  cursor: Cursor = Cursor.new(),
 
   // What has arrived of the current item. A body is the very list that the record will own.
   number: u64 = 0,
@@ -61,6 +64,7 @@ pub fn Decoder.restart(edit self) {
   @needed = prefix_size
   @left = 0
   @number = 0
+  @cursor.restart()
   @values.clear()
 }
 
@@ -163,14 +167,20 @@ fn Decoder.finish_item(edit self, layout: Layout) {
       @left = @number
       if @number > layout.limit { return @refuse(:record_too_long(@number, layout.limit)) }
     }
-    :number => @values.push(:number(@number))
-    :body_prefix(limit) => {
-      if @number > limit {
-        return @refuse(:field_too_long(layout.field_name(@values.size), @number, limit))
+    :head => match @cursor.field(layout).shape {
+      :number(_) => {
+        @cursor.pass()
+        @values.push(:number(@number))
       }
+      :bytes(limit) => {
+        if @number > limit {
+          return @refuse(:field_too_long(@cursor.path(layout), @number, limit))
+        }
 
-      if @number > 0 { return @begin_body(u32(@number)) }
-      @values.push(:bytes([]))
+        @cursor.pass()
+        if @number > 0 { return @begin_body(u32(@number)) }
+        @values.push(:bytes([]))
+      }
     }
     :body => @values.push(:bytes(@body.take()))
     :skipping => return @restart()
@@ -186,18 +196,15 @@ fn Decoder.begin_field(edit self, layout: Layout) {
   claim @is_valid()
   claim every stream: Stream {
     @outcome(layout, stream.bytes)
-      == parse_fields(layout, (old self).items(), old @left, stream.bytes)
+      == parse_fields((old @cursor).coming(layout), (old self).items(), old @left, stream.bytes)
   }
 
-  field = layout.fields.get(@values.size) else {
+  field = @cursor.seek(layout) else {
     if @left == 0 { @stage = :complete } else { @refuse(:wrong_length) }
     return
   }
 
-  match field.shape {
-    :number(width) => @begin_item(:number, u64(width))
-    :bytes(limit) => @begin_item(:body_prefix(limit), prefix_size)
-  }
+  @begin_item(:head, u64(field.shape.head_size()))
 }
 
 fn Decoder.begin_body(edit self, length: u32) {
@@ -267,7 +274,11 @@ pub spec fn Decoder.follows(self, earlier: Decoder, layout: Layout, bytes: [u8])
 pub spec fn Decoder.is_valid(self) -> Bool { (@needed == 0) == (@stage is :complete | :refused(_)) }
 
 pub spec fn Decoder.is_fresh(self) -> Bool {
-  @stage is :record_prefix and @needed == 4 and @number == 0 and @values.size == 0
+  @stage is :record_prefix
+    and @needed == 4
+    and @number == 0
+    and @values.size == 0
+    and @cursor.is_fresh()
 }
 
 pub spec fn Decoder.items(self) -> [Item] { items_of(@values) }

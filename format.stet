@@ -3,7 +3,7 @@
 
 part proofs/format
 
-import ./layout { Field, Layout, Shape, Value, longest_field, longest_record }
+import ./layout { Field, Layout, Shape, Value, fields_in, longest_field, longest_record }
 
 // Unlike a List, this can be of any size.
 pub spec data Stream { bytes: List<u8> }
@@ -31,34 +31,38 @@ pub spec fn parse(layout: Layout, stream: [u8]) -> Outcome {
   if stream.size < 4 { return :unfinished }
   length = big_endian(stream[..4])
   if length > layout.limit { return :too_long(stream[4..], length) }
-  parse_fields(layout, [], length, stream[4..])
+  parse_fields(fields_in(layout.parts), [], length, stream[4..])
 }
 
-// Parses the fields after those that are `done`, which have to take up exactly `left` bytes.
-pub spec fn parse_fields(layout: Layout, done: [Item], left: Int, stream: [u8]) -> Outcome {
-  decreases layout.fields.size - done.size
+// Parses the fields that are `coming`, which have to take up exactly `left` bytes.
+pub spec fn parse_fields(coming: [Field], done: [Item], left: Int, stream: [u8]) -> Outcome {
+  decreases stream.size
 
-  if done.size >= layout.fields.size {
+  if coming.size == 0 {
     return if left == 0 { :decoded(done, stream) } else { :malformed(stream, left) }
   }
 
-  match layout.fields[done.size].shape {
-    :number(width) => {
-      if width > left { return :malformed(stream, left) }
-      if width > stream.size { return :unfinished }
-      item = Item.number(big_endian(stream[..width]))
-      parse_fields(layout, done + [item], left - width, stream[width..])
-    }
+  width = width_of(coming[0].shape)
+  if width > left { return :malformed(stream, left) }
+  if width > stream.size { return :unfinished }
+
+  (number, after, rest) = (big_endian(stream[..width]), left - width, stream[width..])
+  match coming[0].shape {
+    :number(_) => parse_fields(coming[1..], done + [Item.number(number)], after, rest)
     :bytes(limit) => {
-      if 4 > left { return :malformed(stream, left) }
-      if 4 > stream.size { return :unfinished }
-      length = big_endian(stream[..4])
-      body = stream[4..]
-      if length > limit { return :too_long(body, left - 4) }
-      if length > left - 4 { return :malformed(body, left - 4) }
-      if length > body.size { return :unfinished }
-      parse_fields(layout, done + [Item.bytes(body[..length])], left - 4 - length, body[length..])
+      if number > limit { return :too_long(rest, after) }
+      if number > after { return :malformed(rest, after) }
+      if number > rest.size { return :unfinished }
+      parse_fields(coming[1..], done + [Item.bytes(rest[..number])], after - number, rest[number..])
     }
+  }
+}
+
+// Each field starts with a number of this many bytes.
+pub spec fn width_of(shape: Shape) -> Int {
+  match shape {
+    :number(width) => width
+    :bytes(_) => 4
   }
 }
 
@@ -79,7 +83,7 @@ pub spec fn followed_by(outcome: Outcome, later: [u8]) -> Outcome {
 
 // A record as a producer writes it.
 pub spec fn written(layout: Layout, items: [Item]) -> [u8] {
-  fields = written_fields(layout.fields, items)
+  fields = written_fields(fields_in(layout.parts), items)
   big_endian_bytes(fields.size, 4) + fields
 }
 
@@ -113,19 +117,22 @@ spec fn fits(shape: Shape, item: Item) -> Bool {
 // A record that's within its fields' limits is never refused. It's read exactly as it was written,
 // and what comes after it is left for the next one.
 pub proof fn what_is_written_is_read(layout: Layout, items: [Item], rest: [u8]) {
-  require layout.limit == longest_record(layout.fields), is_within_limits(layout.fields, items)
+  require layout.limit == longest_record(layout.parts)
+  require is_within_limits(fields_in(layout.parts), items)
   claim parse(layout, written(layout, items) + rest) == :decoded(items, rest)
 
-  written_is_within_limit(layout.fields, items)
-  fields_are_read(layout, items, 0, rest)
+  written_is_within_limit(fields_in(layout.parts), items)
+  fields_are_read(fields_in(layout.parts), [], items, rest)
 }
 
 // Whatever the stream holds, no record is decoded with a field that's over its limit.
 pub proof fn what_is_read_is_within_limits(layout: Layout, stream: [u8]) {
-  claim if parse(layout, stream) is :decoded(items, _) { is_within_limits(layout.fields, items) }
+  claim if parse(layout, stream) is :decoded(items, _) {
+    is_within_limits(fields_in(layout.parts), items)
+  }
 
   if stream.size >= 4 {
-    parsed_fields_fit(layout, [], big_endian(stream[..4]), stream[4..])
+    parsed_fields_fit(fields_in(layout.parts), [], big_endian(stream[..4]), stream[4..])
   }
 }
 
@@ -135,7 +142,7 @@ pub proof fn a_record_ends_where_it_says(layout: Layout, stream: [u8]) {
   require stream.size >= 4
   claim ends_at(parse(layout, stream), stream, 4 + big_endian(stream[..4]))
 
-  fields_end_at(layout, [], big_endian(stream[..4]), stream[4..])
+  fields_end_at(fields_in(layout.parts), [], big_endian(stream[..4]), stream[4..])
 }
 
 spec fn ends_at(outcome: Outcome, stream: [u8], end: Int) -> Bool {

@@ -1,8 +1,8 @@
 // How records are framed in the stream.
 //
 // A record is its length and then its fields, in order. A field is either a number of a fixed
-// width, or a length and then that many bytes. Every number is big-endian, and a length doesn't
-// count its own prefix.
+// width, or a length and then that many bytes. An array is just the fields of its items. Every
+// number is big-endian, and a length doesn't count its own prefix.
 
 // The bytes in a length prefix.
 pub const prefix_size = 4
@@ -12,43 +12,91 @@ pub type Width = Size where 1 <= it <= 8
 // `bytes` holds the most that the field may have.
 pub type Shape = number(Width) | bytes(u32)
 
-// The name is only for refusals.
+// The name is only for refusals. It has `[]` where an item's index goes.
 pub data Field { name: Text, shape: Shape }
 
+// An item is described once, however many there are.
+pub type Part = field(Field) | array(size: u32, item: List<Part>)
+
 // `limit` is the most that a record's length prefix may say.
-pub data Layout { fields: List<Field>, limit: u32 }
+pub data Layout { parts: List<Part>, limit: u32 }
 
 // A field's contents, before they're given the caller's type.
 pub type Value = number(u64) | bytes(List<u8>)
 
 // Limits a record to the length that it has when every field is at its own limit. Returns none if
 // a prefix couldn't hold that.
-pub fn Layout.of(take fields: List<Field>) -> Layout? {
+pub fn Layout.of(take parts: List<Part>) -> Layout? {
   claim match result {
-    some(layout) =>
-      identical(layout.fields, old fields) and layout.limit == longest_record(old fields)
-    none => longest_record(old fields) > u32.max_value()
+    some(layout) => identical(layout.parts, old parts) and layout.limit == longest_record(old parts)
+    none => longest_record(old parts) > u32.max_value()
   }
 
+  limit = try limit_of(parts)
+  Layout { parts, limit }
+}
+
+fn limit_of(parts: [Part]) -> u32? {
+  claim result == u32.of(longest_record(parts))
+
   var limit: u32 = 0
-  for field in fields {
-    longest = match field.shape {
-      :number(width) => Int(width)
-      :bytes(most) => prefix_size + Int(most)
+  for part in parts {
+    longest = match part {
+      :field(field) => match field.shape {
+        :number(width) => Int(width)
+        :bytes(most) => prefix_size + Int(most)
+      }
+      :array(size, item) => Int(try limit_of_items(size, item))
     }
 
     limit = try u32.of(Int(limit) + longest)
   }
 
-  Layout { fields, limit }
+  limit
 }
 
-pub fn Layout.field_name(self, index: Int) -> Text {
-  @fields.get(index)?.name else panic("only a field of the layout is refused")
+fn limit_of_items(count: u32, item: [Part]) -> u32? {
+  claim result == u32.of(count * longest_record(item))
+
+  // allow(deep-input): it only goes as deep as the program's own types, while that's being built.
+  if count == 0 { 0 } else { count.checked_mul(try limit_of(item)) }
 }
 
-pub spec fn longest_record(fields: [Field]) -> Int {
-  fields.sum(field => longest_field(field.shape))
+// The bytes of the number that a field starts with.
+pub fn Shape.head_size(self) -> Width {
+  match self {
+    :number(width) => width
+    :bytes(_) => prefix_size
+  }
+}
+
+// The parts that are nested in this one.
+pub fn Part.contents(self) -> [Part] {
+  match self {
+    :array(_, item) => item
+    :field(_) => []
+  }
+}
+
+// The same fields, with each array written out.
+pub spec fn fields_in(parts: [Part]) -> [Field] {
+  parts.flat_map(part => match part {
+    :field(field) => [field]
+    :array(size, item) => repeated(fields_in(item), size)
+  })
+}
+
+pub spec fn repeated(fields: [Field], count: Int) -> [Field] {
+  if count <= 0 { [] } else { fields + repeated(fields, count - 1) }
+}
+
+pub spec fn longest_record(parts: [Part]) -> Int {
+  claim result >= 0
+
+  parts.sum(part => match part {
+    :field(field) => longest_field(field.shape)
+    :array(size, item) => size * longest_record(item)
+  })
 }
 
 pub spec fn longest_field(shape: Shape) -> Int {

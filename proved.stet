@@ -7,7 +7,7 @@ import ./decoder { Decoder }
 import ./format {
   Stream, is_within_limits, parse, what_is_written_is_read, written, written_fields,
 }
-import ./layout { Layout, longest_record }
+import ./layout { Layout, fields_in, longest_record }
 import ./reader { Reader, drain, later_bytes_change_nothing }
 import ./ring { Positive, Ring }
 import ./wire { Wire, bytes_of, fields_of, layout_of }

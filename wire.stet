@@ -1,16 +1,18 @@
 // Connects the caller's types to the stream, by going through their parts.
 
-import type_parts { Limit, Refused, Rule, Unmet }
+import arrays
+import type_parts { Array, Limit, Refused, Rule, Unmet }
 import ./conditions { count_limits }
+import ./cursor { Cursor }
 import ./format { Item, item_of, items_of }
-import ./layout { Field, Layout, Value, Width }
+import ./layout { Field, Layout, Part, Value, Width }
 import ./refusal { Refusal }
 
 // A type that can be a record, or a field of one. A `data` record meets it if its fields do.
 pub trait Wire: Owned reads, builds {
   // Adds the fields that a value of this type has in the stream. `limit` is the lowest byte limit
   // that the types around it have put on it.
-  internal describe(name: Str, limit: Int?, edit fields: List<Field>) fails Refused
+  internal describe(name: Str, limit: Int?, edit parts: List<Part>) fails Refused
 
   // Whether it's a text or a list, under any wrappers. Any other `.size` is a field of that name.
   internal needs_byte_limit() -> Bool { false }
@@ -31,7 +33,7 @@ pub trait Wire: Owned reads, builds {
   // Makes a value of those fields, starting at `next`, and moves `next` past them.
   internal build(edit values: [Value], edit next: Size) -> Self fails Invalid
 
-  else "Fields can be numbers, Bool, Text, List<u8> and records that are `data` or have a line."
+  else "Fields can be numbers, Bool, Text, List<u8>, arrays and records that are `data` or have a line."
 }
 
 // What's wrong with the value that was taken last, or the rule that its type couldn't meet.
@@ -41,9 +43,9 @@ type Invalid = bad_field | broken_rule(Text)
 pub const layout_of<R: Wire>: Layout = describe_record<R>()
 
 fn describe_record<R: Wire>() -> Layout {
-  var fields = List<Field>()
-  R.describe("", none, edit fields)
-  Layout.of(fields) else fail too_large()
+  var parts = List<Part>()
+  R.describe("", none, edit parts)
+  Layout.of(parts) else fail too_large()
 }
 
 fn too_large() -> Refused {
@@ -74,10 +76,22 @@ pub fn assemble<R: Wire>(edit values: [Value]) -> R fails Refusal {
   var next: Size = 0
   build_one<R>(edit values, edit next) catch invalid {
     match invalid {
-      :bad_field => fail :invalid_field(layout_of<R>.field_name(next - 1))
+      :bad_field => fail :invalid_field(path_of_last(layout_of<R>, values, next))
       :broken_rule(rule) => fail :broken_rule(rule)
     }
   }
+}
+
+// Names the value before `next`, by going through the layout as the decoder did.
+fn path_of_last(layout: Layout, values: [Value], next: Size) -> Text {
+  var cursor = Cursor.new()
+  for at, _ in values {
+    _ = cursor.seek(layout)
+    if at + 1 == next { return cursor.path(layout) }
+    cursor.pass()
+  }
+
+  panic("only a value that was taken is invalid")
 }
 
 pub spec fn fields_of<R: Wire>(record: R) -> [Item] { record.wire_items() }
@@ -141,7 +155,7 @@ fn take_bytes(edit values: [Value], edit next: Size) -> List<u8> {
 }
 
 every record of Wire is Wire {
-  fn describe(name: Str, _limit: Int?, edit fields: List<Field>) fails Refused {
+  fn describe(name: Str, _limit: Int?, edit parts: List<Part>) fails Refused {
     var variables: List<Str> = ["self"]
     variables.extend(Self.facts.skipped)
     for part in Self { variables.push(part.name) }
@@ -150,7 +164,7 @@ every record of Wire is Wire {
       label: Text = if Self.facts.is_tuple { "{part.index}" } else { part.name }
       path = "{if name.is_empty() { Self.facts.name } else { name }}.{label}"
       limit = byte_limit<F>(part.name, variables, Self.facts.limits, Self.facts.rules)
-      F.describe(path, limit, edit fields)
+      F.describe(path, limit, edit parts)
     }
   }
 
@@ -189,13 +203,13 @@ every record of Wire is Wire {
 
 // A refined or distinct type is written as the type beneath it.
 every wrapper of Wire is Wire {
-  fn describe(name: Str, limit: Int?, edit fields: List<Field>) fails Refused {
+  fn describe(name: Str, limit: Int?, edit parts: List<Part>) fails Refused {
     own = byte_limit<Self>("", ["it"], Self.facts.limits, Self.facts.rules)
     for _<F> in Self {
       F.describe(
         if name.is_empty() { Self.facts.name } else { name },
         lower(limit, own),
-        edit fields,
+        edit parts,
       )
     }
   }
@@ -323,8 +337,8 @@ fn put_bytes(bytes: [u8], edit out: List<u8>) {
 }
 
 Text is Wire {
-  fn describe(name: Str, limit: Int?, edit fields: List<Field>) fails Refused {
-    fields.push(bytes_field(name, limit))
+  fn describe(name: Str, limit: Int?, edit parts: List<Part>) fails Refused {
+    parts.push(:field(bytes_field(name, limit)))
   }
 
   fn needs_byte_limit() -> Bool { true }
@@ -361,8 +375,8 @@ u8 is Byte {
 }
 
 List<T: Byte> is Wire {
-  fn describe(name: Str, limit: Int?, edit fields: List<Field>) fails Refused {
-    fields.push(bytes_field(name, limit))
+  fn describe(name: Str, limit: Int?, edit parts: List<Part>) fails Refused {
+    parts.push(:field(bytes_field(name, limit)))
   }
 
   fn needs_byte_limit() -> Bool { true }
@@ -384,6 +398,57 @@ List<T: Byte> is Wire {
   }
 }
 
+Array<T: Wire, n> is Wire {
+  fn describe(name: Str, _limit: Int?, edit parts: List<Part>) fails Refused {
+    item = describe_item<T>(name)
+
+    // An array that takes no bytes is left out, so that a decoder spends no time on it.
+    if n == 0 or item.is_empty() { return }
+    parts.push(:array(u32.of(n) else fail too_large(), item))
+  }
+
+  spec fn wire_items(self) -> [Item] { items_of_all(self) }
+
+  spec fn is_read_from(self, items: [Item], at: Int) -> Bool { are_read_from(self, items, at) }
+
+  spec fn wire_bytes(self) -> [u8] { bytes_of_all(self) }
+
+  fn put(self, edit out: List<u8>) { put_all(self, edit out) }
+
+  fn build(edit values: [Value], edit next: Size) -> [T; n] fails Invalid {
+    // `arrays.filled_by` would save this list, but it copies the first item into every place.
+    arrays.from_list<n, T>(build_all<T>(n, edit values, edit next)) else panic("it has n items")
+  }
+}
+
+// No limit on what holds an item applies to the item.
+fn describe_item<T: Wire>(name: Str) -> List<Part> {
+  var item = List<Part>()
+  T.describe("{name}[]", none, edit item)
+  item
+}
+
+fn put_all<T: Wire>(all: [T], edit out: List<u8>) {
+  claim out == old out + bytes_of_all(all)
+
+  for value in all { put_one(value, edit out) }
+}
+
+fn build_all<T: Wire>(count: Size, edit values: [Value], edit next: Size) -> List<T> fails Invalid {
+  var all = List<T>()
+  all.reserve_exact(count)
+  for _ in 0..count { all.push(build_one<T>(edit values, edit next)) }
+  all
+}
+
+spec fn items_of_all<T: Wire>(all: [T]) -> [Item] { all.flat_map(value => value.wire_items()) }
+
+spec fn bytes_of_all<T: Wire>(all: [T]) -> [u8] { all.flat_map(value => value.wire_bytes()) }
+
+spec fn are_read_from<T: Wire>(all: [T], items: [Item], at: Int) -> Bool {
+  every i in 0..all.size { all[i].is_read_from(items, at + items_of_all(all[..i]).size) }
+}
+
 // A type that's written as the low `width` bytes of a u64.
 trait Scalar: Owned {
   const width: Width
@@ -399,8 +464,8 @@ trait Scalar: Owned {
 }
 
 every Scalar is Wire {
-  fn describe(name: Str, _limit: Int?, edit fields: List<Field>) fails Refused {
-    fields.push(Field { name, shape: :number(Self.width) })
+  fn describe(name: Str, _limit: Int?, edit parts: List<Part>) fails Refused {
+    parts.push(:field(Field { name, shape: :number(Self.width) }))
   }
 
   spec fn wire_items(self) -> [Item] { [Item.number(@to_bits())] }

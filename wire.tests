@@ -1,6 +1,10 @@
-import ./layout { Shape, Value }
+import ./layout { Field, Layout, Shape, Value }
 
-fn shapes<R: Wire>() -> List<Shape> { layout_of<R>.fields.map(field => field.shape) }
+fn Layout.fields(self) -> List<Field> {
+  @parts.map(part => if part is :field(field) { field } else { panic("it has no arrays") })
+}
+
+fn shapes<R: Wire>() -> List<Shape> { layout_of<R>.fields().map(field => field.shape) }
 
 type Name = Text where 1 <= it.size <= 16
 type Shorter = Name where it.size < 7
@@ -73,7 +77,7 @@ data Header { id: u16, size: u8, from: Name }
 data Message { header: Header, pair: (Bool, Name) } where header.size <= 3
 
 test "a nested record's fields are named by their paths, and keep their own limits" {
-  expect layout_of<Message>.fields.map(field => field.name) == [
+  expect layout_of<Message>.fields().map(field => field.name) == [
     "Message.header.id",
     "Message.header.size",
     "Message.header.from",
@@ -118,7 +122,7 @@ data RefinedHeader { header: NamedHeader } where header.size == 3 and header.id 
 data InlineHeader { header: Header where it.size < 3 and it.id != 0 }
 
 fn is_laid_out_as_header<R: Wire>() -> Bool {
-  describe_record<R>().fields.map(field => field.shape) == shapes<Header>()
+  describe_record<R>().fields().map(field => field.shape) == shapes<Header>()
 }
 
 test "only a text or a list has a byte limit, whatever is around a record and is said of it" {
@@ -158,7 +162,7 @@ type OnType = Name where it.size <= computed
 
 fn is_exact_or_unreadable<R: Wire>() -> Bool {
   layout = describe_record<R>() catch e { return e.message.contains("can't be read") }
-  layout.fields.map(field => field.shape) == [longest_value<R>()]
+  layout.fields().map(field => field.shape) == [longest_value<R>()]
 }
 
 test "a size that's compared with a constant gets exactly that limit, or the build stops" {
@@ -237,4 +241,11 @@ test "a broken rule is given in the type's own words, and claims count too" {
 
   values = [:number(2), :number(1)]
   expect assemble<Span>(edit values) fails :broken_rule("Span: @from <= @to")
+}
+
+data LooseItems { texts: [Text; 2] } where texts.size <= 2
+
+test "an array's items need limits of their own, which have to add up" {
+  expect complaint<LooseItems>().starts_with("LooseItems.texts[] needs a byte limit")
+  expect complaint<[[Name; 1 << 14]; 1 << 14]>().contains("less than 4 GiB")
 }

@@ -13,6 +13,7 @@ spec fn Decoder.has_added(self, earlier: Decoder, bytes: [u8]) -> Bool {
   opaque
   identical(@stage, earlier.stage)
     and @left == earlier.left
+    and identical(@cursor, earlier.cursor)
     and identical(@values, earlier.values)
     and @needed == earlier.needed - bytes.size
     and match @stage {
@@ -44,22 +45,27 @@ spec fn Decoder.outcome_after(
   body: [u8],
   rest: [u8],
 ) -> Outcome {
+  coming = @cursor.coming(layout)
   match @stage {
     :record_prefix => {
       if number > layout.limit {
         :too_long(rest, number)
       } else {
-        parse_fields(layout, @items(), number, rest)
+        parse_fields(coming, @items(), number, rest)
       }
     }
-    :number => parse_fields(layout, @items() + [Item.number(number)], @left, rest)
-    :body_prefix(limit) => {
-      if number > limit { return :too_long(rest, @left) }
-      if number > @left { return :malformed(rest, @left) }
-      if not (0 <= number <= rest.size) { return :unfinished }
-      parse_fields(layout, @items() + [Item.bytes(rest[..number])], @left - number, rest[number..])
+    :head if coming.size == 0 => :unfinished
+    :head => match coming[0].shape {
+      :number(_) => parse_fields(coming[1..], @items() + [Item.number(number)], @left, rest)
+      :bytes(limit) => {
+        if number > limit { return :too_long(rest, @left) }
+        if number > @left { return :malformed(rest, @left) }
+        if not (0 <= number <= rest.size) { return :unfinished }
+        done = @items() + [Item.bytes(rest[..number])]
+        parse_fields(coming[1..], done, @left - number, rest[number..])
+      }
     }
-    :body => parse_fields(layout, @items() + [Item.bytes(body)], @left, rest)
+    :body => parse_fields(coming, @items() + [Item.bytes(body)], @left, rest)
     else => parse(layout, rest)
   }
 }
@@ -122,17 +128,15 @@ pub proof fn outcome_is_final(decoder: Decoder, layout: Layout, stream: [u8], la
     (done, left, number) = (decoder.items(), decoder.left, shifted(decoder.number, piece))
     prove (stream + later)[decoder.needed..] == rest + later
     parse_is_final(layout, rest, later)
-    fields_are_final(layout, done, number, rest, later)
-    fields_are_final(layout, done + [Item.number(number)], left, rest, later)
-    fields_are_final(layout, done + [Item.bytes(decoder.body + piece)], left, rest, later)
-    if 0 <= number <= rest.size {
-      fields_are_final(
-        layout,
-        done + [Item.bytes(rest[..number])],
-        left - number,
-        rest[number..],
-        later,
-      )
+    coming = decoder.cursor.coming(layout)
+    fields_are_final(coming, done, number, rest, later)
+    fields_are_final(coming, done + [Item.bytes(decoder.body + piece)], left, rest, later)
+    if coming.size > 0 {
+      fields_are_final(coming[1..], done + [Item.number(number)], left, rest, later)
+      if 0 <= number <= rest.size {
+        body = Item.bytes(rest[..number])
+        fields_are_final(coming[1..], done + [body], left - number, rest[number..], later)
+      }
     }
   }
 }

@@ -4,86 +4,63 @@ part of format
 
 proof fn written_is_within_limit(fields: [Field], items: [Item]) {
   require is_within_limits(fields, items)
-  claim written_fields(fields, items).size <= longest_record(fields)
+  claim written_fields(fields, items).size <= fields.sum(field => longest_field(field.shape))
 
   if fields.size > 0 { written_is_within_limit(fields[1..], items[1..]) }
 }
 
-proof fn field_is_read(layout: Layout, done: [Item], item: Item, left: Int, rest: [u8]) {
-  require done.size < layout.fields.size, fits(layout.fields[done.size].shape, item), left >= 0
+proof fn field_is_read(coming: [Field], done: [Item], item: Item, left: Int, rest: [u8]) {
+  require coming.size > 0, fits(coming[0].shape, item), left >= 0
 
-  spec field = written_field(layout.fields[done.size].shape, item)
-  claim parse_fields(layout, done, field.size + left, field + rest)
-    == parse_fields(layout, done + [item], left, rest)
+  spec field = written_field(coming[0].shape, item)
+  claim parse_fields(coming, done, field.size + left, field + rest)
+    == parse_fields(coming[1..], done + [item], left, rest)
 }
 
-proof fn fields_are_read(layout: Layout, items: [Item], at: Int, rest: [u8]) {
-  require is_within_limits(layout.fields, items), 0 <= at <= items.size
-  decreases items.size - at
+proof fn fields_are_read(coming: [Field], done: [Item], items: [Item], rest: [u8]) {
+  require is_within_limits(coming, items)
+  decreases items.size
 
-  spec fields = written_fields(layout.fields[at..], items[at..])
-  claim parse_fields(layout, items[..at], fields.size, fields + rest) == :decoded(items, rest)
+  spec fields = written_fields(coming, items)
+  claim parse_fields(coming, done, fields.size, fields + rest) == :decoded(done + items, rest)
 
-  if at < items.size {
-    others = written_fields(layout.fields[at + 1..], items[at + 1..])
-    field_is_read(layout, items[..at], items[at], others.size, others + rest)
-    fields_are_read(layout, items, at + 1, rest)
+  if items.size > 0 {
+    others = written_fields(coming[1..], items[1..])
+    field_is_read(coming, done, items[0], others.size, others + rest)
+    fields_are_read(coming[1..], done + [items[0]], items[1..], rest)
   }
 }
 
-proof fn parsed_fields_fit(layout: Layout, done: [Item], left: Int, stream: [u8]) {
-  require done.size <= layout.fields.size, is_within_limits(layout.fields[..done.size], done)
-  decreases layout.fields.size - done.size
-  claim if parse_fields(layout, done, left, stream) is :decoded(items, _) {
-    is_within_limits(layout.fields, items)
+// The first field's item and its size in the stream, if the stream has all of it.
+spec fn first_item(coming: [Field], stream: [u8]) -> (Item, Int)? {
+  shape = (try coming.first()).shape
+  width = width_of(shape)
+  if width > stream.size { return none }
+
+  number = big_endian(stream[..width])
+  if shape is not :bytes(_) { return (Item.number(number), width) }
+  if width + number > stream.size { return none }
+  (Item.bytes(stream[width..][..number]), width + number)
+}
+
+proof fn parsed_fields_fit(coming: [Field], done: [Item], left: Int, stream: [u8]) {
+  decreases stream.size
+  claim if parse_fields(coming, done, left, stream) is :decoded(items, _) {
+    done.is_prefix_of(items) and is_within_limits(coming, items[done.size..])
   }
 
-  if done.size < layout.fields.size {
-    shape = layout.fields[done.size].shape
-    if shape is :number(width) and width <= stream.size {
-      item = Item.number(big_endian(stream[..width]))
-      parsed_fields_fit(layout, done + [item], left - width, stream[width..])
-    }
-
-    if shape is :bytes(limit) and stream.size >= 4 {
-      length = big_endian(stream[..4])
-      body = stream[4..]
-      if length <= limit and length <= body.size {
-        parsed_fields_fit(
-          layout,
-          done + [Item.bytes(body[..length])],
-          left - 4 - length,
-          body[length..],
-        )
-      }
-    }
+  if first_item(coming, stream) is some((item, size)) {
+    parsed_fields_fit(coming[1..], done + [item], left - size, stream[size..])
   }
 }
 
-proof fn fields_end_at(layout: Layout, done: [Item], left: Int, stream: [u8]) {
+proof fn fields_end_at(coming: [Field], done: [Item], left: Int, stream: [u8]) {
   require left >= 0
-  decreases layout.fields.size - done.size
-  claim ends_at(parse_fields(layout, done, left, stream), stream, left)
+  decreases stream.size
+  claim ends_at(parse_fields(coming, done, left, stream), stream, left)
 
-  if done.size < layout.fields.size {
-    shape = layout.fields[done.size].shape
-    if shape is :number(width) and width <= min(left, stream.size) {
-      item = Item.number(big_endian(stream[..width]))
-      fields_end_at(layout, done + [item], left - width, stream[width..])
-    }
-
-    if shape is :bytes(_) and stream.size >= 4 {
-      length = big_endian(stream[..4])
-      body = stream[4..]
-      if length <= min(left - 4, body.size) {
-        fields_end_at(
-          layout,
-          done + [Item.bytes(body[..length])],
-          left - 4 - length,
-          body[length..],
-        )
-      }
-    }
+  if first_item(coming, stream) is some((item, size)) and size <= left {
+    fields_end_at(coming[1..], done + [item], left - size, stream[size..])
   }
 }
 
@@ -92,31 +69,18 @@ pub proof fn parse_is_final(layout: Layout, stream: [u8], later: [u8]) {
   claim outcome is :unfinished or parse(layout, stream + later) == followed_by(outcome, later)
 
   if stream.size >= 4 {
-    fields_are_final(layout, [], big_endian(stream[..4]), stream[4..], later)
+    fields_are_final(fields_in(layout.parts), [], big_endian(stream[..4]), stream[4..], later)
   }
 }
 
-pub proof fn fields_are_final(layout: Layout, done: [Item], left: Int, stream: [u8], later: [u8]) {
-  decreases layout.fields.size - done.size
+pub proof fn fields_are_final(coming: [Field], done: [Item], left: Int, stream: [u8], later: [u8]) {
+  decreases stream.size
 
-  spec outcome = parse_fields(layout, done, left, stream)
+  spec outcome = parse_fields(coming, done, left, stream)
   claim outcome is :unfinished
-    or parse_fields(layout, done, left, stream + later) == followed_by(outcome, later)
+    or parse_fields(coming, done, left, stream + later) == followed_by(outcome, later)
 
-  if done.size < layout.fields.size {
-    shape = layout.fields[done.size].shape
-    if shape is :number(width) and width <= stream.size {
-      item = Item.number(big_endian(stream[..width]))
-      fields_are_final(layout, done + [item], left - width, stream[width..], later)
-    }
-
-    if shape is :bytes(_) and stream.size >= 4 {
-      length = big_endian(stream[..4])
-      body = stream[4..]
-      if length <= body.size {
-        item = Item.bytes(body[..length])
-        fields_are_final(layout, done + [item], left - 4 - length, body[length..], later)
-      }
-    }
+  if first_item(coming, stream) is some((item, size)) {
+    fields_are_final(coming[1..], done + [item], left - size, stream[size..], later)
   }
 }

@@ -4,12 +4,12 @@ part of proved
 
 proof fn fits_its_layout<R: Wire>(record: R) {
   spec layout = layout_of<R>
-  claim layout.limit == longest_record(layout.fields)
-  claim is_within_limits(layout.fields, record.wire_items())
+  claim layout.limit == longest_record(layout.parts)
+  claim is_within_limits(fields_in(layout.parts), record.wire_items())
   claim bytes_of(record) == written(layout, record.wire_items())
 
-  prove record.wire_bytes() == written_fields(layout.fields, record.wire_items()) by {
-    unfold written_fields(layout.fields, record.wire_items()) 14
+  prove record.wire_bytes() == written_fields(fields_in(layout.parts), record.wire_items()) by {
+    unfold written_fields(fields_in(layout.parts), record.wire_items()) 14
   }
 }
 

@@ -1,0 +1,110 @@
+// Keeps a place in a layout, so that a decoder knows which field comes next.
+
+import ./layout { Field, Layout, Part, fields_in, repeated }
+
+// An array that the cursor is inside. `at` is where that stands among the parts around it, and
+// `index` is the current one of its `count` items.
+type Level { at: Size, index: u32, count: u32 } where index < count
+
+// `at` is a position among the parts of the last level, or of the record if there's none.
+pub type Cursor { levels: List<Level> = [], at: Size = 0 }
+
+pub fn Cursor.new() -> Cursor {
+  claim result.is_fresh()
+
+  Cursor {}
+}
+
+pub fn Cursor.restart(edit self) {
+  claim @is_fresh()
+
+  @levels.clear()
+  @at = 0
+}
+
+// Moves to the first field that hasn't been passed, and returns it. It's none at the record's end.
+pub fn Cursor.seek(edit self, layout: Layout) -> read Field? {
+  from layout
+  claim @coming(layout) == (old self).coming(layout)
+  claim match result {
+    some(field) => @coming(layout).first() == field
+    none => @coming(layout) == []
+  }
+
+  loop {
+    match @parts(layout).get(@at) {
+      some(:field(field)) => return field
+      some(:array(size, _)) => @enter(size)
+      none => {
+        level = try @levels.pop()
+        if level.index + 1 < level.count {
+          @levels.push(Level { ..level, index: level.index + 1 })
+          @at = 0
+        } else {
+          @at = level.at + 1
+        }
+      }
+    }
+  }
+}
+
+// The field that `seek` found.
+pub fn Cursor.field(self, layout: Layout) -> read Field {
+  from layout
+
+  some(:field(field)) = @parts(layout).get(@at) else panic("the cursor is at a field")
+  field
+}
+
+// Moves past that field.
+pub fn Cursor.pass(edit self) { @at += 1 }
+
+// That field's name, with the index of each item that it's in.
+pub fn Cursor.path(self, layout: Layout) -> Text {
+  var path = "", rest = @field(layout).name[..]
+  for level in @levels {
+    (before, after) = rest.cut(']')
+    path.add("{before}{level.index}]")
+    rest = after else panic("a name has brackets for each item that it's in")
+  }
+
+  path + rest
+}
+
+fn Cursor.enter(edit self, count: u32) {
+  if count == 0 { return @pass() }
+
+  @levels.push(Level { at: @at, index: 0, count })
+  @at = 0
+}
+
+fn Cursor.parts(self, layout: Layout) -> [Part] {
+  from layout
+
+  var parts = layout.parts[..]
+  for level in @levels {
+    parts = parts.get(level.at)?.contents() else panic("a level is a part of the layout")
+  }
+
+  parts
+}
+
+pub spec fn Cursor.is_fresh(self) -> Bool { @levels.size == 0 and @at == 0 }
+
+// The fields that haven't been passed.
+pub spec fn Cursor.coming(self, layout: Layout) -> [Field] { coming_from(layout, @levels, @at) }
+
+spec fn coming_from(layout: Layout, levels: [Level], at: Int) -> [Field] {
+  parts = parts_inside(layout, levels)
+  here: [Field] = if 0 <= at <= parts.size { fields_in(parts[at..]) } else { [] }
+  level = levels.last() else return here
+  here
+    + repeated(fields_in(parts), level.count - level.index - 1)
+    + coming_from(layout, levels[..levels.size - 1], level.at + 1)
+}
+
+spec fn parts_inside(layout: Layout, levels: [Level]) -> [Part] {
+  level = levels.last() else return layout.parts
+  part = parts_inside(layout, levels[..levels.size - 1]).get(level.at) else return []
+  part.contents()
+}
