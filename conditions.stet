@@ -1,4 +1,4 @@
-// Finds the byte limits in the text of a `where` condition. type_parts leaves out a limit whose
+// Finds the size limits in the text of a `where` condition. type_parts leaves out a limit whose
 // constant has to be computed, as in `text.size <= u8.max_value()`, so only the text shows it.
 
 const not_in_names =

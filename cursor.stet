@@ -1,9 +1,9 @@
 // Keeps a place in a layout, so that a decoder knows which field comes next.
 
-import ./layout { Field, Layout, Part, fields_in, repeated }
+import ./layout { Field, Layout, Part, Shape, fields_in, repeated }
 
-// An array that the cursor is inside. `at` is where that stands among the parts around it, and
-// `index` is the current one of its `count` items.
+// An array or a list that the cursor is inside. `at` is where that stands among the parts around
+// it, and `index` is the current one of its `count` items.
 type Level { at: Size, index: u32, count: u32 } where index < count
 
 // `at` is a position among the parts of the last level, or of the record if there's none.
@@ -56,8 +56,14 @@ pub fn Cursor.field(self, layout: Layout) -> read Field {
   field
 }
 
-// Moves past that field.
-pub fn Cursor.pass(edit self) { @at += 1 }
+// Moves past that field, which has this shape and started with this number. After a count, its
+// items come next.
+pub fn Cursor.pass(edit self, shape: Shape, number: u64) {
+  match shape {
+    :number(_) | :bytes(_) => @at += 1
+    :count(_, _) => @enter(u32.of(number) else panic("a count is within its limit"))
+  }
+}
 
 // That field's name, with the index of each item that it's in.
 pub fn Cursor.path(self, layout: Layout) -> Text {
@@ -72,10 +78,12 @@ pub fn Cursor.path(self, layout: Layout) -> Text {
 }
 
 fn Cursor.enter(edit self, count: u32) {
-  if count == 0 { return @pass() }
-
-  @levels.push(Level { at: @at, index: 0, count })
-  @at = 0
+  if count == 0 {
+    @at += 1
+  } else {
+    @levels.push(Level { at: @at, index: 0, count })
+    @at = 0
+  }
 }
 
 fn Cursor.parts(self, layout: Layout) -> [Part] {

@@ -8,7 +8,7 @@ import ./format {
   Item, Outcome, Stream, fields_are_final, followed_by, items_of, parse, parse_after, parse_fields,
   parse_is_final,
 }
-import ./layout { Layout, Value, prefix_size }
+import ./layout { Layout, Value, fields_after, prefix_size }
 import ./refusal { Refusal }
 
 pub type Stage =
@@ -167,19 +167,22 @@ fn Decoder.finish_item(edit self, layout: Layout) {
       @left = @number
       if @number > layout.limit { return @refuse(:record_too_long(@number, layout.limit)) }
     }
-    :head => match @cursor.field(layout).shape {
-      :number(_) => {
-        @cursor.pass()
-        @values.push(:number(@number))
-      }
-      :bytes(limit) => {
-        if @number > limit {
+    :head => {
+      shape = @cursor.field(layout).shape
+      match shape {
+        :bytes(limit) if @number > limit => {
           return @refuse(:field_too_long(@cursor.path(layout), @number, limit))
         }
+        :count(limit, _) if @number > limit => {
+          return @refuse(:too_many_items(@cursor.path(layout), @number, limit))
+        }
+        else => @cursor.pass(shape, @number)
+      }
 
-        @cursor.pass()
-        if @number > 0 { return @begin_body(u32(@number)) }
-        @values.push(:bytes([]))
+      match shape {
+        :bytes(_) if @number > 0 => return @begin_body(u32(@number))
+        :bytes(_) => @values.push(:bytes([]))
+        else => @values.push(:number(@number))
       }
     }
     :body => @values.push(:bytes(@body.take()))
@@ -251,6 +254,7 @@ pub spec fn Decoder.outcome(self, layout: Layout, stream: [u8]) -> Outcome {
   match @stage {
     :complete => return :decoded(@items(), stream)
     :refused(:record_too_long(_, _) | :field_too_long(_, _, _)) => return :too_long(stream, @left)
+    :refused(:too_many_items(_, _, _)) => return :too_many_items(stream, @left)
     :refused(_) => return :malformed(stream, @left)
     else => if stream.size < @needed { return :unfinished }
   }

@@ -3,7 +3,9 @@
 
 part proofs/format
 
-import ./layout { Field, Layout, Shape, Value, fields_in, longest_field, longest_record }
+import ./layout {
+  Field, Layout, Shape, Value, fields_after, fields_in, longest_field, longest_record,
+}
 
 // Unlike a List, this can be of any size.
 pub spec data Stream { bytes: List<u8> }
@@ -25,6 +27,7 @@ pub spec type Outcome =
   | unfinished
   | decoded(items: List<Item>, rest: List<u8>)
   | too_long(rest: List<u8>, left: Int)
+  | too_many_items(rest: List<u8>, left: Int)
   | malformed(rest: List<u8>, left: Int)
 
 pub spec fn parse(layout: Layout, stream: [u8]) -> Outcome {
@@ -48,7 +51,10 @@ pub spec fn parse_fields(coming: [Field], done: [Item], left: Int, stream: [u8])
 
   (number, after, rest) = (big_endian(stream[..width]), left - width, stream[width..])
   match coming[0].shape {
-    :number(_) => parse_fields(coming[1..], done + [Item.number(number)], after, rest)
+    :count(limit, _) if number > limit => :too_many_items(rest, after)
+    :number(_) | :count(_, _) => {
+      parse_fields(fields_after(coming, number), done + [Item.number(number)], after, rest)
+    }
     :bytes(limit) => {
       if number > limit { return :too_long(rest, after) }
       if number > after { return :malformed(rest, after) }
@@ -62,7 +68,7 @@ pub spec fn parse_fields(coming: [Field], done: [Item], left: Int, stream: [u8])
 pub spec fn width_of(shape: Shape) -> Int {
   match shape {
     :number(width) => width
-    :bytes(_) => 4
+    :bytes(_) | :count(_, _) => 4
   }
 }
 
@@ -77,6 +83,7 @@ pub spec fn followed_by(outcome: Outcome, later: [u8]) -> Outcome {
     :unfinished => :unfinished
     :decoded(items, rest) => :decoded(items, rest + later)
     :too_long(rest, left) => :too_long(rest + later, left)
+    :too_many_items(rest, left) => :too_many_items(rest + later, left)
     :malformed(rest, left) => :malformed(rest + later, left)
   }
 }
@@ -88,29 +95,38 @@ pub spec fn written(layout: Layout, items: [Item]) -> [u8] {
 }
 
 pub spec fn written_fields(fields: [Field], items: [Item]) -> [u8] {
+  decreases items.size
+
   if fields.size == 0 or items.size == 0 { return [] }
-  written_field(fields[0].shape, items[0]) + written_fields(fields[1..], items[1..])
+  written_field(fields[0].shape, items[0])
+    + written_fields(after_item(fields, items[0]), items[1..])
 }
 
 spec fn written_field(shape: Shape, item: Item) -> [u8] {
   match item {
-    :number(number) => if shape is :number(width) and number >= 0 {
-      big_endian_bytes(number, width)
-    } else {
-      []
-    }
+    :number(number) => if number >= 0 { big_endian_bytes(number, width_of(shape)) } else { [] }
     :bytes(bytes) => big_endian_bytes(bytes.size, 4) + bytes
   }
 }
 
+spec fn after_item(fields: [Field], item: Item) -> [Field] {
+  fields_after(fields, if item is :number(number) { number } else { 0 })
+}
+
+// Whether there's just one item for each field, including those that a count brings in, and it
+// fits.
 pub spec fn is_within_limits(fields: [Field], items: [Item]) -> Bool {
-  items.size == fields.size and every i in 0..items.size { fits(fields[i].shape, items[i]) }
+  decreases items.size
+
+  if fields.size == 0 or items.size == 0 { return fields.size == items.size }
+  fits(fields[0].shape, items[0]) and is_within_limits(after_item(fields, items[0]), items[1..])
 }
 
 spec fn fits(shape: Shape, item: Item) -> Bool {
   match shape {
     :number(width) => item is :number(number) and 0 <= number < pow256(width)
     :bytes(limit) => item is :bytes(bytes) and bytes.size <= limit
+    :count(limit, _) => item is :number(count) and 0 <= count <= limit
   }
 }
 
@@ -149,7 +165,7 @@ spec fn ends_at(outcome: Outcome, stream: [u8], end: Int) -> Bool {
   match outcome {
     :unfinished => stream.size < end
     :decoded(_, rest) => 0 <= end <= stream.size and rest == stream[end..]
-    :too_long(rest, left) | :malformed(rest, left) =>
+    :too_long(rest, left) | :too_many_items(rest, left) | :malformed(rest, left) =>
       0 <= left <= end and end - left <= stream.size and rest == stream[end - left..]
   }
 }

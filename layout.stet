@@ -1,16 +1,17 @@
 // How records are framed in the stream.
 //
-// A record is its length and then its fields, in order. A field is either a number of a fixed
-// width, or a length and then that many bytes. An array is just the fields of its items. Every
-// number is big-endian, and a length doesn't count its own prefix.
+// A record is its length and then its fields, in order. A field is a number of a fixed width, or a
+// length and then that many bytes, or a count that's followed by the fields of that many items. An
+// array is just the fields of its items. Every number is big-endian, and a length doesn't count its
+// own prefix.
 
-// The bytes in a length prefix.
+// The bytes in a length prefix or a count.
 pub const prefix_size = 4
 
 pub type Width = Size where 1 <= it <= 8
 
 // `bytes` holds the most that the field may have.
-pub type Shape = number(Width) | bytes(u32)
+pub type Shape = number(Width) | bytes(u32) | count(limit: u32, item: List<Part>)
 
 // The name is only for refusals. It has `[]` where an item's index goes.
 pub data Field { name: Text, shape: Shape }
@@ -45,6 +46,7 @@ fn limit_of(parts: [Part]) -> u32? {
       :field(field) => match field.shape {
         :number(width) => Int(width)
         :bytes(most) => prefix_size + Int(most)
+        :count(most, item) => prefix_size + Int(try limit_of_items(most, item))
       }
       :array(size, item) => Int(try limit_of_items(size, item))
     }
@@ -66,14 +68,14 @@ fn limit_of_items(count: u32, item: [Part]) -> u32? {
 pub fn Shape.head_size(self) -> Width {
   match self {
     :number(width) => width
-    :bytes(_) => prefix_size
+    :bytes(_) | :count(_, _) => prefix_size
   }
 }
 
 // The parts that are nested in this one.
 pub fn Part.contents(self) -> [Part] {
   match self {
-    :array(_, item) => item
+    :array(_, item) | :field(Field { shape: :count(_, item), .. }) => item
     :field(_) => []
   }
 }
@@ -88,6 +90,15 @@ pub spec fn fields_in(parts: [Part]) -> [Field] {
 
 pub spec fn repeated(fields: [Field], count: Int) -> [Field] {
   if count <= 0 { [] } else { fields + repeated(fields, count - 1) }
+}
+
+// The fields that come once the first has been read, if it started with this number.
+pub spec fn fields_after(coming: [Field], number: Int) -> [Field] {
+  first = coming.first() else return []
+  match first.shape {
+    :count(_, item) => repeated(fields_in(item), number) + coming[1..]
+    :number(_) | :bytes(_) => coming[1..]
+  }
 }
 
 pub spec fn longest_record(parts: [Part]) -> Int {
@@ -105,5 +116,6 @@ pub spec fn longest_field(shape: Shape) -> Int {
   match shape {
     :number(width) => width
     :bytes(limit) => 4 + Int(limit)
+    :count(limit, item) => 4 + limit * longest_record(item)
   }
 }

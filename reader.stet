@@ -42,6 +42,9 @@ pub fn Reader.next(edit self, edit ring: Ring) -> R? fails Refusal {
         and (fails :record_too_long(_, _) or fails :field_too_long(_, _, _))
         and @refused_left() == left
     }
+    :too_many_items(rest, left) => {
+      ring.unread() == rest and fails :too_many_items(_, _, _) and @refused_left() == left
+    }
     :malformed(rest, left) => ring.unread() == rest and fails and @refused_left() == left
   }
 

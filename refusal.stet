@@ -4,6 +4,8 @@ pub type Refusal =
   | record_too_long(length: u64, limit: u32)
   // The length prefix of a text or a list of bytes is over that field's limit.
   | field_too_long(field: Text, length: u64, limit: u32)
+  // The count of any other list is over that field's limit.
+  | too_many_items(field: Text, count: u64, limit: u32)
   // The fields run past the record's length, or end before it.
   | wrong_length
   // A text isn't UTF-8, or a Bool is neither 0 nor 1.
@@ -18,6 +20,7 @@ pub Refusal is Shown {
       :field_too_long(field, length, limit) => {
         "{field} has {length} bytes, and its limit is {limit}"
       }
+      :too_many_items(field, count, limit) => "{field} has {count} items, and its limit is {limit}"
       :wrong_length => "a record's fields don't add up to its length"
       :invalid_field(field) => "{field} isn't a valid value of its type"
       :broken_rule(rule) => "a record breaks a rule of {rule}"

@@ -10,12 +10,18 @@ import ./refusal { Refusal }
 
 // A type that can be a record, or a field of one. A `data` record meets it if its fields do.
 pub trait Wire: Owned reads, builds {
-  // Adds the fields that a value of this type has in the stream. `limit` is the lowest byte limit
-  // that the types around it have put on it.
+  // Adds the fields that a value of this type has in the stream. `limit` is the lowest limit that
+  // the types around it have put on it.
   internal describe(name: Str, limit: Int?, edit parts: List<Part>) fails Refused
 
-  // Whether it's a text or a list, under any wrappers. Any other `.size` is a field of that name.
-  internal needs_byte_limit() -> Bool { false }
+  // What its limit is called, if it's a text or a list under any wrappers. Any other `.size` is a
+  // field of that name, or an array's.
+  internal limit_name() -> Str? { none }
+
+  // A line can't be for List<u8> alone, so u8 tells List's line how to treat its items as bytes.
+  internal const is_byte: Bool = false
+  internal as_bytes(items: [Self]) -> [u8] { panic("only a u8 is a byte") }
+  internal from_bytes(take bytes: List<u8>) -> List<Self> { panic("only a u8 is a byte") }
 
   // What a value has in those fields, as plain numbers and bytes.
   internal spec wire_items(self) -> [Item]
@@ -33,7 +39,7 @@ pub trait Wire: Owned reads, builds {
   // Makes a value of those fields, starting at `next`, and moves `next` past them.
   internal build(edit values: [Value], edit next: Size) -> Self fails Invalid
 
-  else "Fields can be numbers, Bool, Text, List<u8>, arrays and records that are `data` or have a line."
+  else "Fields can be numbers, Bool, Text, lists, arrays and records that are `data` or have a line."
 }
 
 // What's wrong with the value that was taken last, or the rule that its type couldn't meet.
@@ -49,7 +55,11 @@ fn describe_record<R: Wire>() -> Layout {
 }
 
 fn too_large() -> Refused {
-  Refused { message: "A record's byte limits have to add up to less than 4 GiB." }
+  Refused { message: "A record's limits have to add up to less than 4 GiB." }
+}
+
+fn contains_itself(type_name: Str) -> Refused {
+  Refused { message: "{type_name} contains itself, so there's no limit on its length." }
 }
 
 // Returns a record's bytes in the stream, with its length prefix.
@@ -85,10 +95,10 @@ pub fn assemble<R: Wire>(edit values: [Value]) -> R fails Refusal {
 // Names the value before `next`, by going through the layout as the decoder did.
 fn path_of_last(layout: Layout, values: [Value], next: Size) -> Text {
   var cursor = Cursor.new()
-  for at, _ in values {
-    _ = cursor.seek(layout)
+  for at, value in values {
+    field = cursor.seek(layout) else break
     if at + 1 == next { return cursor.path(layout) }
-    cursor.pass()
+    cursor.pass(field.shape, if value is :number(number) { number } else { 0 })
   }
 
   panic("only a value that was taken is invalid")
@@ -146,7 +156,14 @@ fn take_value(edit values: [Value], edit next: Size) -> Value {
 
   edit value = values.get(next) else panic("each field has a value")
   next += 1
-  replace(edit value, :number(0))
+
+  // Numbers stay, since the counts are needed to name an invalid field.
+  if value is :number(number) { :number(number) } else { replace(edit value, :number(0)) }
+}
+
+fn take_number(edit values: [Value], edit next: Size) -> u64 {
+  :number(number) = take_value(edit values, edit next) else panic("a value has its field's shape")
+  number
 }
 
 fn take_bytes(edit values: [Value], edit next: Size) -> List<u8> {
@@ -156,6 +173,8 @@ fn take_bytes(edit values: [Value], edit next: Size) -> List<u8> {
 
 every record of Wire is Wire {
   fn describe(name: Str, _limit: Int?, edit parts: List<Part>) fails Refused {
+    if Self.facts.nests { fail contains_itself(Self.facts.name) }
+
     var variables: List<Str> = ["self"]
     variables.extend(Self.facts.skipped)
     for part in Self { variables.push(part.name) }
@@ -163,7 +182,7 @@ every record of Wire is Wire {
     for part<F> in Self {
       label: Text = if Self.facts.is_tuple { "{part.index}" } else { part.name }
       path = "{if name.is_empty() { Self.facts.name } else { name }}.{label}"
-      limit = byte_limit<F>(part.name, variables, Self.facts.limits, Self.facts.rules)
+      limit = size_limit<F>(part.name, variables, Self.facts.limits, Self.facts.rules)
       F.describe(path, limit, edit parts)
     }
   }
@@ -204,7 +223,9 @@ every record of Wire is Wire {
 // A refined or distinct type is written as the type beneath it.
 every wrapper of Wire is Wire {
   fn describe(name: Str, limit: Int?, edit parts: List<Part>) fails Refused {
-    own = byte_limit<Self>("", ["it"], Self.facts.limits, Self.facts.rules)
+    if Self.facts.nests { fail contains_itself(Self.facts.name) }
+
+    own = size_limit<Self>("", ["it"], Self.facts.limits, Self.facts.rules)
     for _<F> in Self {
       F.describe(
         if name.is_empty() { Self.facts.name } else { name },
@@ -214,9 +235,9 @@ every wrapper of Wire is Wire {
     }
   }
 
-  fn needs_byte_limit() -> Bool {
-    for _<F> in Self { return F.needs_byte_limit() }
-    false
+  fn limit_name() -> Str? {
+    for _<F> in Self { return F.limit_name() }
+    none
   }
 
   spec fn wire_items(self) -> [Item] {
@@ -257,24 +278,24 @@ fn broken_rule(type_name: Str, rules: [Rule], unmet: Unmet) -> Invalid {
   :broken_rule("{type_name}: {rule.message else rule.source}")
 }
 
-// The byte limit that a type's `where` puts on its part of type F. A wrapper's part has no name.
-fn byte_limit<F: Wire>(part: Str, variables: [Str], limits: [Limit], rules: [Rule]) -> Int? {
-  if not F.needs_byte_limit() { return none }
+// The limit that a type's `where` puts on its part of type F. A wrapper's part has no name.
+fn size_limit<F: Wire>(part: Str, variables: [Str], limits: [Limit], rules: [Rule]) -> Int? {
+  kind = try F.limit_name()
 
   // If a limit were passed over, a looser one would take its place.
   size = "{if part.is_empty() { "it" } else { part }}.size"
   own = limits.filter(limit => limit.part == part)
   for at, rule in rules {
     known = own.count(limit => limit.rule == at)
-    if count_limits(rule.source, size, variables) > known { fail unreadable(rule) }
+    if count_limits(rule.source, size, variables) > known { fail unreadable(kind, rule) }
   }
 
   declared_limit(part, limits, rules)
 }
 
-fn unreadable(rule: Rule) -> Refused {
+fn unreadable(kind: Str, rule: Rule) -> Refused {
   Refused {
-    message: "The byte limit in `{rule.source}` can't be read. Write it in a `where`, as a number or as a constant that's just arithmetic on numbers.",
+    message: "The {kind} in `{rule.source}` can't be read. Write it in a `where`, as a number or as a constant that's just arithmetic on numbers.",
   }
 }
 
@@ -312,7 +333,7 @@ fn largest_size(limit: Limit, rule: Rule) -> Int {
   operators = rule.source.replace("<=", "").replace(">=", "").replace("=>", "")
   if operators.has('<') or operators.has('>') {
     fail Refused {
-      message: "The byte limit in `{rule.source}` is unclear. Join its conditions with commas.",
+      message: "The limit in `{rule.source}` is unclear. Join its conditions with commas.",
     }
   }
 
@@ -323,25 +344,36 @@ fn lower(a: Int?, b: Int?) -> Int? {
   if a is some(x) and b is some(y) { min(x, y) } else { a else b }
 }
 
-fn bytes_field(name: Str, limit: Int?) -> Field {
-  most = limit else fail Refused {
-    message: "{if name.is_empty() { "A record" } else { name }} needs a byte limit, such as `where it.size <= 64`.",
-  }
+fn required_limit(name: Str, kind: Str, limit: Int?) -> u32 {
+  most = limit
+    else fail Refused { message: "{subject(name)} needs a {kind}, such as `where it.size <= 64`." }
 
-  Field { name, shape: :bytes(u32.of(most) else fail too_large()) }
+  u32.of(most) else fail too_large()
+}
+
+fn subject(name: Str) -> Str {
+  if name.is_empty() { "A record" } else { name }
+}
+
+fn bytes_field(name: Str, limit: Int?) -> Part {
+  :field(Field { name, shape: :bytes(required_limit(name, "byte limit", limit)) })
+}
+
+fn put_size(size: Size, edit out: List<u8>) {
+  out.put_be32(u32.of(size) else panic("a field is within its limit"))
 }
 
 fn put_bytes(bytes: [u8], edit out: List<u8>) {
-  out.put_be32(u32.of(bytes.size) else panic("a field is within its limit"))
+  put_size(bytes.size, edit out)
   out.extend(bytes)
 }
 
 Text is Wire {
   fn describe(name: Str, limit: Int?, edit parts: List<Part>) fails Refused {
-    parts.push(:field(bytes_field(name, limit)))
+    parts.push(bytes_field(name, limit))
   }
 
-  fn needs_byte_limit() -> Bool { true }
+  fn limit_name() -> Str? { "byte limit" }
 
   spec fn wire_items(self) -> [Item] { [Item.bytes(@bytes)] }
 
@@ -356,45 +388,60 @@ Text is Wire {
   }
 }
 
-// A line can't be for List<u8> alone, so it's for lists of this trait, which only u8 meets.
-trait Byte: Owned {
-  as_bytes(items: [Self]) -> [u8]
-
-  from_bytes(take bytes: List<u8>) -> List<Self>
-    claim Self.as_bytes(result) == old bytes
-    claim every list: List<Self> {
-      if Self.as_bytes(list) == old bytes { identical(result, list) }
-    }
-
-  else "The only list that a record can have is a List<u8>."
-}
-
-u8 is Byte {
+u8 is Wire {
+  is_byte = true
   fn as_bytes(items: [u8]) -> [u8] { items }
   fn from_bytes(take bytes: List<u8>) -> List<u8> { bytes }
 }
 
-List<T: Byte> is Wire {
+List<T: Wire> is Wire {
   fn describe(name: Str, limit: Int?, edit parts: List<Part>) fails Refused {
-    parts.push(:field(bytes_field(name, limit)))
+    if T.is_byte { return parts.push(bytes_field(name, limit)) }
+
+    most = required_limit(name, "count limit", limit)
+    item = describe_item<T>(name)
+
+    // Four bytes could otherwise keep a reader busy with billions of items.
+    if item.is_empty() {
+      fail Refused { message: "{subject(name)} is a list whose items take no bytes." }
+    }
+
+    parts.push(:field(Field { name, shape: :count(most, item) }))
   }
 
-  fn needs_byte_limit() -> Bool { true }
+  fn limit_name() -> Str? {
+    if T.is_byte { "byte limit" } else { "count limit" }
+  }
 
-  spec fn wire_items(self) -> [Item] { [Item.bytes(T.as_bytes(self))] }
+  spec fn wire_items(self) -> [Item] {
+    if T.is_byte {
+      [Item.bytes(T.as_bytes(self))]
+    } else {
+      [Item.number(@size)] + items_of_all(self)
+    }
+  }
 
   spec fn is_read_from(self, items: [Item], at: Int) -> Bool {
-    items.get(at) == Item.bytes(T.as_bytes(self))
+    if T.is_byte { return items.get(at) == Item.bytes(T.as_bytes(self)) }
+    items.get(at) == Item.number(@size) and are_read_from(self, items, at + 1)
   }
 
   spec fn wire_bytes(self) -> [u8] {
-    big_endian_bytes(T.as_bytes(self).size, 4) + T.as_bytes(self)
+    big_endian_bytes(@size, 4) + if T.is_byte { T.as_bytes(self) } else { bytes_of_all(self) }
   }
 
-  fn put(self, edit out: List<u8>) { put_bytes(T.as_bytes(self), edit out) }
+  fn put(self, edit out: List<u8>) {
+    if T.is_byte { return put_bytes(T.as_bytes(self), edit out) }
+
+    put_size(@size, edit out)
+    put_all(self, edit out)
+  }
 
   fn build(edit values: [Value], edit next: Size) -> List<T> fails Invalid {
-    T.from_bytes(take_bytes(edit values, edit next))
+    if T.is_byte { return T.from_bytes(take_bytes(edit values, edit next)) }
+
+    count = Size.of(take_number(edit values, edit next)) else panic("a count is within its limit")
+    build_all<T>(count, edit values, edit next)
   }
 }
 
@@ -479,8 +526,7 @@ every Scalar is Wire {
   fn put(self, edit out: List<u8>) { out.extend(@to_bits().be_bytes()[8 - Self.width..]) }
 
   fn build(edit values: [Value], edit next: Size) -> Self fails Invalid {
-    :number(bits) = take_value(edit values, edit next) else panic("a value has its field's shape")
-    Self.of_bits(bits) else fail :bad_field
+    Self.of_bits(take_number(edit values, edit next)) else fail :bad_field
   }
 }
 

@@ -249,3 +249,27 @@ test "an array's items need limits of their own, which have to add up" {
   expect complaint<LooseItems>().starts_with("LooseItems.texts[] needs a byte limit")
   expect complaint<[[Name; 1 << 14]; 1 << 14]>().contains("less than 4 GiB")
 }
+
+type Few<T> = List<T> where it.size <= 3
+type Many<T> = List<T> where it.size <= 0xffff_ffff
+type Line = Text where it.size <= 5000
+
+data Blank {}
+data Uncounted { names: List<Name> }
+data Texts { texts: List<Text> } where texts.size <= 3
+data Lines { lines: List<Line> } where lines.size <= 1_000_000
+data Tree { children: List<Tree> } where children.size <= 2
+data ComputedCount { names: Few<Name> } where names.size <= computed
+
+test "a list that can't be bounded is refused" {
+  expect complaint<Uncounted>().starts_with("Uncounted.names needs a count limit")
+  expect complaint<Texts>().starts_with("Texts.texts[] needs a byte limit")
+  expect complaint<Few<List<u8>>>().starts_with("Few[] needs a byte limit")
+  expect complaint<ComputedCount>().starts_with("The count limit in `names.size <= computed` can't")
+  expect complaint<Few<Blank>>() == "Few is a list whose items take no bytes."
+  expect complaint<Few<(Blank, [u8; 0], [Blank; 2])>>().contains("items take no bytes")
+  expect complaint<Lines>().contains("less than 4 GiB")
+  expect complaint<Many<Many<Many<u64>>>>().contains("less than 4 GiB")
+  expect complaint<Tree>().starts_with("Tree contains itself")
+  expect complaint<Few<Few<Name>>>() == "none"
+}

@@ -56,7 +56,10 @@ spec fn Decoder.outcome_after(
     }
     :head if coming.size == 0 => :unfinished
     :head => match coming[0].shape {
-      :number(_) => parse_fields(coming[1..], @items() + [Item.number(number)], @left, rest)
+      :count(limit, _) if number > limit => :too_many_items(rest, @left)
+      :number(_) | :count(_, _) => {
+        parse_fields(fields_after(coming, number), @items() + [Item.number(number)], @left, rest)
+      }
       :bytes(limit) => {
         if number > limit { return :too_long(rest, @left) }
         if number > @left { return :malformed(rest, @left) }
@@ -132,7 +135,13 @@ pub proof fn outcome_is_final(decoder: Decoder, layout: Layout, stream: [u8], la
     fields_are_final(coming, done, number, rest, later)
     fields_are_final(coming, done + [Item.bytes(decoder.body + piece)], left, rest, later)
     if coming.size > 0 {
-      fields_are_final(coming[1..], done + [Item.number(number)], left, rest, later)
+      fields_are_final(
+        fields_after(coming, number),
+        done + [Item.number(number)],
+        left,
+        rest,
+        later,
+      )
       if 0 <= number <= rest.size {
         body = Item.bytes(rest[..number])
         fields_are_final(coming[1..], done + [body], left - number, rest[number..], later)

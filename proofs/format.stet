@@ -6,7 +6,9 @@ proof fn written_is_within_limit(fields: [Field], items: [Item]) {
   require is_within_limits(fields, items)
   claim written_fields(fields, items).size <= fields.sum(field => longest_field(field.shape))
 
-  if fields.size > 0 { written_is_within_limit(fields[1..], items[1..]) }
+  if fields.size > 0 {
+    written_is_within_limit(after_item(fields, items[0]), items[1..])
+  }
 }
 
 proof fn field_is_read(coming: [Field], done: [Item], item: Item, left: Int, rest: [u8]) {
@@ -14,7 +16,7 @@ proof fn field_is_read(coming: [Field], done: [Item], item: Item, left: Int, res
 
   spec field = written_field(coming[0].shape, item)
   claim parse_fields(coming, done, field.size + left, field + rest)
-    == parse_fields(coming[1..], done + [item], left, rest)
+    == parse_fields(after_item(coming, item), done + [item], left, rest)
 }
 
 proof fn fields_are_read(coming: [Field], done: [Item], items: [Item], rest: [u8]) {
@@ -25,9 +27,9 @@ proof fn fields_are_read(coming: [Field], done: [Item], items: [Item], rest: [u8
   claim parse_fields(coming, done, fields.size, fields + rest) == :decoded(done + items, rest)
 
   if items.size > 0 {
-    others = written_fields(coming[1..], items[1..])
+    others = written_fields(after_item(coming, items[0]), items[1..])
     field_is_read(coming, done, items[0], others.size, others + rest)
-    fields_are_read(coming[1..], done + [items[0]], items[1..], rest)
+    fields_are_read(after_item(coming, items[0]), done + [items[0]], items[1..], rest)
   }
 }
 
@@ -50,7 +52,7 @@ proof fn parsed_fields_fit(coming: [Field], done: [Item], left: Int, stream: [u8
   }
 
   if first_item(coming, stream) is some((item, size)) {
-    parsed_fields_fit(coming[1..], done + [item], left - size, stream[size..])
+    parsed_fields_fit(after_item(coming, item), done + [item], left - size, stream[size..])
   }
 }
 
@@ -60,7 +62,7 @@ proof fn fields_end_at(coming: [Field], done: [Item], left: Int, stream: [u8]) {
   claim ends_at(parse_fields(coming, done, left, stream), stream, left)
 
   if first_item(coming, stream) is some((item, size)) and size <= left {
-    fields_end_at(coming[1..], done + [item], left - size, stream[size..])
+    fields_end_at(after_item(coming, item), done + [item], left - size, stream[size..])
   }
 }
 
@@ -81,6 +83,6 @@ pub proof fn fields_are_final(coming: [Field], done: [Item], left: Int, stream: 
     or parse_fields(coming, done, left, stream + later) == followed_by(outcome, later)
 
   if first_item(coming, stream) is some((item, size)) {
-    fields_are_final(coming[1..], done + [item], left - size, stream[size..], later)
+    fields_are_final(after_item(coming, item), done + [item], left - size, stream[size..], later)
   }
 }
