@@ -2,9 +2,9 @@
 
 import ./layout { Field, Layout, Part, Shape, fields_in, repeated }
 
-// An array or a list that the cursor is inside. `at` is where that stands among the parts around
-// it, and `index` is the current one of its `count` items.
-type Level { at: Size, index: u32, count: u32 } where index < count
+// An array, a list or a variant that the cursor is inside. `at` is where that stands among the
+// parts around it, and `index` is the current one of its `count` items. A case counts as one item.
+type Level { at: Size, case: Size?, index: u32, count: u32 } where index < count
 
 // `at` is a position among the parts of the last level, or of the record if there's none.
 pub type Cursor { levels: List<Level> = [], at: Size = 0 }
@@ -34,7 +34,7 @@ pub fn Cursor.seek(edit self, layout: Layout) -> read Field? {
   loop {
     match @parts(layout).get(@at) {
       some(:field(field)) => return field
-      some(:array(size, _)) => @enter(size)
+      some(:array(size, _)) => @enter(none, size)
       none => {
         level = try @levels.pop()
         if level.index + 1 < level.count {
@@ -56,12 +56,13 @@ pub fn Cursor.field(self, layout: Layout) -> read Field {
   field
 }
 
-// Moves past that field, which has this shape and started with this number. After a count, its
-// items come next.
+// Moves past that field, which has this shape and started with this number. After a count or
+// a tag, the items or the case come next.
 pub fn Cursor.pass(edit self, shape: Shape, number: u64) {
   match shape {
     :number(_) | :bytes(_) => @at += 1
-    :count(_, _) => @enter(u32.of(number) else panic("a count is within its limit"))
+    :count(_, _) => @enter(none, u32.of(number) else panic("a count is within its limit"))
+    :tag(_) => @enter(Size.of(number) else panic("a tag is one of the cases"), 1)
   }
 }
 
@@ -69,6 +70,8 @@ pub fn Cursor.pass(edit self, shape: Shape, number: u64) {
 pub fn Cursor.path(self, layout: Layout) -> Text {
   var path = "", rest = @field(layout).name[..]
   for level in @levels {
+    if level.case is not none { continue }
+
     (before, after) = rest.cut(']')
     path.add("{before}{level.index}]")
     rest = after else panic("a name has brackets for each item that it's in")
@@ -77,11 +80,11 @@ pub fn Cursor.path(self, layout: Layout) -> Text {
   path + rest
 }
 
-fn Cursor.enter(edit self, count: u32) {
+fn Cursor.enter(edit self, case: Size?, count: u32) {
   if count == 0 {
     @at += 1
   } else {
-    @levels.push(Level { at: @at, index: 0, count })
+    @levels.push(Level { at: @at, case, index: 0, count })
     @at = 0
   }
 }
@@ -91,7 +94,7 @@ fn Cursor.parts(self, layout: Layout) -> [Part] {
 
   var parts = layout.parts[..]
   for level in @levels {
-    parts = parts.get(level.at)?.contents() else panic("a level is a part of the layout")
+    parts = parts.get(level.at)?.contents(level.case) else panic("a level is a part of the layout")
   }
 
   parts
@@ -114,5 +117,5 @@ spec fn coming_from(layout: Layout, levels: [Level], at: Int) -> [Field] {
 spec fn parts_inside(layout: Layout, levels: [Level]) -> [Part] {
   level = levels.last() else return layout.parts
   part = parts_inside(layout, levels[..levels.size - 1]).get(level.at) else return []
-  part.contents()
+  part.contents(level.case)
 }

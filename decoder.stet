@@ -176,6 +176,10 @@ fn Decoder.finish_item(edit self, layout: Layout) {
         :count(limit, _) if @number > limit => {
           return @refuse(:too_many_items(@cursor.path(layout), @number, limit))
         }
+        :tag(cases) if @number >= cases.size => {
+          tag = u8.of(@number) else panic("a tag is one byte")
+          return @refuse(:unknown_case(@cursor.path(layout), tag))
+        }
         else => @cursor.pass(shape, @number)
       }
 
@@ -255,6 +259,7 @@ pub spec fn Decoder.outcome(self, layout: Layout, stream: [u8]) -> Outcome {
     :complete => return :decoded(@items(), stream)
     :refused(:record_too_long(_, _) | :field_too_long(_, _, _)) => return :too_long(stream, @left)
     :refused(:too_many_items(_, _, _)) => return :too_many_items(stream, @left)
+    :refused(:unknown_case(_, _)) => return :unknown_case(stream, @left)
     :refused(_) => return :malformed(stream, @left)
     else => if stream.size < @needed { return :unfinished }
   }

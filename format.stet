@@ -28,6 +28,7 @@ pub spec type Outcome =
   | decoded(items: List<Item>, rest: List<u8>)
   | too_long(rest: List<u8>, left: Int)
   | too_many_items(rest: List<u8>, left: Int)
+  | unknown_case(rest: List<u8>, left: Int)
   | malformed(rest: List<u8>, left: Int)
 
 pub spec fn parse(layout: Layout, stream: [u8]) -> Outcome {
@@ -52,7 +53,8 @@ pub spec fn parse_fields(coming: [Field], done: [Item], left: Int, stream: [u8])
   (number, after, rest) = (big_endian(stream[..width]), left - width, stream[width..])
   match coming[0].shape {
     :count(limit, _) if number > limit => :too_many_items(rest, after)
-    :number(_) | :count(_, _) => {
+    :tag(cases) if number >= cases.size => :unknown_case(rest, after)
+    :number(_) | :count(_, _) | :tag(_) => {
       parse_fields(fields_after(coming, number), done + [Item.number(number)], after, rest)
     }
     :bytes(limit) => {
@@ -69,6 +71,7 @@ pub spec fn width_of(shape: Shape) -> Int {
   match shape {
     :number(width) => width
     :bytes(_) | :count(_, _) => 4
+    :tag(_) => 1
   }
 }
 
@@ -84,6 +87,7 @@ pub spec fn followed_by(outcome: Outcome, later: [u8]) -> Outcome {
     :decoded(items, rest) => :decoded(items, rest + later)
     :too_long(rest, left) => :too_long(rest + later, left)
     :too_many_items(rest, left) => :too_many_items(rest + later, left)
+    :unknown_case(rest, left) => :unknown_case(rest + later, left)
     :malformed(rest, left) => :malformed(rest + later, left)
   }
 }
@@ -113,8 +117,7 @@ spec fn after_item(fields: [Field], item: Item) -> [Field] {
   fields_after(fields, if item is :number(number) { number } else { 0 })
 }
 
-// Whether there's just one item for each field, including those that a count brings in, and it
-// fits.
+// Whether each field has one item that fits it, including those that a count or a tag brings in.
 pub spec fn is_within_limits(fields: [Field], items: [Item]) -> Bool {
   decreases items.size
 
@@ -127,6 +130,7 @@ spec fn fits(shape: Shape, item: Item) -> Bool {
     :number(width) => item is :number(number) and 0 <= number < pow256(width)
     :bytes(limit) => item is :bytes(bytes) and bytes.size <= limit
     :count(limit, _) => item is :number(count) and 0 <= count <= limit
+    :tag(cases) => item is :number(tag) and 0 <= tag < min(cases.size, 256)
   }
 }
 
@@ -165,7 +169,10 @@ spec fn ends_at(outcome: Outcome, stream: [u8], end: Int) -> Bool {
   match outcome {
     :unfinished => stream.size < end
     :decoded(_, rest) => 0 <= end <= stream.size and rest == stream[end..]
-    :too_long(rest, left) | :too_many_items(rest, left) | :malformed(rest, left) =>
-      0 <= left <= end and end - left <= stream.size and rest == stream[end - left..]
+    :too_long(rest, left)
+      | :too_many_items(rest, left)
+      | :unknown_case(rest, left)
+      | :malformed(rest, left) =>
+        0 <= left <= end and end - left <= stream.size and rest == stream[end - left..]
   }
 }

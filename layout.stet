@@ -1,17 +1,27 @@
 // How records are framed in the stream.
 //
-// A record is its length and then its fields, in order. A field is a number of a fixed width, or a
-// length and then that many bytes, or a count that's followed by the fields of that many items. An
-// array is just the fields of its items. Every number is big-endian, and a length doesn't count its
-// own prefix.
+// A record is its length and then its fields, in order. A field is one of these:
+// - a number of a fixed width;
+// - a length, and then that many bytes;
+// - a count, which is followed by the fields of that many items;
+// - a tag, which is followed by the fields of that case.
+//
+// An array is just the fields of its items. Every number is big-endian, and a length doesn't count
+// its own prefix.
 
 // The bytes in a length prefix or a count.
 pub const prefix_size = 4
 
+pub const tag_size = 1
+
 pub type Width = Size where 1 <= it <= 8
 
 // `bytes` holds the most that the field may have.
-pub type Shape = number(Width) | bytes(u32) | count(limit: u32, item: List<Part>)
+pub type Shape =
+  | number(Width)
+  | bytes(u32)
+  | count(limit: u32, item: List<Part>)
+  | tag(cases: List<List<Part>>)
 
 // The name is only for refusals. It has `[]` where an item's index goes.
 pub data Field { name: Text, shape: Shape }
@@ -47,6 +57,7 @@ fn limit_of(parts: [Part]) -> u32? {
         :number(width) => Int(width)
         :bytes(most) => prefix_size + Int(most)
         :count(most, item) => prefix_size + Int(try limit_of_items(most, item))
+        :tag(cases) => tag_size + Int(try limit_of_cases(cases))
       }
       :array(size, item) => Int(try limit_of_items(size, item))
     }
@@ -64,18 +75,28 @@ fn limit_of_items(count: u32, item: [Part]) -> u32? {
   if count == 0 { 0 } else { count.checked_mul(try limit_of(item)) }
 }
 
+fn limit_of_cases(cases: [List<Part>]) -> u32? {
+  claim result == u32.of(longest_case(cases))
+
+  var limit: u32 = 0
+  for case in cases { limit = max(limit, try limit_of(case)) }
+  limit
+}
+
 // The bytes of the number that a field starts with.
 pub fn Shape.head_size(self) -> Width {
   match self {
     :number(width) => width
     :bytes(_) | :count(_, _) => prefix_size
+    :tag(_) => tag_size
   }
 }
 
-// The parts that are nested in this one.
-pub fn Part.contents(self) -> [Part] {
+// The parts of this one's item, or of one of its cases.
+pub fn Part.contents(self, case: Size?) -> [Part] {
   match self {
     :array(_, item) | :field(Field { shape: :count(_, item), .. }) => item
+    :field(Field { shape: :tag(cases), .. }) if case is some(tag) and tag < cases.size => cases[tag]
     :field(_) => []
   }
 }
@@ -97,7 +118,8 @@ pub spec fn fields_after(coming: [Field], number: Int) -> [Field] {
   first = coming.first() else return []
   match first.shape {
     :count(_, item) => repeated(fields_in(item), number) + coming[1..]
-    :number(_) | :bytes(_) => coming[1..]
+    :tag(cases) if 0 <= number < cases.size => fields_in(cases[number]) + coming[1..]
+    else => coming[1..]
   }
 }
 
@@ -117,5 +139,13 @@ pub spec fn longest_field(shape: Shape) -> Int {
     :number(width) => width
     :bytes(limit) => 4 + Int(limit)
     :count(limit, item) => 4 + limit * longest_record(item)
+    :tag(cases) => 1 + longest_case(cases)
   }
+}
+
+pub spec fn longest_case(cases: [List<Part>]) -> Int {
+  claim result >= 0
+
+  last = cases.last() else return 0
+  max(longest_case(cases[..cases.size - 1]), longest_record(last))
 }

@@ -45,6 +45,9 @@ pub fn Reader.next(edit self, edit ring: Ring) -> R? fails Refusal {
     :too_many_items(rest, left) => {
       ring.unread() == rest and fails :too_many_items(_, _, _) and @refused_left() == left
     }
+    :unknown_case(rest, left) => {
+      ring.unread() == rest and fails :unknown_case(_, _) and @refused_left() == left
+    }
     :malformed(rest, left) => ring.unread() == rest and fails and @refused_left() == left
   }
 

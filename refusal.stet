@@ -6,6 +6,8 @@ pub type Refusal =
   | field_too_long(field: Text, length: u64, limit: u32)
   // The count of any other list is over that field's limit.
   | too_many_items(field: Text, count: u64, limit: u32)
+  // A tag isn't the position of any of that field's cases.
+  | unknown_case(field: Text, tag: u8)
   // The fields run past the record's length, or end before it.
   | wrong_length
   // A text isn't UTF-8, or a Bool is neither 0 nor 1.
@@ -21,6 +23,7 @@ pub Refusal is Shown {
         "{field} has {length} bytes, and its limit is {limit}"
       }
       :too_many_items(field, count, limit) => "{field} has {count} items, and its limit is {limit}"
+      :unknown_case(field, tag) => "{field} has no case with the tag {tag}"
       :wrong_length => "a record's fields don't add up to its length"
       :invalid_field(field) => "{field} isn't a valid value of its type"
       :broken_rule(rule) => "a record breaks a rule of {rule}"

@@ -39,7 +39,7 @@ pub trait Wire: Owned reads, builds {
   // Makes a value of those fields, starting at `next`, and moves `next` past them.
   internal build(edit values: [Value], edit next: Size) -> Self fails Invalid
 
-  else "Fields can be numbers, Bool, Text, lists, arrays and records that are `data` or have a line."
+  else "Fields can be numbers, Bool, Text, lists, arrays, variants and records that are `data` or have a line."
 }
 
 // What's wrong with the value that was taken last, or the rule that its type couldn't meet.
@@ -157,13 +157,17 @@ fn take_value(edit values: [Value], edit next: Size) -> Value {
   edit value = values.get(next) else panic("each field has a value")
   next += 1
 
-  // Numbers stay, since the counts are needed to name an invalid field.
+  // Numbers stay, since the counts and tags are needed to name an invalid field.
   if value is :number(number) { :number(number) } else { replace(edit value, :number(0)) }
 }
 
 fn take_number(edit values: [Value], edit next: Size) -> u64 {
   :number(number) = take_value(edit values, edit next) else panic("a value has its field's shape")
   number
+}
+
+fn take_size(edit values: [Value], edit next: Size) -> Size {
+  Size.of(take_number(edit values, edit next)) else panic("a count or a tag is within its limit")
 }
 
 fn take_bytes(edit values: [Value], edit next: Size) -> List<u8> {
@@ -269,6 +273,84 @@ every wrapper of Wire is Wire {
   fn build(edit values: [Value], edit next: Size) -> Self fails Invalid {
     (Self { for _<F> => build_one<F>(edit values, edit next) }) catch Unmet(unmet) {
       fail broken_rule(Self.facts.name, Self.facts.rules, unmet)
+    }
+  }
+}
+
+const most_cases = 256
+
+every variant of Wire is Wire {
+  fn describe(name: Str, _limit: Int?, edit parts: List<Part>) fails Refused {
+    if Self.facts.nests { fail contains_itself(Self.facts.name) }
+    if Self.facts.size > most_cases {
+      fail Refused {
+        message: "{Self.facts.name} has more than {most_cases} cases, and a tag is one byte.",
+      }
+    }
+
+    own_name = if name.is_empty() { Self.facts.name } else { name }
+    var cases = List<List<Part>>()
+    for case in Self {
+      var contents = List<Part>()
+      for part<F> in case {
+        label: Text = if part.name.is_empty() { "{part.index}" } else { part.name }
+        F.describe("{own_name}.{case.name}.{label}", none, edit contents)
+      }
+
+      cases.push(contents)
+    }
+
+    parts.push(:field(Field { name: own_name, shape: :tag(cases) }))
+  }
+
+  spec fn wire_items(self) -> [Item] {
+    match self {
+      for case(values) => {
+        var items: [Item] = [Item.number(case.index)]
+        for part in case { items = items + values[part].wire_items() }
+        items
+      }
+    }
+  }
+
+  spec fn is_read_from(self, items: [Item], at: Int) -> Bool {
+    match self {
+      for case(values) => {
+        var next = at + 1, agrees = items.get(at) == Item.number(case.index)
+        for part in case {
+          agrees = agrees and values[part].is_read_from(items, next)
+          next += values[part].wire_items().size
+        }
+
+        agrees
+      }
+    }
+  }
+
+  spec fn wire_bytes(self) -> [u8] {
+    match self {
+      for case(values) => {
+        var bytes: [u8] = big_endian_bytes(case.index, 1)
+        for part in case { bytes = bytes + values[part].wire_bytes() }
+        bytes
+      }
+    }
+  }
+
+  fn put(self, edit out: List<u8>) {
+    match self {
+      for case(values) => {
+        out.push(u8.of(case.index) else panic("a variant with more cases doesn't build"))
+        for part in case { put_one(values[part], edit out) }
+      }
+    }
+  }
+
+  fn build(edit values: [Value], edit next: Size) -> Self fails Invalid {
+    tag: Int = take_size(edit values, edit next)
+    match tag {
+      for case in Self => case { for _<F> => build_one<F>(edit values, edit next) }
+      else => panic("a tag is one of the cases")
     }
   }
 }
@@ -440,7 +522,7 @@ List<T: Wire> is Wire {
   fn build(edit values: [Value], edit next: Size) -> List<T> fails Invalid {
     if T.is_byte { return T.from_bytes(take_bytes(edit values, edit next)) }
 
-    count = Size.of(take_number(edit values, edit next)) else panic("a count is within its limit")
+    count = take_size(edit values, edit next)
     build_all<T>(count, edit values, edit next)
   }
 }

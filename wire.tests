@@ -273,3 +273,14 @@ test "a list that can't be bounded is refused" {
   expect complaint<Tree>().starts_with("Tree contains itself")
   expect complaint<Few<Few<Name>>>() == "none"
 }
+
+type Chain = end | link(u8, Chain)
+type Loose = quiet | say(text: Text)
+type Longest = Text where it.size <= 0xffff_fffb
+type TooLong = quiet | say(Longest)
+
+test "a variant that can't be bounded is refused" {
+  expect complaint<Chain>().starts_with("Chain contains itself")
+  expect complaint<Loose>().starts_with("Loose.say.text needs a byte limit")
+  expect complaint<Longest>() == "none" and complaint<TooLong>().contains("less than 4 GiB")
+}

@@ -57,7 +57,8 @@ spec fn Decoder.outcome_after(
     :head if coming.size == 0 => :unfinished
     :head => match coming[0].shape {
       :count(limit, _) if number > limit => :too_many_items(rest, @left)
-      :number(_) | :count(_, _) => {
+      :tag(cases) if number >= cases.size => :unknown_case(rest, @left)
+      :number(_) | :count(_, _) | :tag(_) => {
         parse_fields(fields_after(coming, number), @items() + [Item.number(number)], @left, rest)
       }
       :bytes(limit) => {

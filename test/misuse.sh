@@ -7,6 +7,8 @@ folder=tmp/misuse
 mkdir -p $folder
 trap 'rm -rf $folder' EXIT
 
+declarations=
+
 # check STATEMENTS: checks a program that borrows a buffer and then runs the statements.
 check() {
   cat > $folder/main.stet <<END
@@ -19,6 +21,8 @@ fn main() {
   buffer.consume(1)
   $1
 }
+
+$declarations
 END
   stet check $folder/main.stet > $folder/report 2>&1
 }
@@ -55,3 +59,22 @@ refused private-field 'ring.lent = none; ring.put_back(buffer)'
 
 # A text has to have a byte limit.
 refused refused 'ring.put_back(buffer); _ = bufring.Reader<(u8, Text)>.new().next(edit ring)'
+
+# unbuilt MESSAGE DECLARATIONS: expects a reader of the type Record to stop the build, and say this.
+read_record='ring.put_back(buffer); _ = bufring.Reader<Record>.new().next(edit ring)'
+unbuilt() {
+  declarations=$2
+  refused refused "$read_record"
+  grep -qF "$1" $folder/report || wrong "This should say \"$1\":"
+}
+
+# variant COUNT: declares a Record with this many cases.
+variant() {
+  echo 'type Record ='
+  seq -f '  | case%g' "$1"
+}
+
+declarations=$(variant 256)
+check "$read_record" || wrong "This should compile:"
+unbuilt 'Record has more than 256 cases' "$(variant 257)"
+unbuilt 'Record contains itself' 'data Record { children: List<Record> } where children.size <= 2'
