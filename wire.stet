@@ -1,7 +1,7 @@
 // Connects the caller's types to the stream, by going through their parts.
 
 import arrays
-import type_parts { Array, Limit, Refused, Rule, Unmet }
+import type_parts { Array, Limit, Optional, Refused, Rule, Unmet }
 import ./conditions { count_limits }
 import ./cursor { Cursor }
 import ./format { Item, item_of, items_of }
@@ -17,6 +17,8 @@ pub trait Wire: Owned reads, builds {
   // What its limit is called, if it's a text or a list under any wrappers. Any other `.size` is a
   // field of that name, or an array's.
   internal limit_name() -> Str? { none }
+
+  internal const is_optional: Bool = false
 
   // A line can't be for List<u8> alone, so u8 tells List's line how to treat its items as bytes.
   internal const is_byte: Bool = false
@@ -39,7 +41,7 @@ pub trait Wire: Owned reads, builds {
   // Makes a value of those fields, starting at `next`, and moves `next` past them.
   internal build(edit values: [Value], edit next: Size) -> Self fails Invalid
 
-  else "Fields can be numbers, Bool, Text, lists, arrays, variants and records that are `data` or have a line."
+  else "Fields can be numbers, Bool, Text, lists, arrays, optionals, variants and records that are `data` or have a line."
 }
 
 // What's wrong with the value that was taken last, or the rule that its type couldn't meet.
@@ -294,7 +296,8 @@ every variant of Wire is Wire {
       var contents = List<Part>()
       for part<F> in case {
         label: Text = if part.name.is_empty() { "{part.index}" } else { part.name }
-        F.describe("{own_name}.{case.name}.{label}", none, edit contents)
+        path: Text = if Self.is_optional { name } else { "{own_name}.{case.name}.{label}" }
+        F.describe(path, none, edit contents)
       }
 
       cases.push(contents)
@@ -354,6 +357,9 @@ every variant of Wire is Wire {
     }
   }
 }
+
+// An optional is the variant of `none` and `some`, but it adds nothing to its value's path.
+Optional<T: Wire> is Wire { is_optional = true }
 
 fn broken_rule(type_name: Str, rules: [Rule], unmet: Unmet) -> Invalid {
   rule = rules.get(unmet.rule) else return :broken_rule("{type_name}: one of its claims")

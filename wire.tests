@@ -274,12 +274,16 @@ test "a list that can't be bounded is refused" {
   expect complaint<Few<Few<Name>>>() == "none"
 }
 
+data Maybe { note: Text? }
+data Linked { next: Box<Linked>? }
 type Chain = end | link(u8, Chain)
 type Loose = quiet | say(text: Text)
 type Longest = Text where it.size <= 0xffff_fffb
 type TooLong = quiet | say(Longest)
 
-test "a variant that can't be bounded is refused" {
+test "a variant or an optional that can't be bounded is refused" {
+  expect complaint<Maybe>().starts_with("Maybe.note needs a byte limit")
+  expect complaint<Linked>().starts_with("Linked contains itself")
   expect complaint<Chain>().starts_with("Chain contains itself")
   expect complaint<Loose>().starts_with("Loose.say.text needs a byte limit")
   expect complaint<Longest>() == "none" and complaint<TooLong>().contains("less than 4 GiB")
