@@ -1,7 +1,7 @@
-// Sends a record that's far larger than the ring, and many small ones, and checks what arrives.
+// Sends records that are far larger than the ring, and many small ones, and checks what arrives.
 // Then it lends one large buffer many times, and fills and empties a ring of many buffers. It
 // prints how long each took.
-import bufring { Reader, Ring, Wire, encode }
+import bufring { Reader, Ring, Wire, encode, record_limit }
 import unix { Process }
 
 const small_count = 1_000_000
@@ -12,6 +12,11 @@ const other_memory = 32 << 20
 
 data Tick { sequence: u64, price: u32, symbol: Text } where symbol.size <= 16
 data Blob { contents: List<u8> } where contents.size <= large_size
+data Series { samples: List<u32> } where samples.size <= small_count
+
+type Half = Text where it.size <= large_size / 2
+type Halves = List<Half?> where it.size <= 2
+type Upload = cancel | send(Halves)
 
 data Mismatch { what: Text }
 
@@ -64,9 +69,55 @@ fn large_record() {
   if ring.return_count != ring.fill_count { fail Mismatch { what: "the buffers returned" } }
   Console.print("1 record of {large_size} bytes in {Clock.monotonic() - start}")
 
-  // A second copy of the record, or of any large part of it, would show here.
+  check_peak()
+}
+
+// The same number of bytes, in two texts that lie deep in their record.
+fn large_nested_record() {
+  block = List.filled_by(1 << 16, i => u8('a' + i % 26))
+  start = Clock.monotonic()
+  var ring = Ring.new(4, 4096), reader = Reader<Upload>.new()
+  _ = ring.write(concat([u32(large_size + 15).be_bytes(), [1, 0, 0, 0, 2]]))
+
+  var is_intact = false
+  for _ in 0..2 {
+    _ = ring.write(concat([[1], u32(large_size / 2).be_bytes()]))
+    for _ in 0..large_size / 2 / block.size {
+      send(block, edit ring, edit reader, upload => {
+        is_intact = upload is :send(halves) and halves.size == 2 and halves.all(half => {
+          half is some(text)
+            and text.size == large_size / 2
+            and text.bytes.chunks(block.size).all(chunk => chunk == block)
+        })
+      })
+    }
+  }
+
+  if not is_intact { fail Mismatch { what: "the large nested record" } }
+  Console.print("1 nested record of {large_size} bytes in {Clock.monotonic() - start}")
+  check_peak()
+}
+
+// A second copy of a large record, or of any large part of it, would show here.
+fn check_peak() {
   :ok(_, _, peak) = Process.resource_usage() else fail Mismatch { what: "an unknown peak" }
   if peak > large_size + other_memory { fail Mismatch { what: "a peak of {peak} bytes" } }
+}
+
+// If each fill or item went through the earlier items, this would take many minutes.
+fn many_items() {
+  if record_limit<Series>() != 4_000_004 { fail Mismatch { what: "the limit of a series" } }
+
+  sent = Series { samples: List.filled_by(small_count, i => u32(i * 7)) }
+  start = Clock.monotonic()
+  var ring = Ring.new(2, 7), reader = Reader<Series>.new(), is_intact = false
+  for piece in encode(sent).chunks(14_000) {
+    if Clock.monotonic() - start > 30s { fail Mismatch { what: "the time for a series" } }
+    send(piece, edit ring, edit reader, series => { is_intact = series == sent })
+  }
+
+  if not is_intact { fail Mismatch { what: "the series" } }
+  Console.print("1 record of {small_count} items in {Clock.monotonic() - start}")
 }
 
 // If `put_back` read the buffer to see that it's the right one, this would take hours.
@@ -107,8 +158,12 @@ fn many_buffers() {
 }
 
 fn main() {
-  large_record()  // This goes first, so that the peak is its own.
+  // These two go first, so that the peak is their own.
+  large_record()
+  large_nested_record()
+
   small_records()
+  many_items()
   large_buffer()
   many_buffers()
 }

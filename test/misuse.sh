@@ -78,3 +78,13 @@ declarations=$(variant 256)
 check "$read_record" || wrong "This should compile:"
 unbuilt 'Record has more than 256 cases' "$(variant 257)"
 unbuilt 'Record contains itself' 'data Record { children: List<Record> } where children.size <= 2'
+
+name='type Name = Text where it.size <= 4'
+unbuilt 'Record.names needs a count limit' "$name
+data Record { names: List<Name> }"
+unbuilt 'Record[] needs a byte limit' 'type Record = List<Text> where it.size <= 3'
+unbuilt 'Record.note needs a byte limit' 'data Record { note: Text? }'
+unbuilt 'Record is a list whose items take no bytes' 'data Empty {}
+type Record = List<Empty> where it.size <= 3'
+unbuilt 'less than 4 GiB' 'type Line = Text where it.size <= 5000
+type Record = List<Line> where it.size <= 1_000_000'

@@ -54,6 +54,32 @@ test "reading a record allocates its texts and lists once, and nothing else" {
   expect record == letter and allocated == 4 * size
 }
 
+type Lines = List<Line?> where it.size <= 3
+type Parcel = empty | letters([Attachment; 2]) | notes(lines: Lines, blob: Blob?)
+
+// Has seven texts and lists of bytes, of this many bytes each.
+fn parcels_of(size: Size) -> [Parcel; 3] {
+  Letter { text, attachment, .. } = letter_of(size)
+  [:letters([attachment, attachment]), :empty, :notes([text, none, text], attachment.contents)]
+}
+
+test "a text or a list of bytes is allocated once, however deep it lies" {
+  buffer_size = each(1, 7, 4096, 65_536)
+  (_, for_small) = measure(parcels_of(1), encode(parcels_of(100)), buffer_size)
+  (record, for_large) = measure(parcels_of(1), encode(parcels_of(5000)), buffer_size)
+  expect record == parcels_of(5000) and for_large - for_small == 7 * 4900
+
+  // The rest is the room for the items of lists and arrays.
+  expect for_small - 7 * 100 < 1000
+}
+
+type Counters = List<u64> where it.size <= 100_000_000
+
+test "a count takes no memory until its items arrive" {
+  stream = concat([u32(800_000_004).be_bytes(), u32(100_000_000).be_bytes()])
+  expect measure<Counters>([1], stream, 64) == (none, 0)
+}
+
 test "a record of numbers is read with no allocation" {
   numbers = (u64(1) << 60, i16(-2), true)
   expect measure(numbers, encode(numbers), each(1, 3, 64)) == (numbers, 0)
