@@ -23,27 +23,18 @@ pub fn Cursor.restart(edit self) {
 }
 
 // Moves to the first field that hasn't been passed, and returns it. It's none at the record's end.
-pub fn Cursor.seek(edit self, layout: Layout) -> read Field? {
+pub inline fn Cursor.seek(edit self, layout: Layout) -> read Field? {
   from layout
   claim @coming(layout) == (old self).coming(layout)
-  claim match result {
-    some(field) => @coming(layout).first() == field
-    none => @coming(layout) == []
-  }
+  claim result == @coming(layout).first()
 
   loop {
-    match @parts(layout).get(@at) {
+    part: read Part? = @parts(layout).get(@at)
+    match part {
       some(:field(field)) => return field
       some(:array(size, _)) => @enter(none, size)
-      none => {
-        level = try @levels.pop()
-        if level.index + 1 < level.count {
-          @levels.push(Level { ..level, index: level.index + 1 })
-          @at = 0
-        } else {
-          @at = level.at + 1
-        }
-      }
+      none if @levels.is_empty() => return none
+      none => @end_item()
     }
   }
 }
@@ -86,6 +77,17 @@ fn Cursor.enter(edit self, case: Size?, count: u32) {
   } else {
     @levels.push(Level { at: @at, case, index: 0, count })
     @at = 0
+  }
+}
+
+// Moves on to the next item of the last level, or leaves that level if there's none.
+fn Cursor.end_item(edit self) {
+  level = @levels.pop() else panic("the cursor is in an item")
+  if level.index + 1 < level.count {
+    @levels.push(Level { ..level, index: level.index + 1 })
+    @at = 0
+  } else {
+    @at = level.at + 1
   }
 }
 

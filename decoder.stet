@@ -12,9 +12,10 @@ import ./layout { Layout, Value, fields_after, prefix_size }
 import ./refusal { Refusal }
 
 pub type Stage =
-  // The items that a decoder can be in the middle of. A head is the number that a field starts
-  // with, and a body is the bytes of a text or a list.
+  // The items that a decoder can be in the middle of. A head is a field's length, count or tag, and
+  // a body is the bytes of a text or a list.
   | record_prefix
+  | number
   | head
   | body
   // It's passing over the rest of a refused record.
@@ -32,7 +33,7 @@ pub type Decoder {
   // The bytes of the record that come after the current item.
   pub readonly left: u64 = 0,
 
-  // Where the current item is in the layout.
+  // It's at the field whose head is being read, or past one whose number or body is.
   cursor: Cursor = Cursor.new(),
 
   // What has arrived of the current item. A body is the very list that the record will own.
@@ -167,6 +168,7 @@ fn Decoder.finish_item(edit self, layout: Layout) {
       @left = @number
       if @number > layout.limit { return @refuse(:record_too_long(@number, layout.limit)) }
     }
+    :number => @values.push(:number(@number))
     :head => {
       shape = @cursor.field(layout).shape
       match shape {
@@ -211,7 +213,13 @@ fn Decoder.begin_field(edit self, layout: Layout) {
     return
   }
 
-  @begin_item(:head, u64(field.shape.head_size()))
+  // A plain number has no say in what comes next, so the cursor needn't wait for it.
+  if field.shape is :number(width) {
+    @cursor.pass(field.shape, 0)
+    @begin_item(:number, u64(width))
+  } else {
+    @begin_item(:head, u64(field.shape.head_size()))
+  }
 }
 
 fn Decoder.begin_body(edit self, length: u32) {
@@ -242,6 +250,14 @@ pub fn Decoder.refuse(edit self, take refusal: Refusal) {
 // Appends bytes to a big-endian number.
 fn shift_in(number: u64, bytes: [u8]) -> u64 {
   claim result == shifted(number, bytes)
+
+  // Most numbers arrive whole.
+  if number == 0 {
+    if bytes is [byte] { return byte }
+    if bytes.size == 2 and bytes.be16(0) is some(whole) { return whole }
+    if bytes.size == 4 and bytes.be32(0) is some(whole) { return whole }
+    if bytes.size == 8 and bytes.be64(0) is some(whole) { return whole }
+  }
 
   var sum = number
   for at, byte in bytes {

@@ -54,6 +54,7 @@ spec fn Decoder.outcome_after(
         parse_fields(coming, @items(), number, rest)
       }
     }
+    :number => parse_fields(coming, @items() + [Item.number(number)], @left, rest)
     :head if coming.size == 0 => :unfinished
     :head => match coming[0].shape {
       :count(limit, _) if number > limit => :too_many_items(rest, @left)
@@ -135,6 +136,7 @@ pub proof fn outcome_is_final(decoder: Decoder, layout: Layout, stream: [u8], la
     coming = decoder.cursor.coming(layout)
     fields_are_final(coming, done, number, rest, later)
     fields_are_final(coming, done + [Item.bytes(decoder.body + piece)], left, rest, later)
+    fields_are_final(coming, done + [Item.number(number)], left, rest, later)
     if coming.size > 0 {
       fields_are_final(
         fields_after(coming, number),
