@@ -1,6 +1,8 @@
 // Keeps a place in a layout, so that a decoder knows which field comes next.
 
-import ./layout { Field, Layout, Part, Shape, fields_in, repeated }
+part proofs/cursor
+
+import ./layout { Field, Layout, Part, Shape, fields_after, fields_in, repeated }
 
 // An array, a list or a variant that the cursor is inside. `at` is where that stands among the
 // parts around it, and `index` is the current one of its `count` items. A case counts as one item.
@@ -26,13 +28,22 @@ pub fn Cursor.restart(edit self) {
 pub inline fn Cursor.seek(edit self, layout: Layout) -> read Field? {
   from layout
   claim @coming(layout) == (old self).coming(layout)
-  claim result == @coming(layout).first()
+  claim match result {
+    some(field) => @is_at(layout, field.shape)
+    none => @coming(layout) == []
+  }
 
   loop {
+    invariant @coming(layout) == (old self).coming(layout)
+    decreases moves_from(layout, @levels, @at)
+
     part: read Part? = @parts(layout).get(@at)
     match part {
       some(:field(field)) => return field
-      some(:array(size, _)) => @enter(none, size)
+      some(:array(size, _)) => {
+        proof an_array_is_its_items(layout, @levels, @at)
+        @enter(none, size)
+      }
       none if @levels.is_empty() => return none
       none => @end_item()
     }
@@ -42,6 +53,7 @@ pub inline fn Cursor.seek(edit self, layout: Layout) -> read Field? {
 // The field that `seek` found.
 pub fn Cursor.field(self, layout: Layout) -> read Field {
   from layout
+  claim @is_at(layout, result.shape)
 
   some(:field(field)) = @parts(layout).get(@at) else panic("the cursor is at a field")
   field
@@ -50,6 +62,12 @@ pub fn Cursor.field(self, layout: Layout) -> read Field {
 // Moves past that field, which has this shape and started with this number. After a count or
 // a tag, the items or the case come next.
 pub fn Cursor.pass(edit self, shape: Shape, number: u64) {
+  claim every layout: Layout {
+    if (old self).is_at(layout, shape) and not (shape is :tag(cases) and number >= cases.size) {
+      @coming(layout) == fields_after((old self).coming(layout), number)
+    }
+  }
+
   match shape {
     :number(_) | :bytes(_) => @at += 1
     :count(_, _) => @enter(none, u32.of(number) else panic("a count is within its limit"))
@@ -72,6 +90,18 @@ pub fn Cursor.path(self, layout: Layout) -> Text {
 }
 
 fn Cursor.enter(edit self, case: Size?, count: u32) {
+  claim every layout: Layout {
+    @coming(layout)
+      == repeated(fields_in(contents_of(parts_inside(layout, old @levels), old @at, case)), count)
+        + coming_from(layout, old @levels, old @at + 1)
+  }
+
+  claim every layout: Layout {
+    moves_from(layout, @levels, @at)
+      == count * moves_for_item(contents_of(parts_inside(layout, old @levels), old @at, case))
+        + moves_from(layout, old @levels, old @at + 1)
+  }
+
   if count == 0 {
     @at += 1
   } else {
@@ -82,20 +112,30 @@ fn Cursor.enter(edit self, case: Size?, count: u32) {
 
 // Moves on to the next item of the last level, or leaves that level if there's none.
 fn Cursor.end_item(edit self) {
+  claim every layout: Layout {
+    if old @at >= parts_inside(layout, old @levels).size {
+      @coming(layout) == (old self).coming(layout)
+        and moves_from(layout, @levels, @at) < moves_from(layout, old @levels, old @at)
+    }
+  }
+
   level = @levels.pop() else panic("the cursor is in an item")
   if level.index + 1 < level.count {
     @levels.push(Level { ..level, index: level.index + 1 })
     @at = 0
   } else {
-    @at = level.at + 1
+    @at = Size.of(level.at + 1) else panic("a level is a part of the layout")
   }
 }
 
 fn Cursor.parts(self, layout: Layout) -> [Part] {
   from layout
+  claim result == parts_inside(layout, @levels)
 
   var parts = layout.parts[..]
-  for level in @levels {
+  for depth, level in @levels {
+    invariant parts == parts_inside(layout, @levels[..depth])
+
     parts = parts.get(level.at)?.contents(level.case) else panic("a level is a part of the layout")
   }
 
@@ -103,6 +143,13 @@ fn Cursor.parts(self, layout: Layout) -> [Part] {
 }
 
 pub spec fn Cursor.is_fresh(self) -> Bool { @levels.size == 0 and @at == 0 }
+
+// Whether it's at a field of this shape, which is then the first to come.
+pub spec fn Cursor.is_at(self, layout: Layout, shape: Shape) -> Bool {
+  parts_inside(layout, @levels).get(@at) is some(:field(field))
+    and field.shape == shape
+    and @coming(layout) == [field] + coming_from(layout, @levels, @at + 1)
+}
 
 // The fields that haven't been passed.
 pub spec fn Cursor.coming(self, layout: Layout) -> [Field] { coming_from(layout, @levels, @at) }
@@ -118,6 +165,10 @@ spec fn coming_from(layout: Layout, levels: [Level], at: Int) -> [Field] {
 
 spec fn parts_inside(layout: Layout, levels: [Level]) -> [Part] {
   level = levels.last() else return layout.parts
-  part = parts_inside(layout, levels[..levels.size - 1]).get(level.at) else return []
-  part.contents(level.case)
+  contents_of(parts_inside(layout, levels[..levels.size - 1]), level.at, level.case)
+}
+
+spec fn contents_of(parts: [Part], at: Int, case: Size?) -> [Part] {
+  part = parts.get(at) else return []
+  part.contents(case)
 }

@@ -4,7 +4,8 @@
 part proofs/format
 
 import ./layout {
-  Field, Layout, Shape, Value, fields_after, fields_in, longest_field, longest_record,
+  Field, Layout, Part, Shape, Value, fields_after, fields_in, longest_field, longest_record,
+  longest_case, repeated,
 }
 
 // Unlike a List, this can be of any size.
@@ -117,12 +118,18 @@ spec fn after_item(fields: [Field], item: Item) -> [Field] {
   fields_after(fields, if item is :number(number) { number } else { 0 })
 }
 
-// Whether each field has one item that fits it, including those that a count or a tag brings in.
-pub spec fn is_within_limits(fields: [Field], items: [Item]) -> Bool {
+// The fields that are still to come after these items, if each of them fits its own.
+pub spec fn fields_left(fields: [Field], items: [Item]) -> [Field]? {
   decreases items.size
 
-  if fields.size == 0 or items.size == 0 { return fields.size == items.size }
-  fits(fields[0].shape, items[0]) and is_within_limits(after_item(fields, items[0]), items[1..])
+  if items.size == 0 { return fields }
+  if fields.size == 0 or not fits(fields[0].shape, items[0]) { return none }
+  fields_left(after_item(fields, items[0]), items[1..])
+}
+
+// Whether each field has one item that fits it, including those that a count or a tag brings in.
+pub spec fn is_within_limits(fields: [Field], items: [Item]) -> Bool {
+  fields_left(fields, items) is some(left) and left.size == 0
 }
 
 spec fn fits(shape: Shape, item: Item) -> Bool {
@@ -142,7 +149,40 @@ pub proof fn what_is_written_is_read(layout: Layout, items: [Item], rest: [u8]) 
   claim parse(layout, written(layout, items) + rest) == :decoded(items, rest)
 
   written_is_within_limit(fields_in(layout.parts), items)
-  fields_are_read(fields_in(layout.parts), [], items, rest)
+  writing_out_keeps_the_limit(layout.parts)
+  record_starts_with(layout, items, [], 0, rest)
+}
+
+// Wherever an unknown tag or a count over its limit stands, if all is well before it, the record is
+// refused as soon as that has been consumed. `left` is how much more the record's prefix promises.
+pub proof fn a_bad_tag_or_count_is_refused(
+  layout: Layout,
+  items: [Item],
+  coming: [Field],
+  number: Int,
+  left: Int,
+  rest: [u8],
+) {
+  require fields_left(fields_in(layout.parts), items) == coming, coming.size > 0, left >= 0
+
+  spec width = width_of(coming[0].shape)
+
+  require 0 <= number < pow256(width)
+
+  spec fields = written_fields(fields_in(layout.parts), items) + big_endian_bytes(number, width)
+
+  require fields.size + left <= layout.limit
+
+  spec outcome = parse(layout, big_endian_bytes(fields.size + left, 4) + fields + rest)
+  claim if coming[0].shape is :tag(cases) and number >= cases.size {
+    outcome == :unknown_case(rest, left)
+  }
+
+  claim if coming[0].shape is :count(limit, _) and number > limit {
+    outcome == :too_many_items(rest, left)
+  }
+
+  record_starts_with(layout, items, coming, width + left, big_endian_bytes(number, width) + rest)
 }
 
 // Whatever the stream holds, no record is decoded with a field that's over its limit.

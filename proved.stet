@@ -2,15 +2,16 @@
 
 part proofs/proved
 
-import ./bufring { Sample, encode }
+import ./bufring { Command, Flat, Sample, encode }
 import ./decoder { Decoder }
 import ./format {
-  Stream, is_within_limits, parse, what_is_written_is_read, written, written_fields,
+  Item, Stream, fields_join, fields_left, is_within_limits, parse, what_is_written_is_read, written,
+  written_fields,
 }
-import ./layout { Layout, fields_in, longest_record }
-import ./reader { Reader, drain, later_bytes_change_nothing }
-import ./ring { Positive, Ring }
-import ./wire { Wire, bytes_of, fields_of, layout_of }
+import ./layout { Field, Layout, Part, fields_in, longest_record, repeated }
+import ./reader { Reader, drain, fresh_reader_parses, later_bytes_change_nothing }
+import ./ring { Positive, Ring, a_full_ring_has_bytes }
+import ./wire { Wire, are_read_from, bytes_of, bytes_of_all, fields_of, items_of_all, layout_of }
 
 // The producer offers this many bytes, or the reader consumes what it can.
 pub type Turn = fill(Size) | read
@@ -78,7 +79,11 @@ pub fn records_arrive_in_order(
     invariant is_in_step(records, received, reader, ring.unread() + stream[sent..])
     decreases (records.size - received.size, ring.unread().size + stream.size - sent)
 
+    spec (before, waiting) = (sent, ring.unread().size)
     sent += ring.write(stream[sent..])
+    proof a_full_ring_has_bytes(ring)
+    prove sent == stream.size or ring.unread().size > 0
+    prove ring.unread().size + stream.size - sent == waiting + stream.size - before
     has_read = receive(records, stream[sent..], edit received, edit reader, edit ring)
     if not has_read and sent == stream.size { return received }
   }
@@ -113,6 +118,8 @@ fn receive(
     return false
   }
 
+  proof fresh_reader_parses(reader, ring.unread() + unsent)
+  prove ring.unread() + unsent == stream_of(records[count + 1..])
   received.push(record)
   true
 }

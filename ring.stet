@@ -217,6 +217,10 @@ pub spec fn Buffer.is_same_loan(self, other: Buffer) -> Bool {
   @id == other.id and @start == other.start and @bytes == other.bytes
 }
 
+pub proof fn a_full_ring_has_bytes(ring: Ring) {
+  claim if ring.lent is none and ring.free_count() == 0 { ring.unread().size > 0 }
+}
+
 spec fn unread_in(slots: [Slot]) -> [u8] { slots.flat_map(slot => slot.bytes[slot.offset..]) }
 
 spec fn loans(lent: Size?) -> Int {

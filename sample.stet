@@ -11,7 +11,7 @@ internal type Name = Text where it.size <= 16
 internal type Meters = distinct i32
 internal data Sender { id: u32, name: Name }
 
-internal data Sample {
+internal data Flat {
   is_urgent: Bool,
   sender: Sender,
   unsigned: (u8, u16, u64),
@@ -19,6 +19,11 @@ internal data Sample {
   floats: (F32, F64),
   payload: List<u8>,
 } where payload.size <= 1000
+
+internal type Command = ping | put(key: Name, value: Name?) | quit(u16)
+
+internal data Sample { flat: Flat, commands: List<Command>, aliases: [Name; 2] }
+  where commands.size <= 1000
 
 // Nothing calls this. It gives a type to `encode` and `Reader.next`, whose claims need one.
 internal fn relay_sample(record: Sample, edit reader: Reader<Sample>, edit ring: Ring) -> Sample? {

@@ -566,21 +566,61 @@ fn describe_item<T: Wire>(name: Str) -> List<Part> {
 fn put_all<T: Wire>(all: [T], edit out: List<u8>) {
   claim out == old out + bytes_of_all(all)
 
-  for value in all { put_one(value, edit out) }
+  for at, value in all {
+    invariant out == old out + bytes_of_all(all[..at])
+
+    put_one(value, edit out)
+  }
 }
 
 fn build_all<T: Wire>(count: Size, edit values: [Value], edit next: Size) -> List<T> fails Invalid {
+  claim if succeeds {
+    result.size == count and next == old next + items_of_all(result).size
+  }
+
+  claim every source: Items {
+    if succeeds and agrees_from(old next, old values, source.items) {
+      are_read_from(result, source.items, old next) and agrees_from(next, values, source.items)
+    }
+  }
+
+  claim every source: Items, sent: List<T> {
+    if sent.size == count
+        and agrees_from(old next, old values, source.items)
+        and are_read_from(sent, source.items, old next) {
+      succeeds and identical(result, sent)
+    }
+  }
+
   var all = List<T>()
   all.reserve_exact(count)
-  for _ in 0..count { all.push(build_one<T>(edit values, edit next)) }
+  for at in 0..count {
+    invariant all.size == at and next == old next + items_of_all(all).size
+    invariant every source: Items {
+      if agrees_from(old next, old values, source.items) {
+        are_read_from(all, source.items, old next) and agrees_from(next, values, source.items)
+      }
+    }
+
+    invariant every source: Items, sent: List<T> {
+      if sent.size == count
+          and agrees_from(old next, old values, source.items)
+          and are_read_from(sent, source.items, old next) {
+        identical(all, sent[..at])
+      }
+    }
+
+    all.push(build_one<T>(edit values, edit next))
+  }
+
   all
 }
 
-spec fn items_of_all<T: Wire>(all: [T]) -> [Item] { all.flat_map(value => value.wire_items()) }
+pub spec fn items_of_all<T: Wire>(all: [T]) -> [Item] { all.flat_map(value => value.wire_items()) }
 
-spec fn bytes_of_all<T: Wire>(all: [T]) -> [u8] { all.flat_map(value => value.wire_bytes()) }
+pub spec fn bytes_of_all<T: Wire>(all: [T]) -> [u8] { all.flat_map(value => value.wire_bytes()) }
 
-spec fn are_read_from<T: Wire>(all: [T], items: [Item], at: Int) -> Bool {
+pub spec fn are_read_from<T: Wire>(all: [T], items: [Item], at: Int) -> Bool {
   every i in 0..all.size { all[i].is_read_from(items, at + items_of_all(all[..i]).size) }
 }
 

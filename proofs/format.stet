@@ -2,11 +2,63 @@
 
 part of format
 
+spec fn longest_fields(fields: [Field]) -> Int { fields.sum(field => longest_field(field.shape)) }
+
+proof fn repeating_multiplies(fields: [Field], count: Int) {
+  require count >= 0
+  claim longest_fields(repeated(fields, count)) == count * longest_fields(fields)
+
+  if count > 0 { repeating_multiplies(fields, count - 1) }
+}
+
+proof fn writing_out_keeps_the_limit(parts: [Part]) {
+  claim longest_fields(fields_in(parts)) == longest_record(parts)
+
+  if parts.size > 0 {
+    prove parts == [parts[0]] + parts[1..]
+    writing_out_keeps_the_limit(parts[1..])
+    if parts[0] is :array(size, item) {
+      writing_out_keeps_the_limit(item)
+      repeating_multiplies(fields_in(item), size)
+    }
+  }
+}
+
+proof fn no_case_is_longer(cases: [List<Part>], tag: Int) {
+  require 0 <= tag < cases.size
+  claim longest_record(cases[tag]) <= longest_case(cases)
+
+  if tag < cases.size - 1 { no_case_is_longer(cases[..cases.size - 1], tag) }
+}
+
+proof fn field_is_within_limit(fields: [Field], item: Item) {
+  require fields.size > 0, fits(fields[0].shape, item)
+  claim written_field(fields[0].shape, item).size + longest_fields(after_item(fields, item))
+    <= longest_fields(fields)
+
+  prove longest_fields(fields) == longest_field(fields[0].shape) + longest_fields(fields[1..])
+
+  if item is :number(number) {
+    if fields[0].shape is :count(limit, parts) {
+      writing_out_keeps_the_limit(parts)
+      repeating_multiplies(fields_in(parts), number)
+      prove number * longest_record(parts) <= limit * longest_record(parts)
+    }
+
+    if fields[0].shape is :tag(cases) {
+      writing_out_keeps_the_limit(cases[number])
+      no_case_is_longer(cases, number)
+    }
+  }
+}
+
 proof fn written_is_within_limit(fields: [Field], items: [Item]) {
   require is_within_limits(fields, items)
-  claim written_fields(fields, items).size <= fields.sum(field => longest_field(field.shape))
+  decreases items.size
+  claim written_fields(fields, items).size <= longest_fields(fields)
 
-  if fields.size > 0 {
+  if items.size > 0 {
+    field_is_within_limit(fields, items[0])
     written_is_within_limit(after_item(fields, items[0]), items[1..])
   }
 }
@@ -19,17 +71,52 @@ proof fn field_is_read(coming: [Field], done: [Item], item: Item, left: Int, res
     == parse_fields(after_item(coming, item), done + [item], left, rest)
 }
 
-proof fn fields_are_read(coming: [Field], done: [Item], items: [Item], rest: [u8]) {
-  require is_within_limits(coming, items)
+proof fn fields_are_read(
+  coming: [Field],
+  done: [Item],
+  items: [Item],
+  later: [Field],
+  left: Int,
+  rest: [u8],
+) {
+  require fields_left(coming, items) == later, left >= 0
   decreases items.size
 
   spec fields = written_fields(coming, items)
-  claim parse_fields(coming, done, fields.size, fields + rest) == :decoded(done + items, rest)
+  claim parse_fields(coming, done, fields.size + left, fields + rest)
+    == parse_fields(later, done + items, left, rest)
 
   if items.size > 0 {
     others = written_fields(after_item(coming, items[0]), items[1..])
-    field_is_read(coming, done, items[0], others.size, others + rest)
-    fields_are_read(after_item(coming, items[0]), done + [items[0]], items[1..], rest)
+    field_is_read(coming, done, items[0], others.size + left, others + rest)
+    fields_are_read(after_item(coming, items[0]), done + [items[0]], items[1..], later, left, rest)
+  }
+}
+
+proof fn record_starts_with(layout: Layout, items: [Item], later: [Field], left: Int, rest: [u8]) {
+  spec fields = written_fields(fields_in(layout.parts), items)
+
+  require fields_left(fields_in(layout.parts), items) == later
+  require left >= 0, fields.size + left <= layout.limit
+
+  claim parse(layout, big_endian_bytes(fields.size + left, 4) + fields + rest)
+    == parse_fields(later, items, left, rest)
+
+  fields_are_read(fields_in(layout.parts), [], items, later, left, rest)
+}
+
+// Fields that have all of their items can be followed by any others.
+pub proof fn fields_join(fields: [Field], items: [Item], later: [Field], others: [Item]) {
+  require is_within_limits(fields, items)
+  decreases items.size
+  claim is_within_limits(fields + later, items + others) == is_within_limits(later, others)
+  claim written_fields(fields + later, items + others)
+    == written_fields(fields, items) + written_fields(later, others)
+
+  if items.size > 0 {
+    prove (items + others)[1..] == items[1..] + others
+    prove after_item(fields + later, items[0]) == after_item(fields, items[0]) + later
+    fields_join(after_item(fields, items[0]), items[1..], later, others)
   }
 }
 

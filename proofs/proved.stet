@@ -2,23 +2,150 @@
 
 part of proved
 
-proof fn fits_its_layout<R: Wire>(record: R) {
-  spec layout = layout_of<R>
-  claim layout.limit == longest_record(layout.parts)
-  claim is_within_limits(fields_in(layout.parts), record.wire_items())
-  claim bytes_of(record) == written(layout, record.wire_items())
+spec fn is_written_as(fields: [Field], items: [Item], bytes: [u8]) -> Bool {
+  is_within_limits(fields, items) and written_fields(fields, items) == bytes
+}
 
-  prove record.wire_bytes() == written_fields(fields_in(layout.parts), record.wire_items()) by {
-    unfold written_fields(fields_in(layout.parts), record.wire_items()) 14
+spec fn fits_in<T: Wire>(value: T, parts: [Part]) -> Bool {
+  is_written_as(fields_in(parts), value.wire_items(), value.wire_bytes())
+}
+
+proof fn all_fit<T: Wire>(all: [T], item: [Part]) {
+  require every value in all { fits_in(value, item) }
+  decreases all.size
+  claim is_written_as(repeated(fields_in(item), all.size), items_of_all(all), bytes_of_all(all))
+
+  if all.size > 0 {
+    prove identical(all, [all[0]] + all[1..])
+    all_fit(all[1..], item)
+    others = repeated(fields_in(item), all.size - 1)
+    fields_join(fields_in(item), all[0].wire_items(), others, items_of_all(all[1..]))
   }
 }
 
-proof fn parses_back<R: Wire>(record: R, rest: [u8]) {
-  claim parse(layout_of<R>, bytes_of(record) + rest) == :decoded(record.wire_items(), rest)
-  claim record.is_read_from(record.wire_items(), 0)
+// Sample's parts are this many fields of its Flat, and then its list and its array.
+const flat_count = 13
+
+spec fn sample_parts() -> [Part] { layout_of<Sample>.parts }
+
+proof fn command_fits(command: Command) {
+  spec item = sample_parts()[flat_count].contents(none)
+  claim fits_in(command, item)
+
+  prove is_within_limits(fields_in(item), fields_of(command)) by {
+    cases command
+    unfold fields_left(fields_in(item), fields_of(command)) 5
+  }
+
+  prove written_fields(fields_in(item), fields_of(command)) == Wire.wire_bytes(command) by {
+    cases command
+    unfold written_fields(fields_in(item), fields_of(command)) 5
+  }
+}
+
+proof fn commands_fit(record: Sample) {
+  claim fits_in(record.commands, [sample_parts()[flat_count]])
+
+  item = sample_parts()[flat_count].contents(none)
+  prove every command in record.commands { fits_in(command, item) } by { command_fits(command) }
+  all_fit(record.commands, item)
+}
+
+proof fn aliases_fit(record: Sample) {
+  claim fits_in(record.aliases, [sample_parts()[flat_count + 1]])
+
+  all_fit(record.aliases, sample_parts()[flat_count + 1].contents(none))
+}
+
+proof fn pair_fits<A: Wire, B: Wire>(first: A, second: B, parts: [Part], split: Int) {
+  require 0 <= split <= parts.size, fits_in(first, parts[..split]), fits_in(second, parts[split..])
+  claim fits_in((first, second), parts)
+
+  prove parts == parts[..split] + parts[split..]
+
+  fields_join(
+    fields_in(parts[..split]),
+    fields_of(first),
+    fields_in(parts[split..]),
+    fields_of(second),
+  )
+}
+
+proof fn unsigned_fit(flat: Flat) { claim fits_in(flat.unsigned, sample_parts()[3..6]) }
+
+proof fn signed_fit(flat: Flat) { claim fits_in(flat.signed, sample_parts()[6..10]) }
+
+// Unfolding all of the fields at once is too slow.
+proof fn flat_fits(flat: Flat) {
+  spec parts = sample_parts()[..flat_count]
+  claim fits_in(flat, parts)
+
+  unsigned_fit(flat)
+  signed_fit(flat)
+  pair_fits(flat.floats, flat.payload, parts[10..], 2)
+  pair_fits(flat.signed, (flat.floats, flat.payload), parts[6..], 4)
+  pair_fits(flat.is_urgent, flat.sender, parts[..3], 1)
+  pair_fits((flat.is_urgent, flat.sender), flat.unsigned, parts[..6], 3)
+  pair_fits(
+    ((flat.is_urgent, flat.sender), flat.unsigned),
+    (flat.signed, (flat.floats, flat.payload)),
+    parts,
+    6,
+  )
+}
+
+proof fn fits_its_layout(record: Sample) {
+  spec layout = layout_of<Sample>
+  claim layout.limit == longest_record(layout.parts)
+  claim is_within_limits(fields_in(layout.parts), fields_of(record))
+  claim bytes_of(record) == written(layout, fields_of(record))
+
+  flat_fits(record.flat)
+  commands_fit(record)
+  aliases_fit(record)
+
+  pair_fits(record.commands, record.aliases, layout.parts[flat_count..], 1)
+  pair_fits(record.flat, (record.commands, record.aliases), layout.parts, flat_count)
+}
+
+proof fn is_read_between<T: Wire>(value: T, before: [Item], after: [Item]) {
+  claim value.is_read_from(before + value.wire_items() + after, before.size)
+}
+
+proof fn are_read_between<T: Wire>(all: [T], before: [Item], after: [Item]) {
+  spec items = before + items_of_all(all) + after
+  claim are_read_from(all, items, before.size)
+
+  prove every i in 0..all.size {
+    all[i].is_read_from(items, before.size + items_of_all(all[..i]).size)
+  } by {
+    prove identical(all, all[..i] + [all[i]] + all[i + 1..])
+    prove items
+      == before
+        + items_of_all(all[..i])
+        + all[i].wire_items()
+        + (items_of_all(all[i + 1..]) + after)
+    is_read_between(all[i], before + items_of_all(all[..i]), items_of_all(all[i + 1..]) + after)
+  }
+}
+
+proof fn is_read_from_its_fields(record: Sample) {
+  claim Wire.is_read_from(record, fields_of(record), 0)
+
+  (flat, commands, aliases) =
+    (fields_of(record.flat), fields_of(record.commands), fields_of(record.aliases))
+  is_read_between(record.flat, [], commands + aliases)
+  are_read_between(record.commands, flat + [Item.number(record.commands.size)], aliases)
+  are_read_between(record.aliases, flat + commands, [])
+}
+
+proof fn parses_back(record: Sample, rest: [u8]) {
+  claim parse(layout_of<Sample>, bytes_of(record) + rest) == :decoded(fields_of(record), rest)
+  claim Wire.is_read_from(record, fields_of(record), 0)
 
   fits_its_layout(record)
-  what_is_written_is_read(layout_of<R>, record.wire_items(), rest)
+  is_read_from_its_fields(record)
+  what_is_written_is_read(layout_of<Sample>, fields_of(record), rest)
 }
 
 proof fn first_is_read(records: [Sample]) {
