@@ -34,7 +34,6 @@ pub inline fn Cursor.seek(edit self, layout: Layout) -> read Field? {
   }
 
   loop {
-    invariant @coming(layout) == (old self).coming(layout)
     decreases moves_from(layout, @levels, @at)
 
     part: read Part? = @parts(layout).get(@at)
@@ -133,9 +132,7 @@ fn Cursor.parts(self, layout: Layout) -> [Part] {
   claim result == parts_inside(layout, @levels)
 
   var parts = layout.parts[..]
-  for depth, level in @levels {
-    invariant parts == parts_inside(layout, @levels[..depth])
-
+  for level in @levels {
     parts = parts.get(level.at)?.contents(level.case) else panic("a level is a part of the layout")
   }
 

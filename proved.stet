@@ -113,13 +113,9 @@ fn receive(
     parses_back(records[count], [])
   }
 
-  record = reader.next(edit ring) else {
-    prove reader.outcome(Stream { bytes: unsent }.bytes) == (old reader).outcome(waiting + unsent)
-    return false
-  }
+  record = reader.next(edit ring) else return false
 
   proof fresh_reader_parses(reader, ring.unread() + unsent)
-  prove ring.unread() + unsent == stream_of(records[count + 1..])
   received.push(record)
   true
 }

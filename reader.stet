@@ -2,7 +2,7 @@
 
 part proofs/reader
 
-import ./decoder { Decoder, fresh_decoder_parses, outcome_is_final }
+import ./decoder { Decoder, outcome_is_final }
 import ./format { Outcome, Stream, followed_by, parse, parse_after }
 import ./layout { Layout }
 import ./refusal { Refusal }

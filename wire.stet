@@ -566,11 +566,7 @@ fn describe_item<T: Wire>(name: Str) -> List<Part> {
 fn put_all<T: Wire>(all: [T], edit out: List<u8>) {
   claim out == old out + bytes_of_all(all)
 
-  for at, value in all {
-    invariant out == old out + bytes_of_all(all[..at])
-
-    put_one(value, edit out)
-  }
+  for value in all { put_one(value, edit out) }
 }
 
 fn build_all<T: Wire>(count: Size, edit values: [Value], edit next: Size) -> List<T> fails Invalid {

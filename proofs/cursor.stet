@@ -30,7 +30,4 @@ proof fn an_array_is_its_items(layout: Layout, levels: [Level], at: Int) {
       and moves_from(layout, levels, at)
         == 1 + size * moves_for_item(item) + moves_from(layout, levels, at + 1)
   }
-
-  parts = parts_inside(layout, levels)
-  if 0 <= at < parts.size { prove parts[at..] == [parts[at]] + parts[at + 1..] }
 }

@@ -36,19 +36,13 @@ proof fn field_is_within_limit(fields: [Field], item: Item) {
   claim written_field(fields[0].shape, item).size + longest_fields(after_item(fields, item))
     <= longest_fields(fields)
 
-  prove longest_fields(fields) == longest_field(fields[0].shape) + longest_fields(fields[1..])
-
   if item is :number(number) {
     if fields[0].shape is :count(limit, parts) {
       writing_out_keeps_the_limit(parts)
       repeating_multiplies(fields_in(parts), number)
-      prove number * longest_record(parts) <= limit * longest_record(parts)
     }
 
-    if fields[0].shape is :tag(cases) {
-      writing_out_keeps_the_limit(cases[number])
-      no_case_is_longer(cases, number)
-    }
+    if fields[0].shape is :tag(cases) { no_case_is_longer(cases, number) }
   }
 }
 
@@ -114,7 +108,6 @@ pub proof fn fields_join(fields: [Field], items: [Item], later: [Field], others:
     == written_fields(fields, items) + written_fields(later, others)
 
   if items.size > 0 {
-    prove (items + others)[1..] == items[1..] + others
     prove after_item(fields + later, items[0]) == after_item(fields, items[0]) + later
     fields_join(after_item(fields, items[0]), items[1..], later, others)
   }

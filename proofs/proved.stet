@@ -108,24 +108,12 @@ proof fn fits_its_layout(record: Sample) {
   pair_fits(record.flat, (record.commands, record.aliases), layout.parts, flat_count)
 }
 
-proof fn is_read_between<T: Wire>(value: T, before: [Item], after: [Item]) {
-  claim value.is_read_from(before + value.wire_items() + after, before.size)
-}
-
 proof fn are_read_between<T: Wire>(all: [T], before: [Item], after: [Item]) {
   spec items = before + items_of_all(all) + after
   claim are_read_from(all, items, before.size)
 
   prove every i in 0..all.size {
     all[i].is_read_from(items, before.size + items_of_all(all[..i]).size)
-  } by {
-    prove identical(all, all[..i] + [all[i]] + all[i + 1..])
-    prove items
-      == before
-        + items_of_all(all[..i])
-        + all[i].wire_items()
-        + (items_of_all(all[i + 1..]) + after)
-    is_read_between(all[i], before + items_of_all(all[..i]), items_of_all(all[i + 1..]) + after)
   }
 }
 
@@ -134,7 +122,6 @@ proof fn is_read_from_its_fields(record: Sample) {
 
   (flat, commands, aliases) =
     (fields_of(record.flat), fields_of(record.commands), fields_of(record.aliases))
-  is_read_between(record.flat, [], commands + aliases)
   are_read_between(record.commands, flat + [Item.number(record.commands.size)], aliases)
   are_read_between(record.aliases, flat + commands, [])
 }

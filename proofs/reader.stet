@@ -11,6 +11,4 @@ pub proof fn later_bytes_change_nothing<R: Wire>(reader: Reader<R>, stream: [u8]
 
 pub proof fn fresh_reader_parses<R: Wire>(reader: Reader<R>, stream: [u8]) {
   claim if reader.decoder.is_fresh() { reader.outcome(stream) == parse(layout_of<R>, stream) }
-
-  if reader.decoder.is_fresh() { fresh_decoder_parses(reader.decoder, layout_of<R>, stream) }
 }
