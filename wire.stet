@@ -482,6 +482,8 @@ u8 is Wire {
   fn from_bytes(take bytes: List<u8>) -> List<u8> { bytes }
 }
 
+// Here and for arrays, `put` and `build` need claims of their own. `stet add` would otherwise try
+// those of `put_one` and `build_one` for any Wire at all, of which nothing is known.
 List<T: Wire> is Wire {
   fn describe(name: Str, limit: Int?, edit parts: List<Part>) fails Refused {
     if T.is_byte { return parts.push(bytes_field(name, limit)) }
@@ -519,6 +521,8 @@ List<T: Wire> is Wire {
   }
 
   fn put(self, edit out: List<u8>) {
+    claim out == old out + Wire.wire_bytes(self)
+
     if T.is_byte { return put_bytes(T.as_bytes(self), edit out) }
 
     put_size(@size, edit out)
@@ -526,6 +530,8 @@ List<T: Wire> is Wire {
   }
 
   fn build(edit values: [Value], edit next: Size) -> List<T> fails Invalid {
+    claim if succeeds { next == old next + Wire.wire_items(result).size }
+
     if T.is_byte { return T.from_bytes(take_bytes(edit values, edit next)) }
 
     count = take_size(edit values, edit next)
@@ -548,9 +554,15 @@ Array<T: Wire, n> is Wire {
 
   spec fn wire_bytes(self) -> [u8] { bytes_of_all(self) }
 
-  fn put(self, edit out: List<u8>) { put_all(self, edit out) }
+  fn put(self, edit out: List<u8>) {
+    claim out == old out + Wire.wire_bytes(self)
+
+    put_all(self, edit out)
+  }
 
   fn build(edit values: [Value], edit next: Size) -> [T; n] fails Invalid {
+    claim if succeeds { next == old next + Wire.wire_items(result).size }
+
     // `arrays.filled_by` would save this list, but it copies the first item into every place.
     arrays.from_list<n, T>(build_all<T>(n, edit values, edit next)) else panic("it has n items")
   }
