@@ -1,7 +1,9 @@
 # Notes
 
 ## Open questions about the spec
-None.
+1. May the package import std's `arrays`? It compiles, and the compiler recommends it, but
+   `grade notes` says that it isn't part of this kit. Its `from_list` is the only way that I found
+   to make an array without copying an item into every place, which would break rule 3.
 
 ## Rules that must always hold
 1. A buffer goes back to the ring only after every byte of it has been consumed.
@@ -37,6 +39,9 @@ None.
 - A count within its limit is accepted, even if that many items can't fit in the record.
 - Only a `List<u8>` is a list of plain bytes. A list of a refined or distinct u8 has items, and so
   has an array of u8.
+- A path starts with the name of the record's type. An array, a tuple, an optional or a number has
+  none, so a whole record that's one of those gives a path such as `[1]`, or an empty one. An
+  optional's value then starts the path with its own name.
 - A record that's wrong in several ways gets the refusal that its bytes show first. Invalid values
   and broken rules come last, as they're only tested on a whole record.
 - Every NaN in a stream is read as the same NaN, since Stet has only one.

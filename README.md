@@ -41,18 +41,73 @@ A record is its length and then its fields, in order. A length is a u32 that doe
 | u8 to u64, i8 to i32, Int, F32, F64 | Its 1, 2, 4 or 8 bytes |
 | Bool | One byte, which is 0 or 1 |
 | Text, `List<u8>` | A length and then the bytes |
+| Any other list | A count of items, as a u32, and then the items |
+| A fixed array | Its items, with no count |
 | A record or a tuple | Its fields, with no length |
+| A variant | A one-byte tag, which is the case's position from 0, and then that case's values |
+| An optional | The tag 0, or the tag 1 and then the value |
 | A refined or distinct type | The type beneath it |
 
-Each Text and `List<u8>` needs a byte limit, or your program won't build. Write it on the field's type, as in `Text where it.size <= 24`, or on the record that has the field, as above. It has to compare the field's own `.size` with a number, or with a constant that's just arithmetic on numbers. One that has to be computed, such as `u8.max_value()` or a generic size, stops the build. A record's limit is its length when every field is at its own limit, and has to be under 4 GiB.
+Any of these can be the whole record, and they nest in any way.
+
+Each Text and `List<u8>` needs a byte limit, and any other list needs a limit on its count. Write it on the field's type, as in `Text where it.size <= 24`, or on the record that directly holds the field, as above. A list's limit doesn't limit its items. So a text or a list that's itself an item, an optional's value or a case's value needs a type with a limit, like Name below. A limit has to compare the field's own `.size` with a number, or with a constant that's just arithmetic on numbers. One that has to be computed, such as `u8.max_value()` or a generic size, stops the build. A record's limit is its longest encoding, so a variant counts as its tag and its longest case.
+
+The build also stops, and says why, for a missing limit, a record's limit of 4 GiB or more, a variant of more than 256 cases, a type that contains itself, and a list whose items take no bytes.
 
 Any other `where` is only tested once the whole record has arrived. That includes `text.size is 1..=5`, `Int(text.size) <= n`, and one on `text.bytes.size`, on a field of a nested record or with an `if`. A record with private fields also needs the line `Message is bufring.Wire { may read, build }`.
 
 | Refusal | When |
 |-|-|
 | `:record_too_long`, `:field_too_long` | A length prefix is over its limit. Nothing past that prefix has been consumed. |
-| `:wrong_length` | The fields don't add up to the record's length. |
-| `:invalid_field`, `:broken_rule` | A text isn't UTF-8, a Bool isn't 0 or 1, or the values break a rule of your type. |
+| `:too_many_items`, `:unknown_case` | A count is over its limit, or a tag isn't one of a variant's or an optional's. Nothing past that count or tag has been consumed. |
+| `:wrong_length` | The fields don't add up to the record's length. The one that would run past its end hasn't been consumed. |
+| `:invalid_field`, `:broken_rule` | A text isn't UTF-8, a Bool isn't 0 or 1, or the values break a rule of your type. Every item is tested, once the record is whole. |
+
+A refusal names its field by the whole path, such as `Command.put.key`, `Command.quit.0` or `Batch.tags[1]`. Positions count from 0, and an optional adds nothing.
+
+Until a record is whole, the reader keeps 24 bytes for each of its numbers, tags, counts and texts, and it keeps that room for later records. So for bulk data, use a `List<u8>`, and not an array of u8.
+
+## Several kinds of message
+Make the record a variant. If you add new cases at the end, an old reader can skip the ones that it doesn't know.
+```stet
+import local/bufring { Reader, Ring, encode }
+
+type Name = Text where it.size <= 8
+type Names = List<Name> where it.size <= 3
+
+type Command = ping | put(key: Name, note: Name?) | remove(Names)
+type NewCommand = ping | put(key: Name, note: Name?) | remove(Names) | resize([u16; 2])
+
+fn show(command: Command) {
+  match command {
+    :ping => Console.print("ping")
+    :put(key, note) => Console.print("put {key}: {note else "no note"}")
+    :remove(keys) => Console.print("remove {keys.join(" and ")}")
+  }
+}
+
+fn main() {
+  sent: List<NewCommand> = [:ping, :put("a", none), :resize([640, 480]), :remove(["a", "b"])]
+  var ring = Ring.new(8, 8), reader = Reader<Command>.new()
+  _ = ring.write(sent.flat_map(command => encode(command)))
+  loop {
+    next = reader.next(edit ring) catch :unknown_case(field, tag) {
+      Console.print("skipped case {tag} of {field}")
+      reader.skip()
+      continue
+    }
+
+    show(next else return)
+  }
+}
+```
+It prints:
+```text
+ping
+put a: no note
+skipped case 3 of Command
+remove a and b
+```
 
 ## Borrowing buffers yourself
 To test a decoder of your own, borrow the oldest buffer, consume some of it and put it back. The ring frees a spent buffer, and keeps any other, with its `offset`, for the next loan.
@@ -81,24 +136,26 @@ These hold for every call that returns.
 - The ring lends the bytes that were written to it, in order, with none lost or repeated. No buffer that's put back can give it other bytes.
 - `unread_size` is the number of bytes that are waiting, apart from those in a buffer on loan.
 
-**Fields, as plain numbers and bytes, under any limits**
+**Fields, as plain numbers and bytes, under any limits and with any nesting of cases and items**
 - However a stream falls across buffers, and however the two sides take turns, the reader splits a record into the fields that `parse` in format.stet gives, or refuses it if that does, and stops at the same byte. So a length prefix over its limit is refused with nothing past it consumed.
-- By that `parse`, a record within its limits yields exactly the numbers and bytes that were written, and leaves what follows it. No record is accepted with a field over its limit. A record ends where its length prefix says, even if it's refused.
+- By that `parse`, a record within its limits yields exactly the numbers, tags, counts and bytes that were written, and leaves what follows it. No record is accepted with a field over its limit or an unknown tag. A record ends where its length prefix says, even if it's refused.
+- Wherever an unknown tag or a count over its limit stands, if all is well before it, the record is refused with nothing past it consumed.
 - Copying a piece at a time gives the same result as decoding one byte at a time.
 
-**Records of a type.** Generic code is only proved for the types that it's given. These are proved for `Sample` in sample.stet, which has every kind of number, a Bool, a text, a list, a nested record, tuples, and a refined and a distinct type. For your own types, the same code is only tested.
+**Records of a type.** Generic code is only proved for the types that it's given. These are proved for `Sample` in sample.stet, which has every kind of number, a Bool, a text, a list of bytes, a nested record, tuples, a refined and a distinct type, an array of texts, and a list of variants, one of whose cases holds an optional. For your own types, the same code is only tested.
 - Any list of records that's encoded and sent through any ring is read back exactly, in order, and none is refused.
 - On any stream, a record that `next` returns has the fields that were decoded. It only refuses a whole record if no value of the type has those fields.
 - After `skip`, reading goes on at the byte where the refused record ends. If none was refused, `skip` changes nothing.
 
 ## What's only tested
-- **That no byte is copied twice.** Tests count what the reader allocates, which has to be exactly the size of a record's texts and lists. A script reads a record of 256 MiB, and checks its peak memory. A copy that allocated nothing wouldn't show.
-- **That a limit is no looser than your `where`.** It's proved that a field gets the lowest of the limits that were read from one `where`. Reading each one, and combining those of the types around a field, are tested against the longest value that the type accepts. That a computed limit stops the build is only tested too, and goes by the text of the condition.
-- **That signed numbers, floats and Bools have the usual bits.** The proofs only say that what `encode` writes is read back.
-- **Which refusal is given, and what it says.** Damaged streams are compared with a separate plain parser. That a prefix over its limit gets one of the two refusals for that is proved.
+- **That no byte is copied twice.** Tests count what the reader allocates, which has to be exactly the size of a flat record's texts and lists. Inside cases, optionals, lists and arrays, each further byte has to cost exactly one more. A script reads a flat and a nested record of 256 MiB, and checks its peak memory. A copy that allocated nothing wouldn't show.
+- **That a limit is no looser than your `where`.** It's proved that a field gets the lowest of the limits that were read from one `where`. Reading each one, and combining those of the types around a field, are tested against the longest value that the type accepts. That a computed limit stops the build is only tested too, and goes by the text of the condition. So are the other reasons for stopping it, and that some value is as long as a record's limit.
+- **That signed numbers, floats and Bools have the usual bits, and that `none` has the tag 0.** The proofs only say that what `encode` writes is read back.
+- **Which refusal is given, and what it says,** including its path. Damaged streams are compared with a separate plain parser. It's proved that a prefix over its limit gets one of the two refusals for that, a count `:too_many_items`, and a tag `:unknown_case`.
 - **That no call slows down in a larger ring.** A script fills and empties a ring of a million buffers, asking about it for every record.
+- **That reading takes time in step with the bytes.** A script reads a list of a million numbers through buffers of 7 bytes.
 - **That misuse doesn't compile.** test/misuse.sh tries to drop, copy, reuse and alter a buffer.
-- **That a new project can use the package.** test/add.sh adds it, and builds, runs and proves the examples above and a record of 70 fields.
+- **That a new project can use the package.** test/add.sh adds it, and builds, runs and proves the examples above, a record of 70 fields and one with long lists.
 - `is_between_records`, and that no stream makes the package's own code panic.
 
 ## What's checked at run time

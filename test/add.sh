@@ -105,7 +105,9 @@ END
 start empty
 add
 
-examples "larger than the ring" "buffer 0 at 0: abc
+# README.md shows what its second example prints.
+shown=$(awk '/^```/ { inside = /^```text/; next } inside' "$package/README.md")
+examples "larger than the ring" "$shown" "buffer 0 at 0: abc
 buffer 0 at 3: d
 buffer 1 at 0: ef"
 
@@ -125,6 +127,18 @@ $(each_field '  NAME: TYPE,')
     list: [1, 2, 3],"
 add
 works wide
+
+start nested
+relay 'type Name = Text where it.size <= 8
+type Change = clear | rename(Name?) | move(to: [i32; 2])
+
+data Record { text: Text, changes: List<Change>, samples: List<u32>, digest: [u8; 32] }
+  where text.size <= 24, changes.size <= 1_000_000, samples.size <= 1_000_000_000' '    text: "nested",
+    changes: [:clear, :rename("a"), :move([1, -1])],
+    samples: [1, 2],
+    digest: [7; 32],'
+add
+works nested
 
 start partial
 relay 'type Record { text: Text, cache: Int = 0 } where text.size <= 24
