@@ -479,7 +479,12 @@ Text is Wire {
 u8 is Wire {
   is_byte = true
   fn as_bytes(items: [u8]) -> [u8] { items }
-  fn from_bytes(take bytes: List<u8>) -> List<u8> { bytes }
+
+  fn from_bytes(take bytes: List<u8>) -> List<u8> {
+    claim result == old bytes
+
+    bytes
+  }
 }
 
 // Here and for arrays, `put` and `build` need claims of their own. `stet add` would otherwise try
