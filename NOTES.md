@@ -1,19 +1,24 @@
 # Notes
 
 ## Open questions about the spec
-1. May the package import std's `arrays`? It compiles, and the compiler recommends it, but
-   `grade notes` says that it isn't part of this kit. Its `from_list` is the only way that I found
-   to make an array without copying an item into every place, which would break rule 3.
+1. What should a drop do while a buffer is on loan? It can't free that one without breaking rules 1
+   and 2, or the filled ones after it without changing the order of ids. So it throws their bytes
+   away at once, and `put_back` frees them all. The loan's own bytes aren't counted as waiting, and
+   what's left of them is thrown away too, even if the drop returned 0.
+2. May an array of no items stop the build? Without `arrays`, Stet can only make an array by
+   repeating a value, even 0 times. So such an array stops it if no stand-in is found (README.md),
+   and any array does if its items skip a `unique` field. That's so even if they hold no text or list.
 
 ## Rules that must always hold
-1. A buffer goes back to the ring only after every byte of it has been consumed.
+1. A buffer goes back to the ring only after every byte of it has been consumed, or thrown away by
+   a drop, and never while it's on loan.
 2. Each buffer that's filled goes back exactly once, to the ring that lent it. None is lost, and none
    is handed out twice. But a ring may take another ring's buffer that has the same id, bytes and
    starting offset as its own loan, and README.md has to give that limit.
 3. No byte is copied more than once on its way from a buffer to a decoded record, however deep its
    text or list of bytes lies.
 4. The records that I read are exactly those that were written, in order, however their bytes fell
-   across buffers. So are their cases, optionals and items.
+   across buffers, apart from those that a drop throws away. So are their cases, optionals and items.
 5. A record whose length prefix exceeds its declared limit is refused, and no byte past that prefix
    is consumed. The same goes for a text's prefix inside a record.
 6. A new project can add the package as README.md says, and then build and prove README.md's
@@ -21,13 +26,18 @@
    already uses the package.
 7. An unknown tag or a count over its limit is refused with no byte past it consumed, and skipping
    then leads to the next record.
+8. After a drop, I read exactly the records that are written after it, in order, and no byte from
+   before it.
+9. The package imports no module that's left out of its toolchain, such as `arrays`.
 
 ## Other rules
-- A refusal repeats until the caller skips the record.
+- A refusal repeats until the caller skips the record or drops the connection.
+- A drop frees the reader's texts and lists of bytes, but not its room for numbers, tags and counts.
 - Skipping trusts the record's prefix, even one that's too long. The refusal gives the length, so
   the caller can choose to stop.
 - These stop the build: a text or a list with no limit, a record's limit of 4 GiB or more, a variant
-  of more than 256 cases, a type that contains itself, and a list whose items take no bytes.
+  of more than 256 cases, a type that contains itself, a list whose items take no bytes, and an
+  array that can't be read without copying a byte twice.
 - Reading takes time in step with the bytes, however they're cut. A high limit on a count doesn't
   slow the build.
 - Each fill takes a new buffer, even if the last one has room.
