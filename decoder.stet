@@ -69,6 +69,14 @@ pub fn Decoder.restart(edit self) {
   @values.clear()
 }
 
+// Restarts from any stage, and frees the text or the list that was arriving.
+pub fn Decoder.abandon(edit self) {
+  claim @is_fresh()
+
+  @body = []
+  @restart()
+}
+
 // If a record was refused, sets out to pass over as much of it as its prefix says is left.
 pub fn Decoder.skip(edit self) {
   claim if (old self).is_valid() { @is_valid() }

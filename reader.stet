@@ -22,7 +22,7 @@ pub fn Reader.new() -> Reader<R> {
 
 // Returns the next record. If the ring runs out first, it returns none, and a later call carries on
 // from the same byte. After a refusal, it consumes nothing and repeats that refusal until
-// `skip` is called.
+// `skip` or `drop_connection` is called.
 pub fn Reader.next(edit self, edit ring: Ring) -> R? fails Refusal {
   require ring.lent is none
   claim ring.lent is none
@@ -85,6 +85,23 @@ pub fn Reader.skip(edit self) {
   }
 
   @decoder.skip()
+}
+
+// Starts afresh, so that the next byte that's written starts a record. It throws away the bytes
+// that are waiting, and returns how many there were. Every buffer is then free, unless one is on
+// loan. In that case they're freed when it's put back, and the rest of its bytes are thrown away.
+pub fn Reader.drop_connection(edit self, edit ring: Ring) -> Size {
+  claim result == (old ring).unread().size and ring.unread() == []
+  claim @decoder.is_fresh() and @is_between_records()
+  claim ring.fill_count == (old ring).fill_count and ring.lent == (old ring).lent
+  claim if ring.lent is none {
+    ring.free_count() == ring.buffer_count and ring.return_count == ring.fill_count
+  } else {
+    ring.is_loan_discarded() and ring.return_count == (old ring).return_count
+  }
+
+  @decoder.abandon()
+  ring.discard()
 }
 
 // If this is false when the stream has ended, its last record was cut short or refused.

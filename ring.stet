@@ -33,10 +33,15 @@ pub type Ring {
   filled: Deque<Slot>,
   free: Deque<Slot>,
 
+  // How many of the oldest filled buffers have had their bytes thrown away. They only stay in
+  // `filled` while the first of them is on loan, since buffers come back in order.
+  discarded: Size,
+
   // The bytes that haven't been consumed, apart from those in a buffer on loan.
   waiting: Size,
 }
-  claim @waiting == unread_in(@filled.items()[loans(@lent)..]).size
+  claim @discarded <= @filled.size and (@discarded == 0 or @lent is not none)
+  claim @waiting == unread_in(@filled.items()[max(loans(@lent), @discarded)..]).size
 
   // Every buffer is free or filled, and each fill is either still out or came back once.
   claim @free.size + @filled.size == @buffer_count
@@ -47,7 +52,7 @@ pub type Ring {
   claim every i, slot in @filled.items() { slot.id == (@return_count + i) % @buffer_count }
   claim every i, slot in @free.items() { slot.id == (@fill_count + i) % @buffer_count }
 
-  // A buffer is free exactly when all of its bytes have been consumed.
+  // A buffer is free exactly when all of its bytes have been consumed or thrown away.
   claim every slot in @free.items() { slot.offset == slot.bytes.size }
   claim every slot in @filled.items() { slot.offset < slot.bytes.size }
 
@@ -71,6 +76,7 @@ pub fn Ring.new(buffer_count: Positive, buffer_size: Positive) -> Ring {
     lent: none,
     filled: Deque(),
     free,
+    discarded: 0,
     waiting: 0,
   }
 }
@@ -93,11 +99,12 @@ pub fn Ring.fill(edit self, bytes: [u8]) -> Size {
     list.extend(bytes[..size])
   })
 
-  spec earlier = @filled.items()[loans(@lent)..]
+  spec first = max(loans(@lent), @discarded)
+  spec earlier = @filled.items()[first..]
   @filled.push_back(Slot { id, bytes: contents, offset: 0 })
 
   // Without this step, the proof needs a long search.
-  prove identical(@filled.items()[loans(@lent)..], earlier + [@filled.items()[@filled.size - 1]])
+  prove identical(@filled.items()[first..], earlier + [@filled.items()[@filled.size - 1]])
   @waiting = grown(@waiting, size)
   @fill_count += 1
   size
@@ -126,6 +133,7 @@ pub fn Ring.borrow(edit self) -> Buffer? {
   claim match result {
     some(buffer) => {
       @has_lent(buffer)
+        and not @is_loan_discarded()
         and buffer.unread() == @on_loan()
         and buffer.unread().size > 0
         and buffer.unread() + @unread() == old @unread()
@@ -152,18 +160,28 @@ pub fn Ring.has_lent(self, buffer: Buffer) -> Bool {
 }
 
 // Ends the loan of a buffer that was borrowed from this ring. A spent buffer returns to the
-// producer. Any other is kept, with its offset, and is the next to be borrowed. It panics if the
+// producer. Any other is kept, with its offset, and is the next to be borrowed. But if the
+// connection was dropped during the loan, all of that connection's buffers return. It panics if the
 // buffer isn't the one on loan.
 pub fn Ring.put_back(edit self, take buffer: Buffer) {
   require @has_lent(buffer)
-  claim @lent is none and @unread() == (old buffer).unread() + old @unread()
-  claim @return_count == old @return_count + if (old buffer).unread().is_empty() { 1 } else { 0 }
+  spec kept = if old @is_loan_discarded() { [] } else { (old buffer).unread() }
+  claim @lent is none and @unread() == kept + old @unread()
+  claim @return_count == old @return_count + max(old @discarded, if kept.size == 0 { 1 } else { 0 })
   claim @fill_count == old @fill_count
 
   // Whatever buffer it's given, the ring gains no byte that it didn't lend.
-  claim @unread() == (old self).on_loan().last_items((old buffer).unread().size) + old @unread()
+  claim @unread() == (old self).on_loan().last_items(kept.size) + old @unread()
 
   Buffer { offset, .. } = take buffer
+  if @discarded > 0 {
+    free_oldest(@discarded, edit @filled, edit @free)
+    @return_count += @discarded
+    @discarded = 0
+    @lent = none
+    return
+  }
+
   var slot = @filled.pop_front() else panic("a buffer on loan is a filled one")
   prove (old self).unread() == unread_in(@filled.items())
   slot.offset = offset
@@ -175,6 +193,41 @@ pub fn Ring.put_back(edit self, take buffer: Buffer) {
   } else {
     @free.push_back(slot)
     @return_count += 1
+  }
+}
+
+// Throws away the bytes that are waiting, and returns how many there were. Every buffer returns to
+// the producer, unless one is on loan. Then they return when that's put back.
+internal fn Ring.discard(edit self) -> Size {
+  claim result == (old @unread()).size and @unread() == []
+  claim @fill_count == old @fill_count and @lent == old @lent
+  claim if @lent is none {
+    @free_count() == @buffer_count and @return_count == @fill_count
+  }
+
+  claim if @lent is not none {
+    @is_loan_discarded()
+      and identical(self, Ring { ..old self, discarded: @filled.size, waiting: 0 })
+  }
+
+  claim if @lent is none and result == 0 { identical(self, old self) }
+
+  count = @filled.size
+  if @lent is none {
+    free_oldest(count, edit @filled, edit @free)
+    @return_count += count
+  } else {
+    @discarded = count
+  }
+
+  replace(edit @waiting, 0)
+}
+
+fn free_oldest(count: Size, edit filled: Deque<Slot>, edit free: Deque<Slot>) {
+  for _ in 0..count {
+    var slot = filled.pop_front() else panic("a discarded buffer is a filled one")
+    slot.offset = slot.bytes.size
+    free.push_back(slot)
   }
 }
 
@@ -204,13 +257,20 @@ pub fn Buffer.consume(edit self, count: Size) {
 }
 
 // The bytes that are waiting in the ring, oldest first, apart from those in a buffer on loan.
-pub spec fn Ring.unread(self) -> [u8] { unread_in(@filled.items()[loans(@lent)..]) }
+pub spec fn Ring.unread(self) -> [u8] {
+  unread_in(@filled.items()[max(loans(@lent), @discarded)..])
+}
 
 // The bytes that the buffer on loan had left when it was lent.
 pub spec fn Ring.on_loan(self) -> [u8] { unread_in(@filled.items()[..loans(@lent)]) }
 
+// Whether the buffer on loan belongs to a connection that has been dropped.
+pub spec fn Ring.is_loan_discarded(self) -> Bool { @discarded > 0 }
+
 pub spec fn Ring.has_same_loan(self, other: Ring) -> Bool {
-  @lent == other.lent and (@lent is none or identical(@filled.first(), other.filled.first()))
+  @lent == other.lent
+    and @discarded == other.discarded
+    and (@lent is none or identical(@filled.first(), other.filled.first()))
 }
 
 pub spec fn Buffer.is_same_loan(self, other: Buffer) -> Bool {
