@@ -1,17 +1,19 @@
 // Sends records that are far larger than the ring, and many small ones, and checks what arrives.
-// Then it lends one large buffer many times, and fills and empties a ring of many buffers. It
-// prints how long each took.
+// It also drops connections halfway through a record, lends one large buffer many times, and fills
+// and empties a ring of many buffers. It prints how long each took.
 import bufring { Reader, Ring, Wire, encode, record_limit }
 import unix { Process }
 
 const small_count = 1_000_000
 const large_size = 256 << 20
+const essay_size = 1 << 20
 
 // Room for the program itself, and its ring.
 const other_memory = 32 << 20
 
 data Tick { sequence: u64, price: u32, symbol: Text } where symbol.size <= 16
 data Blob { contents: List<u8> } where contents.size <= large_size
+data Essay { text: Text } where text.size <= essay_size
 data Series { samples: List<u32> } where samples.size <= small_count
 
 type Half = Text where it.size <= large_size / 2
@@ -50,6 +52,26 @@ fn small_records() {
   Console.print("{count} records, of {stream.size} bytes in all, in {Clock.monotonic() - start}")
 }
 
+// Many readers each get this much of a full text, and lose their connections. They're all kept, so
+// the peak would show it if they still held their texts.
+fn dropped_records<R: Wire>(arrived: Size) {
+  block = List.filled(1 << 12, u8('a'))
+  start = Clock.monotonic()
+  var ring = Ring.new(5, 4096), readers = List.filled_by(256, _ => Reader<R>.new())
+  for edit reader in readers {
+    _ = ring.write(concat([record_limit<R>().be_bytes(), u32(essay_size).be_bytes()]))
+    for _ in 0..arrived / block.size {
+      send(block, edit ring, edit reader, _ => fail Mismatch { what: "an unfinished record" })
+    }
+
+    if reader.drop_connection(edit ring) != 0 { fail Mismatch { what: "the bytes dropped" } }
+  }
+
+  check_peak(essay_size)
+  if not readers.all(reader => reader.is_between_records()) { fail Mismatch { what: "a drop" } }
+  Console.print("{readers.size} drops after {arrived} bytes in {Clock.monotonic() - start}")
+}
+
 // The producer repeats one block, so the record is the only large thing in memory.
 fn large_record() {
   block = List.filled_by(1 << 16, i => u8(i % 251))
@@ -69,7 +91,7 @@ fn large_record() {
   if ring.return_count != ring.fill_count { fail Mismatch { what: "the buffers returned" } }
   Console.print("1 record of {large_size} bytes in {Clock.monotonic() - start}")
 
-  check_peak()
+  check_peak(large_size)
 }
 
 // The same number of bytes, in two texts that lie deep in their record.
@@ -95,13 +117,13 @@ fn large_nested_record() {
 
   if not is_intact { fail Mismatch { what: "the large nested record" } }
   Console.print("1 nested record of {large_size} bytes in {Clock.monotonic() - start}")
-  check_peak()
+  check_peak(large_size)
 }
 
 // A second copy of a large record, or of any large part of it, would show here.
-fn check_peak() {
+fn check_peak(record_size: Int) {
   :ok(_, _, peak) = Process.resource_usage() else fail Mismatch { what: "an unknown peak" }
-  if peak > large_size + other_memory { fail Mismatch { what: "a peak of {peak} bytes" } }
+  if peak > record_size + other_memory { fail Mismatch { what: "a peak of {peak} bytes" } }
 }
 
 // If each fill or item went through the earlier items, this would take many minutes.
@@ -157,8 +179,26 @@ fn many_buffers() {
   Console.print("a ring of {count} buffers filled and emptied in {Clock.monotonic() - start}")
 }
 
+// If each drop went through the free buffers too, this would take many minutes.
+fn many_drops() {
+  var ring = Ring.new(small_count, 1), reader = Reader<Tick>.new()
+  _ = ring.write(List.filled(small_count, u8(1)))
+  start = Clock.monotonic()
+  var dropped = reader.drop_connection(edit ring)
+  for _ in 0..small_count {
+    if Clock.monotonic() - start > 30s { fail Mismatch { what: "the time for the drops" } }
+    _ = ring.fill([1])
+    dropped += reader.drop_connection(edit ring)
+  }
+
+  if dropped != 2 * small_count { fail Mismatch { what: "the bytes dropped" } }
+  Console.print("{small_count} drops in a ring of as many buffers in {Clock.monotonic() - start}")
+}
+
 fn main() {
-  // These two go first, so that the peak is their own.
+  // These go first, from the smallest up, so that the peak is their own.
+  dropped_records<Essay>(essay_size / 2)
+  dropped_records<(Essay, u8)>(essay_size)
   large_record()
   large_nested_record()
 
@@ -166,4 +206,5 @@ fn main() {
   many_items()
   large_buffer()
   many_buffers()
+  many_drops()
 }

@@ -103,3 +103,12 @@ test "a buffer that was lent is filled again in the same memory" {
 
   expect costs[2] == costs[1] and costs[3] == costs[1] and costs[1] <= 32
 }
+
+test "a drop allocates nothing, and leaves the reader its room for numbers" {
+  numbers = (u64(1) << 60, i16(-2), true)
+  var ring = Ring.new(3, 4), reader = Reader<(u64, i16, Bool)>.new()
+  _ = last_record(encode(numbers), edit ring, edit reader)
+  _ = last_record(encode(numbers)[..each(0, 13)], edit ring, edit reader)
+  expect sim.bytes_allocated(() => { _ = reader.drop_connection(edit ring) }) == 0
+  expect last_record(encode(numbers), edit ring, edit reader) == (numbers, 0)
+}

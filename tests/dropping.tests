@@ -115,3 +115,57 @@ test "a drop during a loan frees its buffers when the loan ends, and keeps none 
   send(edit ring, hex(ping)[1..])
   expect reader.next(edit ring) == :quit(258) and reader.next(edit ring) == :ping
 }
+
+type Small = Size where 1 <= it <= 5
+
+// The producer queues a command or offers this many bytes, the reader asks for a record, or the
+// connection drops. In `drop_on_loan`, the next connection sends its command before the loan ends.
+type Step = queue(Command) | fill(Small) | read | drop | drop_on_loan(consumed: Small, Command)
+
+test "each connection's records are read in order, and none of an earlier one's" (
+  count: Small,
+  size: Small,
+  steps: List<Step>,
+) {
+  var ring = Ring.new(count, size), reader = Reader<Command>.new()
+  var unsent = List<u8>(), expected = Deque<Command>()
+  for step in steps {
+    match step {
+      :queue(command) => {
+        unsent.extend(encode(command))
+        expected.push_back(command)
+      }
+      :fill(offered) => unsent.remove_range(0, ring.fill(unsent.first_items(offered)))
+      :read => if reader.next(edit ring) is some(command) { expect expected.pop_front() == command }
+      :drop => {
+        (waiting, fills) = (ring.unread_size(), ring.fill_count)
+        expect reader.drop_connection(edit ring) == waiting and reader.is_between_records()
+        expect ring.free_count() == count and ring.fill_count == fills
+        unsent.clear()
+        expected.clear()
+      }
+      :drop_on_loan(consumed, command) => {
+        fills = ring.fill_count
+        var buffer = ring.borrow() else continue
+        _ = reader.drop_connection(edit ring)
+        buffer.consume(min(consumed, buffer.unread().size))
+        unsent = encode(command)
+        unsent.remove_range(0, ring.write(unsent))
+        ring.put_back(buffer)
+        expect ring.return_count == fills
+        expected.clear()
+        expected.push_back(command)
+      }
+    }
+
+    expect ring.fill_count - ring.return_count == count - ring.free_count()
+    if ring.unread_size() > 0 { expect oldest_id(edit ring) == ring.return_count % count }
+  }
+
+  while not unsent.is_empty() or ring.unread_size() > 0 {
+    unsent.remove_range(0, ring.write(unsent))
+    if reader.next(edit ring) is some(command) { expect expected.pop_front() == command }
+  }
+
+  expect expected.is_empty() and reader.is_between_records()
+}
