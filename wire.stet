@@ -1,11 +1,10 @@
 // Connects the caller's types to the stream, by going through their parts.
 
-import arrays
 import type_parts { Array, Limit, Optional, Refused, Rule, Unmet }
 import ./conditions { count_limits }
 import ./cursor { Cursor }
 import ./format { Item, item_of, items_of }
-import ./layout { Field, Layout, Part, Value, Width }
+import ./layout { Field, Layout, Part, Value, Width, has_sized_field }
 import ./refusal { Refusal }
 
 // A type that can be a record, or a field of one. A `data` record meets it if its fields do.
@@ -40,6 +39,10 @@ pub trait Wire: Owned reads, builds {
 
   // Makes a value of those fields, starting at `next`, and moves `next` past them.
   internal build(edit values: [Value], edit next: Size) -> Self fails Invalid
+
+  // A made-up value, to fill an array until its items move in. Its numbers are as near to `seed` as
+  // their ranges allow. Its texts and lists are empty, or have one byte or item if that's positive.
+  internal stand_in(seed: Int) -> Self?
 
   else "Fields can be numbers, Bool, Text, lists, arrays, optionals, variants and records that are `data` or have a line."
 }
@@ -224,6 +227,18 @@ every record of Wire is Wire {
       fail broken_rule(Self.facts.name, Self.facts.rules, unmet)
     }
   }
+
+  fn stand_in(seed: Int) -> Self? {
+    for guess in [seed, 1] {
+      return (Self {
+        for part<F> => F.stand_in(nearest(guess, part.name, Self.facts.rules)) else continue
+      }) catch Unmet(_) {
+        continue
+      }
+    }
+
+    none
+  }
 }
 
 // A refined or distinct type is written as the type beneath it.
@@ -276,6 +291,18 @@ every wrapper of Wire is Wire {
     (Self { for _<F> => build_one<F>(edit values, edit next) }) catch Unmet(unmet) {
       fail broken_rule(Self.facts.name, Self.facts.rules, unmet)
     }
+  }
+
+  fn stand_in(seed: Int) -> Self? {
+    for guess in [seed, 1] {
+      return (Self {
+        for _<F> => F.stand_in(nearest(guess, "", Self.facts.rules)) else continue
+      }) catch Unmet(_) {
+        continue
+      }
+    }
+
+    none
   }
 }
 
@@ -356,6 +383,17 @@ every variant of Wire is Wire {
       else => panic("a tag is one of the cases")
     }
   }
+
+  fn stand_in(seed: Int) -> Self? {
+    for tag in min(seed, Self.facts.size - 1)..Self.facts.size {
+      match tag {
+        for case in Self => return case { for _<F> => F.stand_in(0) else continue }
+        else => {}
+      }
+    }
+
+    none
+  }
 }
 
 // An optional is the variant of `none` and `some`, but it adds nothing to its value's path.
@@ -364,6 +402,25 @@ Optional<T: Wire> is Wire { is_optional = true }
 fn broken_rule(type_name: Str, rules: [Rule], unmet: Unmet) -> Invalid {
   rule = rules.get(unmet.rule) else return :broken_rule("{type_name}: one of its claims")
   :broken_rule("{type_name}: {rule.message else rule.source}")
+}
+
+// The number that's nearest to `seed`, of those that the rules' ranges allow a part or its size.
+fn nearest(seed: Int, part: Str, rules: [Rule]) -> Int {
+  var number = seed
+  for rule in rules {
+    range = rule.range else continue
+    if range.part != part { continue }
+
+    if range.low is some(low) and low.whole is some(bound) and number <= bound {
+      number = bound.saturating_add(Int(low.is_open))
+    }
+
+    if range.high is some(high) and high.whole is some(bound) and number >= bound {
+      number = bound.saturating_sub(Int(high.is_open))
+    }
+  }
+
+  number
 }
 
 // The limit that a type's `where` puts on its part of type F. A wrapper's part has no name.
@@ -474,6 +531,10 @@ Text is Wire {
   fn build(edit values: [Value], edit next: Size) -> Text fails Invalid {
     take_bytes(edit values, edit next).into_text() else fail :bad_field
   }
+
+  fn stand_in(seed: Int) -> Text? {
+    if seed > 0 { "a" } else { "" }
+  }
 }
 
 u8 is Wire {
@@ -542,11 +603,22 @@ List<T: Wire> is Wire {
     count = take_size(edit values, edit next)
     build_all<T>(count, edit values, edit next)
   }
+
+  fn stand_in(seed: Int) -> List<T>? {
+    var items = List<T>()
+    if seed > 0 and T.stand_in(0) is some(item) { items.push(item) }
+    items
+  }
 }
 
-Array<T: Wire, n> is Wire {
+Array<T: Wire + Copy, n> is Wire {
   fn describe(name: Str, _limit: Int?, edit parts: List<Part>) fails Refused {
     item = describe_item<T>(name)
+    if needs_stand_in<T, n>() and T.stand_in(0) is none {
+      fail Refused {
+        message: "{subject(name)} is an array that needs a stand-in for its items, and their rules refuse each one that's tried. Use a tuple, which has the same bytes.",
+      }
+    }
 
     // An array that takes no bytes is left out, so that a decoder spends no time on it.
     if n == 0 or item.is_empty() { return }
@@ -568,10 +640,32 @@ Array<T: Wire, n> is Wire {
   fn build(edit values: [Value], edit next: Size) -> [T; n] fails Invalid {
     claim if succeeds { next == old next + Wire.wire_items(result).size }
 
-    // `arrays.filled_by` would save this list, but it copies the first item into every place.
-    arrays.from_list<n, T>(build_all<T>(n, edit values, edit next)) else panic("it has n items")
+    array_of<T, n>(build_all<T>(n, edit values, edit next))
   }
+
+  fn stand_in(seed: Int) -> [T; n]? { [try T.stand_in(seed); n] }
 }
+
+// Moves the items into an array. Stet can only make one by copying a value into every place, so
+// that value mustn't have a text or a list that came from the stream.
+fn array_of<T: Wire + Copy, n>(take items: List<T>) -> [T; n] {
+  require items.size == n
+  claim identical(result[..], old items)
+
+  var array = if needs_stand_in<T, n>() {
+    [T.stand_in(0) else panic("an array with no stand-in doesn't build"); n]
+  } else {
+    [items[0]; n]
+  }
+
+  for at, item in take items { array[at] = item }
+  array
+}
+
+fn needs_stand_in<T: Wire, n>() -> Bool { n == 0 or holds_text_or_list<T> }
+
+// If T can't be described, the build stops for that where it's known by its path.
+const holds_text_or_list<T: Wire>: Bool = has_sized_field(describe_item<T>("") catch _ { [] })
 
 // No limit on what holds an item applies to the item.
 fn describe_item<T: Wire>(name: Str) -> List<Part> {
@@ -648,6 +742,10 @@ trait Scalar: Owned {
       if value.has_bits(bits) { identical(result, some(value)) }
     }
 
+  of_number(number: Int) -> Self? {
+    Self.of_bits(u64.wrap(number) & (u64.max_value() >> (64 - 8 * Self.width)))
+  }
+
   spec has_bits(self, bits: Int) -> Bool { @to_bits() == bits }
 }
 
@@ -669,6 +767,8 @@ every Scalar is Wire {
   fn build(edit values: [Value], edit next: Size) -> Self fails Invalid {
     Self.of_bits(take_number(edit values, edit next)) else fail :bad_field
   }
+
+  fn stand_in(seed: Int) -> Self? { Self.of_number(seed) }
 }
 
 u8 is Scalar {
@@ -723,6 +823,7 @@ F32 is Scalar {
   width = 4
   fn to_bits(self) -> u64 { @bits() }
   fn of_bits(bits: u64) -> F32? { F32.from_bits(try u32.of(bits)) }
+  fn of_number(number: Int) -> F32? { F32(number) }
   spec fn has_bits(self, bits: Int) -> Bool {
     u32.of(bits) is some(n) and identical(self, F32.from_bits(n))
   }
@@ -732,6 +833,7 @@ F64 is Scalar {
   width = 8
   fn to_bits(self) -> u64 { @bits() }
   fn of_bits(bits: u64) -> F64? { F64.from_bits(bits) }
+  fn of_number(number: Int) -> F64? { F64(number) }
   spec fn has_bits(self, bits: Int) -> Bool {
     u64.of(bits) is some(n) and identical(self, F64.from_bits(n))
   }

@@ -250,6 +250,18 @@ test "an array's items need limits of their own, which have to add up" {
   expect complaint<[[Name; 1 << 14]; 1 << 14]>().contains("less than 4 GiB")
 }
 
+type Tenth = u8 where it % 10 == 9
+
+data Route { stops: [Code; 2] }
+
+test "an array that needs a stand-in is refused if there's none" {
+  expect complaint<Route>().starts_with("Route.stops is an array that needs a stand-in")
+  expect complaint<[Code; 1]>().ends_with("Use a tuple, which has the same bytes.")
+  expect complaint<[(Tenth, Name); 2]>().contains("Use a tuple")
+  expect complaint<[Tenth; 0]>().contains("Use a tuple")
+  expect complaint<(Code, Code)>() == "none" and complaint<[Tenth; 2]>() == "none"
+}
+
 type Few<T> = List<T> where it.size <= 3
 type Many<T> = List<T> where it.size <= 0xffff_ffff
 type Line = Text where it.size <= 5000

@@ -86,5 +86,7 @@ unbuilt 'Record[] needs a byte limit' 'type Record = List<Text> where it.size <=
 unbuilt 'Record.note needs a byte limit' 'data Record { note: Text? }'
 unbuilt 'Record is a list whose items take no bytes' 'data Empty {}
 type Record = List<Empty> where it.size <= 3'
+unbuilt 'Use a tuple, which has the same bytes' 'type Code = Text where it.size == 3
+data Record { codes: [Code; 2] }'
 unbuilt 'less than 4 GiB' 'type Line = Text where it.size <= 5000
 type Record = List<Line> where it.size <= 1_000_000'

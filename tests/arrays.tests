@@ -43,3 +43,40 @@ test "an item that would run past the record's end isn't consumed" {
   expect refusal_of<[u16; 2]>(hex("00000003 0001 00 00000004 0001 0002"), [1, 2])
     == (:wrong_length, 9)
 }
+
+data Address { octets: [u8; 4], ports: [(u16, Bool); 2] }
+
+test "arrays of numbers and of pairs are read" {
+  expect read_all<Address>(hex("0000000a 0a0b0c0d 0001 01 0002 00"), 4)
+    == [Address { octets: [10, 11, 12, 13], ports: [(1, true), (2, false)] }]
+}
+
+// This rule would panic on a stand-in of 0.
+type Divisor = u8 where divides_91(it)
+
+fn divides_91(number: u8) -> Bool { 91 % number == 0 and number > 1 }
+
+test "items with no text or list may have any rule" {
+  expect_round_trip<[Divisor; 3]>([[7, 13, 91], [13, 13, 7]])
+  expect_round_trip<[[Box<Divisor>; 1]; 2]>([[[Box.of(7)], [Box.of(13)]]])
+}
+
+type Word = Name where not it.is_empty()
+type Port = u16 where it >= 1024
+type Debt = i8 where it < 0
+type Ratio = F32 where it >= 0.5
+type Words = List<Word> where 1 <= it.size <= 2
+type Code = Text where it.size == 3
+type Place = coded(Code) | named(Word)
+
+data Host { id: u8, year: u16, name: Word, port: Port, debt: Debt, ratio: Ratio }
+  where id != 0, year > 1969
+
+test "items whose rules refuse zeros and empty texts are read too" {
+  host = Host { id: 9, year: 2000, name: "ab", port: 8080, debt: -5, ratio: 0.75 }
+  expect_round_trip<[Host; 2]>([[host, Host { ..host, name: "c" }]])
+  expect_round_trip<[Words; 2]>([[["x", "yz"], ["w"]]])
+  expect_round_trip<[Place; 2]>([[:coded("abc"), :named("d")]])
+  expect_round_trip<[Code?; 2]>([["abc", none]])
+  expect_round_trip<(u8, [Host; 0], [Port; 0])>([(1, [], [])])
+}

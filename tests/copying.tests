@@ -73,6 +73,27 @@ test "a text or a list of bytes is allocated once, however deep it lies" {
   expect for_small - 7 * 100 < 1000
 }
 
+type Filled = Line where it.size > 0
+type Levels = List<u16> where it.size <= 200
+
+// The difference that it makes to what's allocated, if the first item of an array is the larger.
+fn extra_for<T: Wire + Copy + Equal>(small: T, large: T) -> Int {
+  (_, for_small) = measure([large; 3], encode([small; 3]), 7)
+  (record, for_large) = measure([large; 3], encode([large, small, small]), 7)
+  expect record == [large, small, small]
+  for_large - for_small
+}
+
+test "an array's first item isn't copied, if it holds a text or a list" {
+  (small, large) = ("s".repeat(100), "l".repeat(5000))
+  expect extra_for<Line>(small, large) == 4900 and extra_for<Filled>(small, large) == 4900
+  expect extra_for<Blob>(copy small.bytes, copy large.bytes) == 4900
+  expect extra_for<(u8, Line?)>((1, small), (1, large)) == 4900
+  expect extra_for<Lines>([small], [large]) == 4900
+  expect extra_for<[Filled; 1]>([small], [large]) == 4900
+  expect extra_for<Levels>(List.filled(100, u16(1)), List.filled(200, u16(1))) == 200
+}
+
 type Counters = List<u64> where it.size <= 100_000_000
 
 test "a count takes no memory until its items arrive" {
