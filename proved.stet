@@ -10,7 +10,7 @@ import ./format {
 }
 import ./layout { Field, Layout, Part, fields_in, longest_record, repeated }
 import ./reader { Reader, drain, fresh_reader_parses, later_bytes_change_nothing }
-import ./ring { Positive, Ring, a_full_ring_has_bytes }
+import ./ring { Buffer, Positive, Ring, a_full_ring_has_bytes }
 import ./wire { Wire, are_read_from, bytes_of, bytes_of_all, fields_of, items_of_all, layout_of }
 
 // The producer offers this many bytes, or the reader consumes what it can.
@@ -62,8 +62,64 @@ pub fn records_arrive_in_order(
 
   stream = records.flat_map(record => encode(record))
   var ring = Ring.new(buffer_count, buffer_size), reader = Reader<Sample>.new()
-  var sent: Size = 0, received = List<Sample>()
   prove stream == stream_of(records)
+  relay(records, stream, edit ring, edit reader, turns)
+}
+
+// The same goes for the records that are written after a drop, whatever state the reader and its
+// ring were in. So no byte from before the drop is read.
+pub fn records_arrive_after_a_drop(
+  records: [Sample],
+  edit ring: Ring,
+  edit reader: Reader<Sample>,
+  turns: [Turn],
+) -> List<Sample> {
+  require ring.lent is none
+  claim terminates
+  claim succeeds and identical(result, records)
+
+  _ = reader.drop_connection(edit ring)
+  stream = records.flat_map(record => encode(record))
+  prove stream == stream_of(records)
+  relay(records, stream, edit ring, edit reader, turns)
+}
+
+// And if a buffer was on loan at the drop, however much of it was consumed, and however many of the
+// new bytes were offered before it was put back.
+pub fn records_arrive_after_a_drop_on_loan(
+  records: [Sample],
+  edit ring: Ring,
+  edit reader: Reader<Sample>,
+  take buffer: Buffer,
+  offered: Size,
+  turns: [Turn],
+) -> List<Sample> {
+  require ring.has_lent(buffer)
+  claim terminates
+  claim succeeds and identical(result, records)
+
+  _ = reader.drop_connection(edit ring)
+  stream = records.flat_map(record => encode(record))
+  sent = ring.write(stream.first_items(offered))
+  ring.put_back(buffer)
+  prove stream == stream_of(records)
+  relay(records, stream[sent..], edit ring, edit reader, turns)
+}
+
+// Sends the rest of the records' bytes through the ring, and returns the records that are read.
+fn relay(
+  records: [Sample],
+  stream: [u8],
+  edit ring: Ring,
+  edit reader: Reader<Sample>,
+  turns: [Turn],
+) -> List<Sample> {
+  require ring.lent is none
+  proved require is_in_step(records, [], reader, ring.unread() + stream)
+  claim terminates
+  claim succeeds and identical(result, records)
+
+  var sent: Size = 0, received = List<Sample>()
   for turn in turns {
     invariant ring.lent is none and sent <= stream.size
     invariant is_in_step(records, received, reader, ring.unread() + stream[sent..])

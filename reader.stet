@@ -100,6 +100,8 @@ pub fn Reader.drop_connection(edit self, edit ring: Ring) -> Size {
     ring.is_loan_discarded() and ring.return_count == (old ring).return_count
   }
 
+  claim if ring.lent is none and result == 0 { identical(ring, old ring) }
+
   @decoder.abandon()
   ring.discard()
 }
