@@ -649,8 +649,9 @@ Array<T: Wire + Copy, n> is Wire {
 // Moves the items into an array. Stet can only make one by copying a value into every place, so
 // that value mustn't have a text or a list that came from the stream.
 fn array_of<T: Wire + Copy, n>(take items: List<T>) -> [T; n] {
-  require items.size == n
   claim identical(result[..], old items)
+
+  if items.size != n { panic("it has n items") }
 
   var array = if needs_stand_in<T, n>() {
     [T.stand_in(0) else panic("an array with no stand-in doesn't build"); n]
