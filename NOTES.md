@@ -37,7 +37,7 @@
   the caller can choose to stop.
 - These stop the build: a text or a list with no limit, a record's limit of 4 GiB or more, a variant
   of more than 256 cases, a type that contains itself, a list whose items take no bytes, and an
-  array that can't be read without copying a byte twice.
+  array that needs a stand-in and has none (README.md).
 - Reading takes time in step with the bytes, however they're cut. A high limit on a count doesn't
   slow the build.
 - Each fill takes a new buffer, even if the last one has room.

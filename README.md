@@ -26,8 +26,9 @@ demo/main.stet goes further: it has a record refused, and skips it.
 | `Ring.new(count, size)` | Makes a ring of `count` buffers, of `size` bytes each. |
 | `ring.fill(bytes)` | Fills one buffer, like one completed read, and returns how many bytes it took. Use it to choose where a stream is cut. |
 | `ring.write(bytes)` | Fills buffers until the bytes or the free buffers run out, and returns how many bytes it took. |
-| `reader.next(edit ring)` | Returns the next record, or none if it needs more bytes. It fails with a `Refusal` if the record is bad, and repeats that until you skip it. |
+| `reader.next(edit ring)` | Returns the next record, or none if it needs more bytes. It fails with a `Refusal` if the record is bad, and repeats that until you skip it or drop the connection. |
 | `reader.skip()` | Gives up on a refused record. `next` then passes over the rest of it, going by its length prefix. If the prefix itself was damaged, that passes over good records too. |
+| `reader.drop_connection(edit ring)` | Throws away every waiting byte and any half-read record, and returns how many bytes were waiting. The next byte that's written starts a record. |
 | `reader.is_between_records()` | Is false if a stream that ended here would be cut short. |
 | `encode(record)`, `record_limit<R>()` | Give a record's bytes, and the most that its prefix may say. |
 
@@ -52,7 +53,7 @@ Any of these can be the whole record, and they nest in any way.
 
 Each Text and `List<u8>` needs a byte limit, and any other list needs a limit on its count. Write it on the field's type, as in `Text where it.size <= 24`, or on the record that directly holds the field, as above. A list's limit doesn't limit its items. So a text or a list that's itself an item, an optional's value or a case's value needs a type with a limit, like Name below. A limit has to compare the field's own `.size` with a number, or with a constant that's just arithmetic on numbers. One that has to be computed, such as `u8.max_value()` or a generic size, stops the build. A record's limit is its longest encoding, so a variant counts as its tag and its longest case.
 
-The build also stops, and says why, for a missing limit, a record's limit of 4 GiB or more, a variant of more than 256 cases, a type that contains itself, and a list whose items take no bytes.
+The build also stops, and says why, for a missing limit, a record's limit of 4 GiB or more, a variant of more than 256 cases, a type that contains itself, a list whose items take no bytes, and the arrays under "A limit on arrays".
 
 Any other `where` is only tested once the whole record has arrived. That includes `text.size is 1..=5`, `Int(text.size) <= n`, and one on `text.bytes.size`, on a field of a nested record or with an `if`. A record with private fields also needs the line `Message is bufring.Wire { may read, build }`.
 
@@ -66,6 +67,13 @@ Any other `where` is only tested once the whole record has arrived. That include
 A refusal names its field by the whole path, such as `Command.put.key`, `Command.quit.0` or `Batch.tags[1]`. Positions count from 0, and an optional adds nothing.
 
 Until a record is whole, the reader keeps 24 bytes for each of its numbers, tags, counts and texts, and it keeps that room for later records. So for bulk data, use a `List<u8>`, and not an array of u8.
+
+### A limit on arrays
+Stet makes an array by copying one value into every place, and the items then move in. If they hold no text or list, that value is the first item. Otherwise that would copy bytes twice, so the package makes up a *stand-in*, which you never see. It does so for an array of 0 items too. If the item's rules refuse every stand-in that's tried, **the build stops. Use a tuple, which has the same bytes.**
+
+A stand-in's texts and lists are empty, or have one `a` or one item. Its numbers are 0 or 1, or the nearest whole number that a plain bound allows. So `[Name; 100]` works, even if a Name can't be empty, and so do items with `id != 0` or `port >= 1024`. But with `type Code = Text where it.size == 3`, write `(Code, Code)` for `[Code; 2]`. Your `where` is run on the stand-ins, so if it panics on one, the build stops too.
+
+An array's items also have to be Copy. That only rules out a record that skips a `unique` field, but generic code that makes its own `[T; n]` has to say `T: Wire + Copy`.
 
 ## Several kinds of message
 Make the record a variant. If you add new cases at the end, an old reader can skip the ones that it doesn't know.
@@ -128,13 +136,34 @@ fn main() {
 ```
 A program that drops a buffer, or puts one back twice, doesn't compile. Putting one back in another ring panics, and `ring.has_lent(buffer)` asks first.
 
+## Dropping a connection
+One call gets a reader and its ring ready for the next connection, at any moment.
+```stet
+import local/bufring { Reader, Ring, encode }
+
+type Line = Text where it.size <= 24
+
+fn main() {
+  var ring = Ring.new(5, 4), reader = Reader<Line>.new()
+  _ = ring.write(encode<Line>("cut short").first_items(10))
+  Console.print("dropped {reader.drop_connection(edit ring)} bytes")
+
+  _ = ring.write(encode<Line>("afresh"))
+  while reader.next(edit ring) is some(line) { Console.print(line) }
+}
+```
+Every byte that's waiting is thrown away, even whole records, and every buffer is free again. `fill_count` and `return_count` carry on, and buffer ids keep their order. The reader forgets any half-read record, refusal or unfinished skip, and frees their texts and lists of bytes.
+
+If you have a buffer on loan, the bytes still go at once, and you can write to the buffers that were already free. But the old connection's buffers are only freed when you put yours back, and whatever is left in it is thrown away then. Those bytes weren't waiting, so the result doesn't count them.
+
 ## What's proved
 These hold for every call that returns.
 
 **The ring**
-- A buffer returns to the producer exactly when all of its bytes have been consumed. Each fill is either still out or has come back once, and buffers come back in the order that they were filled.
-- The ring lends the bytes that were written to it, in order, with none lost or repeated. No buffer that's put back can give it other bytes.
+- A buffer returns to the producer exactly when all of its bytes have been consumed or thrown away by a drop. Each fill is either still out or has come back once, and buffers come back in the order that they were filled.
+- The ring lends the bytes that were written to it, in order, with none repeated, and none lost except by a drop. No buffer that's put back can give it other bytes.
 - `unread_size` is the number of bytes that are waiting, apart from those in a buffer on loan.
+- A drop returns that number, leaves nothing waiting and keeps the count of fills. With no loan, every buffer is then free and counted as returned, and if nothing was waiting, the ring is unchanged. During a loan, no buffer returns until that one is put back. Then all that were filled before the drop do, and none of their bytes is lent again.
 
 **Fields, as plain numbers and bytes, under any limits and with any nesting of cases and items**
 - However a stream falls across buffers, and however the two sides take turns, the reader splits a record into the fields that `parse` in format.stet gives, or refuses it if that does, and stops at the same byte. So a length prefix over its limit is refused with nothing past it consumed.
@@ -144,19 +173,22 @@ These hold for every call that returns.
 
 **Records of a type.** Generic code is only proved for the types that it's given. These are proved for `Sample` in sample.stet, which has every kind of number, a Bool, a text, a list of bytes, a nested record, tuples, a refined and a distinct type, an array of texts, and a list of variants, one of whose cases holds an optional. For your own types, the same code is only tested.
 - Any list of records that's encoded and sent through any ring is read back exactly, in order, and none is refused.
+- Whatever state a reader and its ring are in, after a drop the reader is between records, and reads exactly the records that are written next, in order. That's so even if a buffer was on loan.
 - On any stream, a record that `next` returns has the fields that were decoded. It only refuses a whole record if no value of the type has those fields.
 - After `skip`, reading goes on at the byte where the refused record ends. If none was refused, `skip` changes nothing.
 
 ## What's only tested
-- **That no byte is copied twice.** Tests count what the reader allocates, which has to be exactly the size of a flat record's texts and lists. Inside cases, optionals, lists and arrays, each further byte has to cost exactly one more. A script reads a flat and a nested record of 256 MiB, and checks its peak memory. A copy that allocated nothing wouldn't show.
+- **That no byte is copied twice.** Tests count what the reader allocates, which has to be exactly the size of a flat record's texts and lists. Inside cases, optionals, lists and arrays, each further byte has to cost exactly one more, even in an array's first item. A script reads a flat and a nested record of 256 MiB, and checks its peak memory. A copy that allocated nothing wouldn't show.
+- **That a drop frees the reader's texts, and changes nothing in a reader that's between records.** A script keeps 256 readers that were each dropped in a text of 1 MiB, and checks its peak memory.
+- **Which arrays have a stand-in,** and that the others stop the build.
 - **That a limit is no looser than your `where`.** It's proved that a field gets the lowest of the limits that were read from one `where`. Reading each one, and combining those of the types around a field, are tested against the longest value that the type accepts. That a computed limit stops the build is only tested too, and goes by the text of the condition. So are the other reasons for stopping it, and that some value is as long as a record's limit.
 - **That signed numbers, floats and Bools have the usual bits, and that `none` has the tag 0.** The proofs only say that what `encode` writes is read back.
 - **Which refusal is given, and what it says,** including its path. Damaged streams are compared with a separate plain parser. It's proved that a prefix over its limit gets one of the two refusals for that, a count `:too_many_items`, and a tag `:unknown_case`.
-- **That no call slows down in a larger ring.** A script fills and empties a ring of a million buffers, asking about it for every record.
+- **That no call slows down in a larger ring.** A script fills and empties a ring of a million buffers, asking about it for every record, and then drops a million connections on another.
 - **That reading takes time in step with the bytes.** A script reads a list of a million numbers through buffers of 7 bytes.
 - **That misuse doesn't compile.** test/misuse.sh tries to drop, copy, reuse and alter a buffer.
 - **That a new project can use the package.** test/add.sh adds it, and builds, runs and proves the examples above, a record of 70 fields and one with long lists.
-- `is_between_records`, and that no stream makes the package's own code panic.
+- `is_between_records` at any time but after a drop, and that no stream makes the package's own code panic.
 
 ## What's checked at run time
 It panics if you borrow or call `next` while a buffer is on loan, consume more than a buffer has, or put back a buffer that isn't the one on loan.

@@ -109,7 +109,8 @@ add
 shown=$(awk '/^```/ { inside = /^```text/; next } inside' "$package/README.md")
 examples "larger than the ring" "$shown" "buffer 0 at 0: abc
 buffer 0 at 3: d
-buffer 1 at 0: ef"
+buffer 1 at 0: ef" "dropped 10 bytes
+afresh"
 
 project=example1
 cd "$folder/$project"
@@ -129,12 +130,12 @@ add
 works wide
 
 start nested
-relay 'type Name = Text where it.size <= 8
-type Change = clear | rename(Name?) | move(to: [i32; 2])
+relay 'type Name = Text where 1 <= it.size <= 8
+type Change = clear | rename(Name?) | move(to: [i32; 2]) | swap([Name; 2])
 
 data Record { text: Text, changes: List<Change>, samples: List<u32>, digest: [u8; 32] }
   where text.size <= 24, changes.size <= 1_000_000, samples.size <= 1_000_000_000' '    text: "nested",
-    changes: [:clear, :rename("a"), :move([1, -1])],
+    changes: [:clear, :rename("a"), :move([1, -1]), :swap(["b", "c"])],
     samples: [1, 2],
     digest: [7; 32],'
 add
