@@ -187,7 +187,7 @@ These hold for every call that returns.
 - **That no call slows down in a larger ring.** A script fills and empties a ring of a million buffers, asking about it for every record, and then drops a million connections on another.
 - **That reading takes time in step with the bytes.** A script reads a list of a million numbers through buffers of 7 bytes.
 - **That misuse doesn't compile.** test/misuse.sh tries to drop, copy, reuse and alter a buffer.
-- **That a new project can use the package.** test/add.sh adds it, and builds, runs and proves the examples above, a record of 70 fields and one with long lists.
+- **That a new project can use the package.** test/add.sh adds it, and builds, runs and proves the examples above, a record of 70 fields and one with long lists. slow/add.sh, which is run by hand, also has that project prove the package's own claims.
 - `is_between_records` at any time but after a drop, and that no stream makes the package's own code panic.
 
 ## What's checked at run time

@@ -112,9 +112,12 @@ buffer 0 at 3: d
 buffer 1 at 0: ef" "dropped 10 bytes
 afresh"
 
-project=example1
-cd "$folder/$project"
-passes prove deps
+# This takes over a minute, so only slow/add.sh asks for it.
+if [ "${1:-}" = --prove-deps ]; then
+  project=example1
+  cd "$folder/$project"
+  passes prove deps
+fi
 
 # A user mustn't be left to prove the package's claims for their own types. That's slow for a wide
 # record, and can't be done for one that keeps a field out of the stream.
