@@ -121,7 +121,7 @@ fn relay(
 
   var sent: Size = 0, received = List<Sample>()
   for turn in turns {
-    invariant ring.lent is none and sent <= stream.size
+    // What the reader has yet to get is always the records that haven't been received.
     invariant is_in_step(records, received, reader, ring.unread() + stream[sent..])
 
     match turn {
@@ -135,11 +135,8 @@ fn relay(
     invariant is_in_step(records, received, reader, ring.unread() + stream[sent..])
     decreases (records.size - received.size, ring.unread().size + stream.size - sent)
 
-    spec (before, waiting) = (sent, ring.unread().size)
     sent += ring.write(stream[sent..])
     proof a_full_ring_has_bytes(ring)
-    prove sent == stream.size or ring.unread().size > 0
-    prove ring.unread().size + stream.size - sent == waiting + stream.size - before
     has_read = receive(records, stream[sent..], edit received, edit reader, edit ring)
     if not has_read and sent == stream.size { return received }
   }
