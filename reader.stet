@@ -97,7 +97,9 @@ pub fn Reader.drop_connection(edit self, edit ring: Ring) -> Size {
   claim if ring.lent is none {
     ring.free_count() == ring.buffer_count and ring.return_count == ring.fill_count
   } else {
-    ring.is_loan_discarded() and ring.return_count == (old ring).return_count
+    ring.is_loan_discarded()
+      and ring.return_count == (old ring).return_count
+      and ring.return_count + ring.discarded_count() == ring.fill_count
   }
 
   claim if ring.lent is none and result == 0 { identical(ring, old ring) }

@@ -267,6 +267,9 @@ pub spec fn Ring.on_loan(self) -> [u8] { unread_in(@filled.items()[..loans(@lent
 // Whether the buffer on loan belongs to a connection that has been dropped.
 pub spec fn Ring.is_loan_discarded(self) -> Bool { @discarded > 0 }
 
+// How many buffers are only waiting for that one to be put back, including itself.
+pub spec fn Ring.discarded_count(self) -> Int { @discarded }
+
 pub spec fn Ring.has_same_loan(self, other: Ring) -> Bool {
   @lent == other.lent
     and @discarded == other.discarded
