@@ -163,7 +163,7 @@ pub fn Ring.has_lent(self, buffer: Buffer) -> Bool {
 // producer. Any other is kept, with its offset, and is the next to be borrowed. But if the
 // connection was dropped during the loan, all of that connection's buffers return. It panics if the
 // buffer isn't the one on loan.
-pub fn Ring.put_back(edit self, take buffer: Buffer) {
+pub inline fn Ring.put_back(edit self, take buffer: Buffer) {
   require @has_lent(buffer)
   spec kept = if old @is_loan_discarded() { [] } else { (old buffer).unread() }
   claim @lent is none and @unread() == kept + old @unread()
