@@ -157,35 +157,39 @@ Every byte that's waiting is thrown away, even whole records, and every buffer i
 If you have a buffer on loan, the bytes still go at once, and you can write to the buffers that were already free. But the old connection's buffers are only freed when you put yours back, and whatever is left in it is thrown away then. Those bytes weren't waiting, so the result doesn't count them.
 
 ## What's proved
-These hold for every call that returns.
+These hold for every call that returns. That no stream causes a panic is only tested.
 
 **The ring**
-- A buffer returns to the producer exactly when all of its bytes have been consumed or thrown away by a drop. Each fill is either still out or has come back once, and buffers come back in the order that they were filled.
-- The ring lends the bytes that were written to it, in order, with none repeated, and none lost except by a drop. No buffer that's put back can give it other bytes.
+- A buffer returns to the producer only when all of its bytes have been consumed or thrown away by a drop, and a spent one returns as soon as it's put back. Each fill is either still out or has come back once, and buffers come back in the order that they were filled.
+- The ring lends the bytes that were written to it, in order, with none repeated, and none lost except by a drop. Putting a buffer back can't add bytes that the ring didn't lend.
 - `unread_size` is the number of bytes that are waiting, apart from those in a buffer on loan.
-- A drop returns that number, leaves nothing waiting and keeps the count of fills. With no loan, every buffer is then free and counted as returned, and if nothing was waiting, the ring is unchanged. During a loan, no buffer returns until that one is put back. Then all that were filled before the drop do, and none of their bytes is lent again.
+- A drop returns that number, leaves nothing waiting and keeps the count of fills. With no loan, every buffer is then free and counted as returned, and if nothing was waiting, the ring is unchanged.
+- After a drop during a loan, no buffer returns until the lent one is put back. Then all that were filled before the drop return, and none of their bytes is lent again.
 
-**Fields, as plain numbers and bytes, under any limits and with any nesting of cases and items**
-- However a stream falls across buffers, and however the two sides take turns, the reader splits a record into the fields that `parse` in format.stet gives, or refuses it if that does, and stops at the same byte. So a length prefix over its limit is refused with nothing past it consumed.
-- By that `parse`, a record within its limits yields exactly the numbers, tags, counts and bytes that were written, and leaves what follows it. No record is accepted with a field over its limit or an unknown tag. A record ends where its length prefix says, even if it's refused.
-- Wherever an unknown tag or a count over its limit stands, if all is well before it, the record is refused with nothing past it consumed.
+**Splitting a record into numbers and bytes.** These hold for any fields, limits and nesting. But a limit here is the one that the package read from your type. Reading it is only tested, and can miss a limit (see below).
+- However a stream falls across buffers, and however writes and reads take turns, a record gets the same fields or is refused at the same byte. `parse` in format.stet says which.
+- A record within its limits yields exactly the numbers, tags, counts and bytes that were written, and leaves what follows it.
+- No record is accepted with a field over its limit or an unknown tag.
+- If a record's first fault is an unknown tag, or a length or a count over its limit, it's refused with nothing past that consumed.
+- A record ends where its length prefix says, even if it's refused.
 - Copying a piece at a time gives the same result as decoding one byte at a time.
 
-**Records of a type.** Generic code is only proved for the types that it's given. These are proved for `Sample` in sample.stet, which has every kind of number, a Bool, a text, a list of bytes, a nested record, tuples, a refined and a distinct type, an array of texts, and a list of variants, one of whose cases holds an optional. For your own types, the same code is only tested.
+**Records of a type.** These are proved for just one type, `Sample` in sample.stet. For your own types, the same code is only tested. Sample has every kind of number, a Bool, a text, a list of bytes, a nested record, tuples, a refined and a distinct type, an array of texts, and a list of variants, one of whose cases holds an optional. An array with no text or list in it is made in another way, which is only tested.
 - Any list of records that's encoded and sent through any ring is read back exactly, in order, and none is refused.
 - Whatever state a reader and its ring are in, after a drop the reader is between records, and reads exactly the records that are written next, in order. That's so even if a buffer was on loan.
-- On any stream, a record that `next` returns has the fields that were decoded. It only refuses a whole record if no value of the type has those fields.
+- On any stream, a record that `next` returns holds the numbers and bytes that were split from it. Once they've all been split, `next` only refuses the record if no value of the type could hold them.
 - After `skip`, reading goes on at the byte where the refused record ends. If none was refused, `skip` changes nothing.
 
 ## What's only tested
-- **That no byte is copied twice.** Tests count what the reader allocates, which has to be exactly the size of a flat record's texts and lists. Inside cases, optionals, lists and arrays, each further byte has to cost exactly one more, even in an array's first item. A script reads a flat and a nested record of 256 MiB, and checks its peak memory. A copy that allocated nothing wouldn't show.
+- **That no byte is copied twice.** Tests count what the reader allocates, which has to be exactly the size of a flat record's texts and lists. Inside cases, optionals, lists and arrays, each further byte has to cost exactly one more, even in an array's first item. A script reads a flat and a nested record of 256 MiB, and checks its peak memory. A copy that allocated nothing wouldn't show. The tests only follow texts and lists: an array with neither in it does copy its first item into every place (REVIEWS.md, bug 1).
 - **That a drop frees the reader's texts, and changes nothing in a reader that's between records.** A script keeps 256 readers that were each dropped in a text of 1 MiB, and checks its peak memory.
 - **Which arrays have a stand-in,** and that the others stop the build.
-- **That a limit is no looser than your `where`.** It's proved that a field gets the lowest of the limits that were read from one `where`. Reading each one, and combining those of the types around a field, are tested against the longest value that the type accepts. That a computed limit stops the build is only tested too, and goes by the text of the condition. So are the other reasons for stopping it, and that some value is as long as a record's limit.
+- **That a limit is no looser than your `where`.** Only one step is proved: picking the lowest of the limits that were read from one `where`. The rest is tested against the longest value that the type accepts.
+- **That the build stops when it should,** and that some value is as long as a record's limit. A computed limit is found by the text of its condition, and some are missed, such as `name.size <= width_of(:name)` (REVIEWS.md, bug 3). The field's other limit then applies to its prefix, and the computed one is only tested on the whole record.
 - **That signed numbers, floats and Bools have the usual bits, and that `none` has the tag 0.** The proofs only say that what `encode` writes is read back.
 - **Which refusal is given, and what it says,** including its path. Damaged streams are compared with a separate plain parser. It's proved that a prefix over its limit gets one of the two refusals for that, a count `:too_many_items`, and a tag `:unknown_case`.
 - **That no call slows down in a larger ring.** A script fills and empties a ring of a million buffers, asking about it for every record, and then drops a million connections on another.
-- **That reading takes time in step with the bytes.** A script reads a list of a million numbers through buffers of 7 bytes.
+- **That reading takes time in step with the bytes.** A script reads a list of a million numbers through buffers of 7 bytes. An array whose items can hold a large Box may take far longer (REVIEWS.md, bugs 1 and 2).
 - **That misuse doesn't compile.** test/misuse.sh tries to drop, copy, reuse and alter a buffer.
 - **That a new project can use the package.** test/add.sh adds it, and builds, runs and proves the examples above, a record of 70 fields and one with long lists. slow/add.sh, which is run by hand, also has that project prove the package's own claims.
 - `is_between_records` at any time but after a drop, and that no stream makes the package's own code panic.
