@@ -78,3 +78,55 @@ These are gaps that README.md or NOTES.md names, at least in part. I tried each 
 Three more gaps can hurt, but the owner has already accepted them. After one damaged prefix, `skip`
 passed over 100 good records. `name.size is 1..=4` is only tested after the name is consumed. And when
 two rings swapped alike buffers, one freed a buffer whose own 4 bytes nobody had consumed.
+
+## 2027-01-07, a second look, at 64d50ca
+Two more bugs, numbered on from those above, which are still open. Neither loses a record or gives
+a wrong one.
+
+**Tried, with no fault**
+- Other targets: the tests pass under `stet test --js`, and `--dev` and Wasm builds don't have bug 4.
+- The largest input: a text of 4 GiB less 5 bytes, read and encoded, and a skip of 4 GiB less 1.
+- 4,000 generated runs in which readers of three types and a borrower share one ring, records lie
+  inside records, and reading goes on from copies of the reader and the ring made in mid-record.
+- What's allocated for texts and lists in a Box, a Frozen, a refined array or variant, and a record
+  with a claim or a skipped field. No byte was copied twice.
+- Records of 500 limited texts, 256 cases that each hold a list of 256 cases, and arrays of 1 MiB
+  through buffers of 7 bytes.
+- About 90 small types, for limits, stand-ins and which rule a refusal names.
+- README.md's first example, proved in a project that says `must only panic explicitly`.
+
+### Bugs
+**4. In a JavaScript build, each record takes time in step with the size of its buffer.**
+- Input: 200,000 records of `encode(u8(7))`, which is 1 MB. Send them through `Ring.new(2, size)`
+  with the loop of README.md's first example. Build with `stet build FILE --js DIR`, and run node.
+- Right: about the same time for any size. NOTES.md says that reading takes time in step with the
+  bytes, however they're cut, and README.md that no call slows down in a larger ring. Neither rules
+  out JavaScript. A native build takes 3 to 5 ms for each size below.
+- Seen: 0.2 s with buffers of 64 bytes, about 3 s with 4 KiB, and **about 35 s with 64 KiB**.
+  `stet release --js` is no faster. With buffers of 1 MiB, and as many 5-byte records of a variant,
+  I stopped it after **7 minutes**.
+
+**5. A small type doesn't build if several cases hold the same type, a few levels deep.**
+```stet
+type Node<T> = number(i32) | both(Box<T>, Box<T>) | either(Box<T>, Box<T>)
+  | equal(Box<T>, Box<T>) | less(Box<T>, Box<T>) | plus(Box<T>, Box<T>)
+type Filter = Node<Node<Node<Node<Node<Node<i32>>>>>>
+```
+- Input: a project that has added the package, and reads `00000005 00 00000007` as a Filter. A type
+  can't contain itself, so this is how a user writes an expression of limited depth.
+- Right: `number(7)`, with a record's limit of 319 bytes. README.md says that the forms nest in any
+  way, and this type is in neither its list nor NOTES.md's of what stops the build.
+- Seen: **the build stops,** with `too-large: This constant takes up more than 64 MB`. With five
+  levels it builds, but the program is 18 MB, for a limit of 159 bytes.
+- Six levels of a Redis-like value, with three kinds of list and two of map, fail in the same way.
+  Seven fail with `Can't compute layout_of<V7> because it takes more than a billion steps`.
+
+### For the owner to decide
+5. **Should README.md say that some claims aren't tested when a record is read?** With
+   `claim @ok()` on a type, where the method `ok` is `@name.size <= 4`, a plain build returns a record
+   whose name has 5 bytes. The user's `stet prove` does report that claim as false.
+6. **Is `name.value.size <= 4` a limit on a `Box<Name>`?** It builds, and is only tested once the name
+   has been consumed, while `name.size <= 4` on the same field is a limit.
+7. **Should README.md warn that a list's items each take the room of their largest case?** With
+   `type Op = nop | write([u8; 4096])`, a record of a million `nop`s is 1 MB, and peaks at 3.8 GiB.
+   That's the user's own type, but a record's count limit is all that bounds it.
