@@ -1,13 +1,7 @@
 # Notes
 
 ## Open questions about the spec
-1. What should a drop do while a buffer is on loan? It can't free that one without breaking rules 1
-   and 2, or the filled ones after it without changing the order of ids. So it throws their bytes
-   away at once, and `put_back` frees them all. The loan's own bytes aren't counted as waiting, and
-   what's left of them is thrown away too, even if the drop returned 0.
-2. May an array of no items stop the build? Without `arrays`, Stet can only make an array by
-   repeating a value, even 0 times. So such an array stops it if no stand-in is found (README.md),
-   and any array does if its items skip a `unique` field. That's so even if they hold no text or list.
+None.
 
 ## Rules that must always hold
 1. A buffer goes back to the ring only after every byte of it has been consumed, or thrown away by
@@ -33,6 +27,9 @@
 ## Other rules
 - A refusal repeats until the caller skips the record or drops the connection.
 - A drop frees the reader's texts and lists of bytes, but not its room for numbers, tags and counts.
+- What's left of a buffer that was on loan at a drop is thrown away, even if the drop returned 0.
+- An array of no items stops the build if no stand-in is found, and any array does if its items skip
+  a `unique` field. That's so even if they hold no text or list.
 - Skipping trusts the record's prefix, even one that's too long. The refusal gives the length, so
   the caller can choose to stop.
 - These stop the build: a text or a list with no limit, a record's limit of 4 GiB or more, a variant
