@@ -174,6 +174,32 @@ test "a size that's compared with a constant gets exactly that limit, or the bui
   expect is_exact_or_unreadable<OnType>()
 }
 
+table Column | width: Int {
+  name       | 4
+  note       | 9
+}
+
+fn width_of(column: Column) -> Int { column.width }
+
+const widths = Map.of_pairs([("name", 4)])
+const is_small = true
+
+data ByCase { name: Name } where name.size <= width_of(:name)
+data ByKey { name: Name } where name.size <= widths["name"]
+data ByIf { name: Name } where name.size <= if is_small { 2.pow(2) } else { 2.pow(3) }
+data InBrackets { name: Name } where (name.size) <= 2.pow(2)
+
+fn is_unreadable<R: Wire>(condition: Str) -> Bool {
+  complaint<R>().starts_with("The byte limit in `{condition}` can't be read")
+}
+
+test "a computed limit stops the build, which quotes it" {
+  expect is_unreadable<ByCase>("name.size <= width_of(:name)")
+  expect is_unreadable<ByKey>(`name.size <= widths["name"]`)
+  expect is_unreadable<ByIf>(`name.size <= if is_small { 2.pow(2) } else { 2.pow(3) }`)
+  expect is_unreadable<InBrackets>("(name.size) <= 2.pow(2)")
+}
+
 type OtherRules { name: Name, other: Name, most: u8, cache: Int = 9 }
   where name.size <= most,
     name.size <= other.size,
