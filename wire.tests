@@ -159,6 +159,11 @@ data OnField { name: Name where it.size <= computed }
 data OnList { list: List<u8> } where list.size <= 9, computed > list.size
 data OnBox { name: Box<Name> } where name.size <= computed
 type OnType = Name where it.size <= computed
+data ByLabel { name: Name } where (name).size <= Settings { name: 4 }.name
+data ByPattern { name: Name } where sizes.get(1) is some(most) and name.size <= most
+data BeforeField { name: Name } where name.size <= computed <= name.size + 9
+data Negated { name: Name } where not name.size > 4
+data InBlock { name: Name } where { name.size <= 4 }
 
 fn is_exact_or_unreadable<R: Wire>() -> Bool {
   layout = describe_record<R>() catch e { return e.message.contains("can't be read") }
@@ -171,7 +176,9 @@ test "a size that's compared with a constant gets exactly that limit, or the bui
   expect is_exact_or_unreadable<AfterLooser>() and is_exact_or_unreadable<AmongOthers>()
   expect is_exact_or_unreadable<AfterPattern>() and is_exact_or_unreadable<OnField>()
   expect is_exact_or_unreadable<OnList>() and is_exact_or_unreadable<OnBox>()
-  expect is_exact_or_unreadable<OnType>()
+  expect is_exact_or_unreadable<OnType>() and is_exact_or_unreadable<ByLabel>()
+  expect is_exact_or_unreadable<ByPattern>() and is_exact_or_unreadable<BeforeField>()
+  expect is_exact_or_unreadable<Negated>() and is_exact_or_unreadable<InBlock>()
 }
 
 table Column | width: Int {
