@@ -23,6 +23,8 @@ None.
 8. After a drop, I read exactly the records that are written after it, in order, and no byte from
    before it.
 9. The package imports no module that's left out of its toolchain, such as `arrays`.
+10. A limit that compares a field's own size with a constant is either applied at its prefix or stops
+    the build.
 
 ## Other rules
 - A refusal repeats until the caller skips the record or drops the connection.
@@ -52,8 +54,8 @@ None.
 - A record that's wrong in several ways gets the refusal that its bytes show first. Invalid values
   and broken rules come last, as they're only tested on a whole record.
 - Every NaN in a stream is read as the same NaN, since Stet has only one.
-- Only a plain comparison of a field's own size is a declared limit. If a field has several, the
-  lowest applies. A limit on characters, or one behind an `or`, isn't one.
+- If a field has several limits, the lowest applies. A limit on characters isn't one, and nor is one
+  on a Box's `.value`.
 - A limit whose constant has to be computed, or that's written in a claim, stops the build, even if
   the field has another. Stet doesn't give the package its value, and it could be the lowest.
 - A condition that joins a limit to something else by `and`, and has a `<` or a `>` in it, may

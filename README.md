@@ -51,11 +51,13 @@ A record is its length and then its fields, in order. A length is a u32 that doe
 
 Any of these can be the whole record, and they nest in any way.
 
-Each Text and `List<u8>` needs a byte limit, and any other list needs a limit on its count. Write it on the field's type, as in `Text where it.size <= 24`, or on the record that directly holds the field, as above. A list's limit doesn't limit its items. So a text or a list that's itself an item, an optional's value or a case's value needs a type with a limit, like Name below. A limit has to compare the field's own `.size` with a number, or with a constant that's just arithmetic on numbers. One that has to be computed, such as `u8.max_value()` or a generic size, stops the build. A record's limit is its longest encoding, so a variant counts as its tag and its longest case.
+Each Text and `List<u8>` needs a byte limit, and any other list needs a limit on its count. Write it on the field's type, as in `Text where it.size <= 24`, or on the record that directly holds the field, as above. A list's limit doesn't limit its items. So a text or a list that's itself an item, an optional's value or a case's value needs a type with a limit, like Name below. A limit has to compare the field's own `.size` with a number, or with a constant that's just arithmetic on numbers. A record's limit is its longest encoding, so a variant counts as its tag and its longest case.
+
+One rule tells a limit from any other comparison: **an upper bound on a field's own `.size` is a limit unless it names a field.** A limit is either applied at its prefix or stops the build. It stops it if it has to be computed, such as `u8.max_value()`, `widths["name"]` or a generic size, or if it's written backwards, as in `not name.size > 4`. So `name.size <= other.size` is no limit, and builds. A name doesn't count if it's in quotes, or is a case or a label. One that a pattern took from a field does. If you write the size as `@name.size`, as a claim has to, write the other field with `@` too.
 
 The build also stops, and says why, for a missing limit, a record's limit of 4 GiB or more, a variant of more than 256 cases, a type that contains itself, a list whose items take no bytes, and the arrays under "A limit on arrays".
 
-Any other `where` is only tested once the whole record has arrived. That includes `text.size is 1..=5`, `Int(text.size) <= n`, and one on `text.bytes.size`, on a field of a nested record or with an `if`. A record with private fields also needs the line `Message is bufring.Wire { may read, build }`.
+Any other `where` is only tested once the whole record has arrived. That includes `text.size is 1..=5`, `Int(text.size) <= n`, and one on `text.bytes.size`, on a field of a nested record, behind an `or` or inside an `if`. A record with private fields also needs the line `Message is bufring.Wire { may read, build }`.
 
 | Refusal | When |
 |-|-|
@@ -166,7 +168,7 @@ These hold for every call that returns. That no stream causes a panic is only te
 - A drop returns that number, leaves nothing waiting and keeps the count of fills. With no loan, every buffer is then free and counted as returned, and if nothing was waiting, the ring is unchanged.
 - After a drop during a loan, no buffer returns until the lent one is put back. Then all that were filled before the drop return, and none of their bytes is lent again.
 
-**Splitting a record into numbers and bytes.** These hold for any fields, limits and nesting. But a limit here is the one that the package read from your type. Reading it is only tested, and can miss a limit (see below).
+**Splitting a record into numbers and bytes.** These hold for any fields, limits and nesting. But a limit here is the one that the package read from your type. Reading it is only tested.
 - However a stream falls across buffers, and however writes and reads take turns, a record gets the same fields or is refused at the same byte. `parse` in format.stet says which.
 - A record within its limits yields exactly the numbers, tags, counts and bytes that were written, and leaves what follows it.
 - No record is accepted with a field over its limit or an unknown tag.
@@ -185,7 +187,7 @@ These hold for every call that returns. That no stream causes a panic is only te
 - **That a drop frees the reader's texts, and changes nothing in a reader that's between records.** A script keeps 256 readers that were each dropped in a text of 1 MiB, and checks its peak memory.
 - **Which arrays have a stand-in,** and that the others stop the build.
 - **That a limit is no looser than your `where`.** Only one step is proved: picking the lowest of the limits that were read from one `where`. The rest is tested against the longest value that the type accepts.
-- **That the build stops when it should,** and that some value is as long as a record's limit. A computed limit is found by the text of its condition, and some are missed, such as `name.size <= width_of(:name)` (REVIEWS.md, bug 3). The field's other limit then applies to its prefix, and the computed one is only tested on the whole record.
+- **That the build stops when it should,** and that some value is as long as a record's limit. A computed limit is found by the text of its condition, and the tests cross many ways to write each part of one.
 - **That signed numbers, floats and Bools have the usual bits, and that `none` has the tag 0.** The proofs only say that what `encode` writes is read back.
 - **Which refusal is given, and what it says,** including its path. Damaged streams are compared with a separate plain parser. It's proved that a prefix over its limit gets one of the two refusals for that, a count `:too_many_items`, and a tag `:unknown_case`.
 - **That no call slows down in a larger ring.** A script fills and empties a ring of a million buffers, asking about it for every record, and then drops a million connections on another.

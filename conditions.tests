@@ -1,4 +1,4 @@
-fn count(condition: Str) -> Int { count_limits(condition, "t.size", ["self", "t", "kind"]) }
+fn count(condition: Str) -> Int { count_limits(condition, "t", ["self", "t", "kind"]) }
 
 test "a limit is found wherever it stands among other clauses" {
   limit = each("t.size <= m", "t.size<=m", "f(1, 2) > @t.size", "(1 < self.t.size < limits.t)")

@@ -428,11 +428,11 @@ fn size_limit<F: Wire>(part: Str, variables: [Str], limits: [Limit], rules: [Rul
   kind = try F.limit_name()
 
   // If a limit were passed over, a looser one would take its place.
-  size = "{if part.is_empty() { "it" } else { part }}.size"
+  variable = if part.is_empty() { "it" } else { part }
   own = limits.filter(limit => limit.part == part)
   for at, rule in rules {
     known = own.count(limit => limit.rule == at)
-    if count_limits(rule.source, size, variables) > known { fail unreadable(kind, rule) }
+    if count_limits(rule.source, variable, variables) > known { fail unreadable(kind, rule) }
   }
 
   declared_limit(part, limits, rules)
@@ -440,7 +440,7 @@ fn size_limit<F: Wire>(part: Str, variables: [Str], limits: [Limit], rules: [Rul
 
 fn unreadable(kind: Str, rule: Rule) -> Refused {
   Refused {
-    message: "The {kind} in `{rule.source}` can't be read. Write it in a `where`, as a number or as a constant that's just arithmetic on numbers.",
+    message: "The {kind} in `{rule.source}` can't be read. Write it in a `where`, as a number or as a constant that's just arithmetic on numbers. If it depends on a field, name that outside any quotes, and with `@` if the size has one.",
   }
 }
 

@@ -82,6 +82,9 @@ unbuilt 'Record contains itself' 'data Record { children: List<Record> } where c
 name='type Name = Text where it.size <= 4'
 unbuilt 'Record.names needs a count limit' "$name
 data Record { names: List<Name> }"
+unbuilt 'The byte limit in `name.size <= widths["name"]`' "$name"'
+const widths = Map.of_pairs([("name", 2)])
+data Record { name: Name } where name.size <= widths["name"]'
 unbuilt 'Record[] needs a byte limit' 'type Record = List<Text> where it.size <= 3'
 unbuilt 'Record.note needs a byte limit' 'data Record { note: Text? }'
 unbuilt 'Record is a list whose items take no bytes' 'data Empty {}
