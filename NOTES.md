@@ -1,7 +1,9 @@
 # Notes
 
 ## Open questions about the spec
-None.
+1. Should an array stop the build if its items are large even when their bytes are few? With
+   `type Op = nop | write([u8; 4096])`, each `nop` of an `[Op; n]` or a `[Box<Op>; n]` takes 4 KiB for
+   one byte. That's the room of the user's own type, which is settled for lists, so these still build.
 
 ## Rules that must always hold
 1. A buffer goes back to the ring only after every byte of it has been consumed, or thrown away by
@@ -25,6 +27,8 @@ None.
 9. The package imports no module that's left out of its toolchain, such as `arrays`.
 10. A limit that compares a field's own size with a constant is either applied at its prefix or stops
     the build.
+11. Reading takes time in step with the bytes, however they're cut and wherever in an array a large
+    item stands.
 
 ## Other rules
 - A refusal repeats until the caller skips the record or drops the connection.
@@ -36,9 +40,8 @@ None.
   the caller can choose to stop.
 - These stop the build: a text or a list with no limit, a record's limit of 4 GiB or more, a variant
   of more than 256 cases, a type that contains itself, a list whose items take no bytes, and an
-  array that needs a stand-in and has none (README.md).
-- Reading takes time in step with the bytes, however they're cut. A high limit on a count doesn't
-  slow the build.
+  array that needs a stand-in and has no small one (README.md).
+- A high limit on a count doesn't slow the build.
 - Each fill takes a new buffer, even if the last one has room.
 - A project with a wide record of its own passes its proofs, in seconds for 70 fields.
 - Buffer ids count from 0, and an empty fill takes no buffer.

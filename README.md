@@ -71,9 +71,11 @@ A refusal names its field by the whole path, such as `Command.put.key`, `Command
 Until a record is whole, the reader keeps 24 bytes for each of its numbers, tags, counts and texts, and it keeps that room for later records. So for bulk data, use a `List<u8>`, and not an array of u8.
 
 ### A limit on arrays
-Stet makes an array by copying one value into every place, and the items then move in. If they hold no text or list, that value is the first item. Otherwise that would copy bytes twice, so the package makes up a *stand-in*, which you never see. It does so for an array of 0 items too. If the item's rules refuse every stand-in that's tried, **the build stops. Use a tuple, which has the same bytes.**
+Stet makes an array by copying one value into every place, and the items then move in. If they hold no text or list, that value is the smallest item. Otherwise that would copy bytes twice, so the package makes up a *stand-in*, which you never see. It does so for an array of 0 items too. If the item's rules refuse every small stand-in that's tried, **the build stops. Use a tuple, which has the same bytes.**
 
 A stand-in's texts and lists are empty, or have one `a` or one item. Its numbers are 0 or 1, or the nearest whole number that a plain bound allows. So `[Name; 100]` works, even if a Name can't be empty, and so do items with `id != 0` or `port >= 1024`. But with `type Code = Text where it.size == 3`, write `(Code, Code)` for `[Code; 2]`. Your `where` is run on the stand-ins, so if it panics on one, the build stops too.
+
+A stand-in is *small* if it holds at most about 1 KiB more than the least that a value of its type can, on top of the room that each place takes anyway. So large cases are passed over, wherever they're declared, and an array costs about what its own items do. But `[Scan; 2]` stops the build, with `type Scan = image(Box<[u8; 4096]>) | coded(Code)`, since its only stand-in is an image. A list of large items counts as able to be empty, unless it has a bound such as `it.size >= 1`, or `not it.is_empty()` is a whole condition.
 
 An array's items also have to be Copy. That only rules out a record that skips a `unique` field, but generic code that makes its own `[T; n]` has to say `T: Wire + Copy`.
 
@@ -183,15 +185,16 @@ These hold for every call that returns. That no stream causes a panic is only te
 - After `skip`, reading goes on at the byte where the refused record ends. If none was refused, `skip` changes nothing.
 
 ## What's only tested
-- **That no byte is copied twice.** Tests count what the reader allocates, which has to be exactly the size of a flat record's texts and lists. Inside cases, optionals, lists and arrays, each further byte has to cost exactly one more, even in an array's first item. A script reads a flat and a nested record of 256 MiB, and checks its peak memory. A copy that allocated nothing wouldn't show. The tests only follow texts and lists: an array with neither in it does copy its first item into every place (REVIEWS.md, bug 1).
+- **That no byte is copied twice.** Tests count what the reader allocates, which has to be exactly the size of a flat record's texts and lists. Inside cases, optionals, lists and arrays, each further byte has to cost exactly one more, even in an array's first item. A script reads a flat and a nested record of 256 MiB, and checks its peak memory. A copy that allocated nothing wouldn't show. The tests only follow texts and lists: an array with neither in it does copy its smallest item into every place.
 - **That a drop frees the reader's texts, and changes nothing in a reader that's between records.** A script keeps 256 readers that were each dropped in a text of 1 MiB, and checks its peak memory.
 - **Which arrays have a stand-in,** and that the others stop the build.
+- **That an array costs about what its items do.** Tests compare what it allocates with a list of the same items, with a large one in each place. A script reads arrays of 4,096 items that can each hold 256 KiB, and checks its peak memory.
 - **That a limit is no looser than your `where`.** Only one step is proved: picking the lowest of the limits that were read from one `where`. The rest is tested against the longest value that the type accepts.
 - **That the build stops when it should,** and that some value is as long as a record's limit. A computed limit is found by the text of its condition, and the tests cross many ways to write each part of one.
 - **That signed numbers, floats and Bools have the usual bits, and that `none` has the tag 0.** The proofs only say that what `encode` writes is read back.
 - **Which refusal is given, and what it says,** including its path. Damaged streams are compared with a separate plain parser. It's proved that a prefix over its limit gets one of the two refusals for that, a count `:too_many_items`, and a tag `:unknown_case`.
 - **That no call slows down in a larger ring.** A script fills and empties a ring of a million buffers, asking about it for every record, and then drops a million connections on another.
-- **That reading takes time in step with the bytes.** A script reads a list of a million numbers through buffers of 7 bytes. An array whose items can hold a large Box may take far longer (REVIEWS.md, bugs 1 and 2).
+- **That reading takes time in step with the bytes.** A script reads a list of a million numbers through buffers of 7 bytes.
 - **That misuse doesn't compile.** test/misuse.sh tries to drop, copy, reuse and alter a buffer.
 - **That a new project can use the package.** test/add.sh adds it, and builds, runs and proves the examples above, a record of 70 fields and one with long lists. slow/add.sh, which is run by hand, also has that project prove the package's own claims.
 - `is_between_records` at any time but after a drop, and that no stream makes the package's own code panic.

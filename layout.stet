@@ -101,18 +101,6 @@ pub fn Part.contents(self, case: Size?) -> [Part] {
   }
 }
 
-// Whether there's a text or a list among these parts, at any depth.
-pub fn has_sized_field(parts: [Part]) -> Bool {
-  parts.any(part => match part {
-    :field(field) => match field.shape {
-      :number(_) => false
-      :bytes(_) | :count(_, _) => true
-      :tag(cases) => cases.any(case => has_sized_field(case))
-    }
-    :array(_, item) => has_sized_field(item)
-  })
-}
-
 // The same fields, with each array written out.
 pub spec fn fields_in(parts: [Part]) -> [Field] {
   parts.flat_map(part => match part {

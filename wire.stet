@@ -3,8 +3,9 @@
 import type_parts { Array, Limit, Optional, Refused, Rule, Unmet }
 import ./conditions { count_limits }
 import ./cursor { Cursor }
+import ./footprint { Footprint }
 import ./format { Item, item_of, items_of }
-import ./layout { Field, Layout, Part, Value, Width, has_sized_field }
+import ./layout { Field, Layout, Part, Value, Width }
 import ./refusal { Refusal }
 
 // A type that can be a record, or a field of one. A `data` record meets it if its fields do.
@@ -18,6 +19,7 @@ pub trait Wire: Owned reads, builds {
   internal limit_name() -> Str? { none }
 
   internal const is_optional: Bool = false
+  internal const is_boxed: Bool = false
 
   // A line can't be for List<u8> alone, so u8 tells List's line how to treat its items as bytes.
   internal const is_byte: Bool = false
@@ -40,9 +42,15 @@ pub trait Wire: Owned reads, builds {
   // Makes a value of those fields, starting at `next`, and moves `next` past them.
   internal build(edit values: [Value], edit next: Size) -> Self fails Invalid
 
+  internal footprint() -> Footprint
+
+  // How much more this value holds than its type's least, apart from what's in its texts and lists.
+  internal excess(self) -> Size { 0 }
+
   // A made-up value, to fill an array until its items move in. Its numbers are as near to `seed` as
   // their ranges allow. Its texts and lists are empty, or have one byte or item if that's positive.
-  internal stand_in(seed: Int) -> Self?
+  // What it holds beyond its type's least is taken from `spare`, and can't be more than that.
+  internal stand_in(seed: Int, edit spare: Size) -> Self?
 
   else "Fields can be numbers, Bool, Text, lists, arrays, optionals, variants and records that are `data` or have a line."
 }
@@ -58,6 +66,8 @@ fn describe_record<R: Wire>() -> Layout {
   R.describe("", none, edit parts)
   Layout.of(parts) else fail too_large()
 }
+
+const footprint_of<T: Wire>: Footprint = T.footprint()
 
 fn too_large() -> Refused {
   Refused { message: "A record's limits have to add up to less than 4 GiB." }
@@ -228,10 +238,28 @@ every record of Wire is Wire {
     }
   }
 
-  fn stand_in(seed: Int) -> Self? {
+  fn footprint() -> Footprint {
+    var total = Footprint {}
+    if not Self.facts.nests {
+      for part<F> in Self { total.add(part_footprint<F>(part.name, Self.facts.rules)) }
+    }
+
+    total
+  }
+
+  fn excess(self) -> Size {
+    var total: Size = 0
+    for part in Self { total.add_capped(self[part].excess()) }
+    total
+  }
+
+  fn stand_in(seed: Int, edit spare: Size) -> Self? {
+    allowed = spare
     for guess in [seed, 1] {
+      spare = allowed
       return (Self {
-        for part<F> => F.stand_in(nearest(guess, part.name, Self.facts.rules)) else continue
+        for part<F> =>
+          part_stand_in<F>(guess, part.name, Self.facts.rules, edit spare) else continue
       }) catch Unmet(_) {
         continue
       }
@@ -293,10 +321,26 @@ every wrapper of Wire is Wire {
     }
   }
 
-  fn stand_in(seed: Int) -> Self? {
+  fn footprint() -> Footprint {
+    var inside = Footprint {}
+    if not Self.facts.nests {
+      for _<F> in Self { inside = part_footprint<F>("", Self.facts.rules) }
+    }
+
+    if Self.is_boxed { footprint.of_box(inside) } else { inside }
+  }
+
+  fn excess(self) -> Size {
+    for part in Self { return self[part].excess() }
+    0
+  }
+
+  fn stand_in(seed: Int, edit spare: Size) -> Self? {
+    allowed = spare
     for guess in [seed, 1] {
+      spare = allowed
       return (Self {
-        for _<F> => F.stand_in(nearest(guess, "", Self.facts.rules)) else continue
+        for _<F> => part_stand_in<F>(guess, "", Self.facts.rules, edit spare) else continue
       }) catch Unmet(_) {
         continue
       }
@@ -305,6 +349,9 @@ every wrapper of Wire is Wire {
     none
   }
 }
+
+Box<T: Wire> is Wire { is_boxed = true }
+Frozen<T: Wire> is Wire { is_boxed = true }
 
 const most_cases = 256
 
@@ -384,16 +431,58 @@ every variant of Wire is Wire {
     }
   }
 
-  fn stand_in(seed: Int) -> Self? {
+  fn footprint() -> Footprint { footprint.of_variant(case_footprints<Self>()) }
+
+  fn excess(self) -> Size {
+    match self {
+      for case(values) => {
+        var total = case_excess<Self>(case.index)
+        for part in case { total.add_capped(values[part].excess()) }
+        total
+      }
+    }
+  }
+
+  fn stand_in(seed: Int, edit spare: Size) -> Self? {
+    allowed = spare
+    var is_short_of_room = false
     for tag in min(seed, Self.facts.size - 1)..Self.facts.size {
       match tag {
-        for case in Self => return case { for _<F> => F.stand_in(0) else continue }
+        for case in Self => {
+          spare = Size.of(allowed - case_excess<Self>(tag)) else {
+            is_short_of_room = true
+            continue
+          }
+
+          return case { for _<F> => F.stand_in(0, edit spare) else continue }
+        }
         else => {}
       }
     }
 
-    none
+    // One of the earlier cases may be smaller.
+    spare = allowed
+    if is_short_of_room and seed > 0 { Self.stand_in(0, edit spare) } else { none }
   }
+}
+
+fn case_footprints<V: variant of Wire>() -> List<Footprint> {
+  var cases = List<Footprint>()
+  if not V.facts.nests {
+    for case in V {
+      var total = Footprint {}
+      for _<F> in case { total.add(footprint_of<F>) }
+      cases.push(total)
+    }
+  }
+
+  cases
+}
+
+const case_excesses<V: variant of Wire>: List<Size> = footprint.excesses(case_footprints<V>())
+
+fn case_excess<V: variant of Wire>(tag: Int) -> Size {
+  case_excesses<V>.get(tag) else panic("a tag is one of the cases")
 }
 
 // An optional is the variant of `none` and `some`, but it adds nothing to its value's path.
@@ -402,6 +491,29 @@ Optional<T: Wire> is Wire { is_optional = true }
 fn broken_rule(type_name: Str, rules: [Rule], unmet: Unmet) -> Invalid {
   rule = rules.get(unmet.rule) else return :broken_rule("{type_name}: one of its claims")
   :broken_rule("{type_name}: {rule.message else rule.source}")
+}
+
+fn part_footprint<F: Wire>(part: Str, rules: [Rule]) -> Footprint {
+  if needs_item<F>(part, rules) { footprint_of<F>.with_item() } else { footprint_of<F> }
+}
+
+fn part_stand_in<F: Wire>(seed: Int, part: Str, rules: [Rule], edit spare: Size) -> F? {
+  // An item that the rules ask for has been counted in the least of the type that has them.
+  if needs_item<F>(part, rules) { spare.add_capped(footprint_of<F>.first_item) }
+  F.stand_in(nearest(seed, part, rules), edit spare)
+}
+
+// Whether a part is a list, and one of the rules plainly says that it isn't empty.
+fn needs_item<F: Wire>(part: Str, rules: [Rule]) -> Bool {
+  if footprint_of<F>.first_item == 0 { return false }
+  nearest(0, part, rules) > 0 or rules.any(rule => {
+    rule.source.strip_prefix("not ")?.strip_suffix(".is_empty()") == variable_of(part)
+  })
+}
+
+// What a type's rules call this part. A wrapper's has no name.
+fn variable_of(part: Str) -> Str {
+  if part.is_empty() { "it" } else { part }
 }
 
 // The number that's nearest to `seed`, of those that the rules' ranges allow a part or its size.
@@ -423,16 +535,17 @@ fn nearest(seed: Int, part: Str, rules: [Rule]) -> Int {
   number
 }
 
-// The limit that a type's `where` puts on its part of type F. A wrapper's part has no name.
+// The limit that a type's `where` puts on its part of type F.
 fn size_limit<F: Wire>(part: Str, variables: [Str], limits: [Limit], rules: [Rule]) -> Int? {
   kind = try F.limit_name()
 
   // If a limit were passed over, a looser one would take its place.
-  variable = if part.is_empty() { "it" } else { part }
   own = limits.filter(limit => limit.part == part)
   for at, rule in rules {
     known = own.count(limit => limit.rule == at)
-    if count_limits(rule.source, variable, variables) > known { fail unreadable(kind, rule) }
+    if count_limits(rule.source, variable_of(part), variables) > known {
+      fail unreadable(kind, rule)
+    }
   }
 
   declared_limit(part, limits, rules)
@@ -532,7 +645,9 @@ Text is Wire {
     take_bytes(edit values, edit next).into_text() else fail :bad_field
   }
 
-  fn stand_in(seed: Int) -> Text? {
+  fn footprint() -> Footprint { footprint.of_text() }
+
+  fn stand_in(seed: Int, edit _spare: Size) -> Text? {
     if seed > 0 { "a" } else { "" }
   }
 }
@@ -604,9 +719,18 @@ List<T: Wire> is Wire {
     build_all<T>(count, edit values, edit next)
   }
 
-  fn stand_in(seed: Int) -> List<T>? {
+  fn footprint() -> Footprint { footprint.of_list(footprint_of<T>) }
+
+  fn stand_in(seed: Int, edit spare: Size) -> List<T>? {
     var items = List<T>()
-    if seed > 0 and T.stand_in(0) is some(item) { items.push(item) }
+    if seed <= 0 { return items }
+
+    var left = Size.of(spare - footprint_of<List<T>>.first_item) else return items
+    if T.stand_in(0, edit left) is some(item) {
+      items.push(item)
+      spare = left
+    }
+
     items
   }
 }
@@ -614,9 +738,9 @@ List<T: Wire> is Wire {
 Array<T: Wire + Copy, n> is Wire {
   fn describe(name: Str, _limit: Int?, edit parts: List<Part>) fails Refused {
     item = describe_item<T>(name)
-    if needs_stand_in<T, n>() and T.stand_in(0) is none {
+    if needs_stand_in<T, n>() and small_stand_in<T>() is none {
       fail Refused {
-        message: "{subject(name)} is an array that needs a stand-in for its items, and their rules refuse each one that's tried. Use a tuple, which has the same bytes.",
+        message: "{subject(name)} is an array that needs a stand-in for its items, and their rules refuse each small one that's tried. Use a tuple, which has the same bytes.",
       }
     }
 
@@ -643,30 +767,56 @@ Array<T: Wire + Copy, n> is Wire {
     array_of<T, n>(build_all<T>(n, edit values, edit next))
   }
 
-  fn stand_in(seed: Int) -> [T; n]? { [try T.stand_in(seed); n] }
+  fn footprint() -> Footprint { footprint.of_array(n, footprint_of<T>) }
+
+  fn excess(self) -> Size {
+    var total: Size = 0
+    for item in self { total.add_capped(item.excess()) }
+    total
+  }
+
+  fn stand_in(seed: Int, edit spare: Size) -> [T; n]? {
+    share = spare / max(n, 1)
+    var left: Size = share
+    item = try T.stand_in(seed, edit left)
+    spare = Size.of(spare - n * (share - left)) else panic("an item takes at most its share")
+    [item; n]
+  }
 }
 
 // Moves the items into an array. Stet can only make one by copying a value into every place, so
-// that value mustn't have a text or a list that came from the stream.
+// that value mustn't have a text or a list that came from the stream, or be much larger than any
+// item.
 fn array_of<T: Wire + Copy, n>(take items: List<T>) -> [T; n] {
   claim identical(result[..], old items)
 
   if items.size != n { panic("it has n items") }
 
   var array = if needs_stand_in<T, n>() {
-    [T.stand_in(0) else panic("an array with no stand-in doesn't build"); n]
+    [small_stand_in<T>() else panic("an array with no stand-in doesn't build"); n]
   } else {
-    [items[0]; n]
+    [items.min_by(item => item.excess()) else panic("it has n items"); n]
   }
 
   for at, item in take items { array[at] = item }
   array
 }
 
-fn needs_stand_in<T: Wire, n>() -> Bool { n == 0 or holds_text_or_list<T> }
+fn needs_stand_in<T: Wire, n>() -> Bool { n == 0 or footprint_of<T>.has_text_or_list }
 
-// If T can't be described, the build stops for that where it's known by its path.
-const holds_text_or_list<T: Wire>: Bool = has_sized_field(describe_item<T>("") catch _ { [] })
+// What a stand-in may hold beyond its type's least. The larger amount is only tried if need be, and
+// the item's room is added to it, since each place takes that anyway.
+const usual_excess = 256
+const most_excess = 1024
+
+fn small_stand_in<T: Wire>() -> T? {
+  for allowed in [usual_excess, footprint_of<T>.room.plus_capped(most_excess)] {
+    var spare: Size = allowed
+    return T.stand_in(0, edit spare) else continue
+  }
+
+  none
+}
 
 // No limit on what holds an item applies to the item.
 fn describe_item<T: Wire>(name: Str) -> List<Part> {
@@ -769,7 +919,9 @@ every Scalar is Wire {
     Self.of_bits(take_number(edit values, edit next)) else fail :bad_field
   }
 
-  fn stand_in(seed: Int) -> Self? { Self.of_number(seed) }
+  fn footprint() -> Footprint { footprint.of_number(Self.width) }
+
+  fn stand_in(seed: Int, edit _spare: Size) -> Self? { Self.of_number(seed) }
 }
 
 u8 is Scalar {

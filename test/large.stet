@@ -1,7 +1,6 @@
 // Sends records that are far larger than the ring, and many small ones, and checks what arrives.
 // It also drops connections halfway through a record, lends one large buffer many times, and fills
-// and empties a ring of many buffers, and reads long arrays whose items can hold a large page. It
-// prints how long each took.
+// and empties a ring of many buffers. It prints how long each took.
 import bufring { Reader, Ring, Wire, encode, record_limit }
 import unix { Process }
 
@@ -20,14 +19,6 @@ data Series { samples: List<u32> } where samples.size <= small_count
 type Half = Text where it.size <= large_size / 2
 type Halves = List<Half?> where it.size <= 2
 type Upload = cancel | send(Halves)
-
-const page_size = 256 << 10
-const slot_count = 4096
-
-type Page = Box<[u8; page_size]>
-type Label = Text where it.size <= 8
-type PageFirst = image(Page) | label(Label)
-type LabelFirst = label(Label) | image(Page)
 
 data Mismatch { what: Text }
 
@@ -79,47 +70,6 @@ fn dropped_records<R: Wire>(arrived: Size) {
   check_peak(essay_size)
   if not readers.all(reader => reader.is_between_records()) { fail Mismatch { what: "a drop" } }
   Console.print("{readers.size} drops after {arrived} bytes in {Clock.monotonic() - start}")
-}
-
-// Reads an array of these bytes 20 times, and asks about each item and its position.
-fn long_array<T: Wire + Copy>(items: [u8], is_right: fn(Int, T) -> Bool) {
-  stream = concat([u32(items.size).be_bytes(), items])
-  start = Clock.monotonic()
-  var ring = Ring.new(4, 4096), reader = Reader<[T; slot_count]>.new(), right = 0
-  for _ in 0..20 {
-    send(stream, edit ring, edit reader, array => {
-      for at, item in array { right += Int(is_right(at, item)) }
-    })
-  }
-
-  if right != 20 * slot_count { fail Mismatch { what: "an array's items" } }
-  Console.print("20 arrays of {items.size} bytes in {Clock.monotonic() - start}")
-  check_peak(items.size)
-}
-
-fn pages_at(slots: [Int]) {
-  var items = List<u8>()
-  for at in 0..slot_count {
-    items.push(u8(slots.has(at)))
-    if slots.has(at) { items.grow_by(page_size, 7) }
-  }
-
-  long_array<Page?>(items, (at, slot) => match slot {
-    some(page) => slots.has(at) and page.all(byte => byte == 7)
-    none => not slots.has(at)
-  })
-}
-
-fn labels(tag: u8) -> List<u8> {
-  List.filled(slot_count, tag).flat_map(t => [t, 0, 0, 0, 1, 'a'])
-}
-
-fn long_arrays() {
-  pages_at([slot_count - 1])
-  pages_at([0])
-  pages_at([0, slot_count - 1])
-  long_array<LabelFirst>(labels(0), (_, cell) => cell is :label("a"))
-  long_array<PageFirst>(labels(1), (_, cell) => cell is :label("a"))
 }
 
 // The producer repeats one block, so the record is the only large thing in memory.
@@ -249,7 +199,6 @@ fn main() {
   // These go first, from the smallest up, so that the peak is their own.
   dropped_records<Essay>(essay_size / 2)
   dropped_records<(Essay, u8)>(essay_size)
-  long_arrays()
   large_record()
   large_nested_record()
 

@@ -91,5 +91,11 @@ unbuilt 'Record is a list whose items take no bytes' 'data Empty {}
 type Record = List<Empty> where it.size <= 3'
 unbuilt 'Use a tuple, which has the same bytes' 'type Code = Text where it.size == 3
 data Record { codes: [Code; 2] }'
+unbuilt 'Use a tuple, which has the same bytes' 'type Code = Text where it.size == 3
+type Scan = image(Box<[u8; 4096]>) | coded(Code)
+data Record { scans: [Scan; 2] }'
+unbuilt 'Record contains itself' 'type Record = leaf | fork([Box<Record>; 2])'
+unbuilt 'Link contains itself' 'data Link { next: Box<Link>? }
+data Record { links: [Link; 2] }'
 unbuilt 'less than 4 GiB' 'type Line = Text where it.size <= 5000
 type Record = List<Line> where it.size <= 1_000_000'
