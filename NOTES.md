@@ -27,8 +27,9 @@
 9. The package imports no module that's left out of its toolchain, such as `arrays`.
 10. A limit that compares a field's own size with a constant is either applied at its prefix or stops
     the build.
-11. Reading takes time in step with the bytes, however they're cut and wherever in an array a large
-    item stands.
+11. Reading takes time in step with the bytes, in any build, whatever the buffers' size, however the
+    bytes are cut and wherever in an array a large item stands. But putting a buffer back by hand in
+    JavaScript compares its bytes, for rule 2, and README.md has to give that limit.
 
 ## Other rules
 - A refusal repeats until the caller skips the record or drops the connection.

@@ -140,6 +140,8 @@ fn main() {
 ```
 A program that drops a buffer, or puts one back twice, doesn't compile. Putting one back in another ring panics, and `ring.has_lent(buffer)` asks first.
 
+**In a build with `--js`, each `put_back` and `has_lent` can take time in step with the bytes that the buffer was filled with.** They compare those bytes to tell it from another ring's, and there Stet can't see that both are the same memory. So consume a large buffer in a few loans, or keep your fills small. A `Reader` has no such cost.
+
 ## Dropping a connection
 One call gets a reader and its ring ready for the next connection, at any moment.
 ```stet
@@ -194,7 +196,7 @@ These hold for every call that returns. That no stream causes a panic is only te
 - **That signed numbers, floats and Bools have the usual bits, and that `none` has the tag 0.** The proofs only say that what `encode` writes is read back.
 - **Which refusal is given, and what it says,** including its path. Damaged streams are compared with a separate plain parser. It's proved that a prefix over its limit gets one of the two refusals for that, a count `:too_many_items`, and a tag `:unknown_case`.
 - **That no call slows down in a larger ring.** A script fills and empties a ring of a million buffers, asking about it for every record, and then drops a million connections on another.
-- **That reading takes time in step with the bytes.** A script reads a list of a million numbers through buffers of 7 bytes.
+- **That reading takes time in step with the bytes.** A script reads a list of a million numbers through buffers of 7 bytes. Another times a build for node, with buffers from 64 bytes to 64 MiB.
 - **That misuse doesn't compile.** test/misuse.sh tries to drop, copy, reuse and alter a buffer.
 - **That a new project can use the package.** test/add.sh adds it, and builds, runs and proves the examples above, a record of 70 fields and one with long lists. slow/add.sh, which is run by hand, also has that project prove the package's own claims.
 - `is_between_records` at any time but after a drop, and that no stream makes the package's own code panic.

@@ -130,7 +130,7 @@ pub fn drain(edit ring: Ring, layout: Layout, edit decoder: Decoder) {
     var buffer = ring.borrow() else break
     count = decoder.feed(layout, buffer.unread())
     buffer.consume(count)
-    ring.put_back(buffer)
+    ring.end_loan(buffer)
   }
 }
 

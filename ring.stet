@@ -151,7 +151,8 @@ pub fn Ring.borrow(edit self) -> Buffer? {
 }
 
 // Whether this is the buffer that's on loan: it has that id and those bytes, and was lent at that
-// offset. Bytes that share their memory are equal at once, so the right buffer isn't read.
+// offset. Bytes that share their memory are equal at once, so the right buffer isn't read, except
+// in JavaScript. Stet can't tell there that they share it.
 pub fn Ring.has_lent(self, buffer: Buffer) -> Bool {
   @lent == buffer.id
     and @filled.first() is some(slot)
@@ -172,6 +173,17 @@ pub inline fn Ring.put_back(edit self, take buffer: Buffer) {
 
   // Whatever buffer it's given, the ring gains no byte that it didn't lend.
   claim @unread() == (old self).on_loan().last_items(kept.size) + old @unread()
+
+  @end_loan(buffer)
+}
+
+// Puts back a buffer that's proved to be the right one, so that no build has to compare its bytes.
+internal inline fn Ring.end_loan(edit self, take buffer: Buffer) {
+  proved require @has_lent(buffer)
+  spec kept = if old @is_loan_discarded() { [] } else { (old buffer).unread() }
+  claim @lent is none and @unread() == kept + old @unread()
+  claim @return_count == old @return_count + max(old @discarded, if kept.size == 0 { 1 } else { 0 })
+  claim @fill_count == old @fill_count
 
   Buffer { offset, .. } = take buffer
   if @discarded > 0 {
