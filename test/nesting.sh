@@ -1,0 +1,33 @@
+#!/bin/sh
+# Checks that variants which nest deeply still build, into a small program.
+set -eu
+
+folder=tmp/nesting
+mkdir -p $folder
+trap 'rm -rf $folder' EXIT
+
+# reads RECORD BYTES OUTPUT: expects a program of under 2 MB to read these bytes as this type, and
+# print its limit and then the record.
+reads() {
+  cat > $folder/main.stet <<END
+import bufring { Reader, Ring, record_limit }
+
+type Node<T> = number(i32) | both(Box<T>, Box<T>) | either(Box<T>, Box<T>)
+  | equal(Box<T>, Box<T>) | less(Box<T>, Box<T>) | plus(Box<T>, Box<T>)
+
+type Record = $1
+
+fn main() {
+  var ring = Ring.new(2, 64), reader = Reader<Record>.new()
+  _ = ring.write([$2])
+  while reader.next(edit ring) is some(record) { Console.print("{record_limit<Record>()} {record}") }
+}
+END
+  stet build $folder/main.stet -o $folder/main
+  size=$(wc -c < $folder/main)
+  [ "$size" -lt 2000000 ] || { echo "The program for $1 has $size bytes."; exit 1; }
+  output=$($folder/main)
+  [ "$output" = "$3" ] || { echo "The program for $1 prints $output, and not $3."; exit 1; }
+}
+
+reads 'Node<Node<Node<Node<Node<Node<i32>>>>>>' '0, 0, 0, 5, 0, 0, 0, 0, 7' '319 number(7)'
