@@ -49,7 +49,7 @@ A record is its length and then its fields, in order. A length is a u32 that doe
 | An optional | The tag 0, or the tag 1 and then the value |
 | A refined or distinct type | The type beneath it |
 
-Any of these can be the whole record, and they nest in any way.
+Any of these can be the whole record, and they nest in any way. A variant or an optional is described once, however often it occurs, so deep ones keep your program small. But a nested record or tuple is written out wherever it stands, at over 100 bytes a field, and Stet stops the build at 64 MB. That's several hundred thousand fields. Your own `stet prove` also slows down with depth: an expression of five operators takes it seconds at five levels, and minutes at six.
 
 Each Text and `List<u8>` needs a byte limit, and any other list needs a limit on its count. Write it on the field's type, as in `Text where it.size <= 24`, or on the record that directly holds the field, as above. A list's limit doesn't limit its items. So a text or a list that's itself an item, an optional's value or a case's value needs a type with a limit, like Name below. A limit has to compare the field's own `.size` with a number, or with a constant that's just arithmetic on numbers. A record's limit is its longest encoding, so a variant counts as its tag and its longest case.
 
@@ -197,6 +197,7 @@ These hold for every call that returns. That no stream causes a panic is only te
 - **Which refusal is given, and what it says,** including its path. Damaged streams are compared with a separate plain parser. It's proved that a prefix over its limit gets one of the two refusals for that, a count `:too_many_items`, and a tag `:unknown_case`.
 - **That no call slows down in a larger ring.** A script fills and empties a ring of a million buffers, asking about it for every record, and then drops a million connections on another.
 - **That reading takes time in step with the bytes.** A script reads a list of a million numbers through buffers of 7 bytes. Another times a build for node, with buffers from 64 bytes to 64 MiB.
+- **That deep variants build into a small program.** test/nesting.sh builds some of up to 20 levels.
 - **That misuse doesn't compile.** test/misuse.sh tries to drop, copy, reuse and alter a buffer.
 - **That a new project can use the package.** test/add.sh adds it, and builds, runs and proves the examples above, a record of 70 fields and one with long lists. slow/add.sh, which is run by hand, also has that project prove the package's own claims.
 - `is_between_records` at any time but after a drop, and that no stream makes the package's own code panic.

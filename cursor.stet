@@ -6,7 +6,9 @@ import ./layout { Field, Layout, Part, Shape, fields_after, fields_in, repeated 
 
 // An array, a list or a variant that the cursor is inside. `at` is where that stands among the
 // parts around it, and `index` is the current one of its `count` items. A case counts as one item.
-type Level { at: Size, case: Size?, index: u32, count: u32 } where index < count
+type Level { at: Size, case: Case?, index: u32, count: u32 } where index < count
+
+data Case { variant: Size, tag: Size }
 
 // `at` is a position among the parts of the last level, or of the record if there's none.
 pub type Cursor { levels: List<Level> = [], at: Size = 0 }
@@ -33,24 +35,32 @@ pub inline fn Cursor.seek(edit self, layout: Layout) -> read Field? {
     none => @coming(layout) == []
   }
 
+  var parts = @parts(layout)
   loop {
+    invariant parts == parts_inside(layout, @levels)
     decreases moves_from(layout, @levels, @at)
 
-    part: read Part? = @parts(layout).get(@at)
+    part: read Part? = parts.get(@at)
     match part {
       some(:field(field)) => return field
-      some(:array(size, _)) => {
+      some(:array(size, item)) => {
         proof an_array_is_its_items(layout, @levels, @at)
         @enter(none, size)
+        if size > 0 { parts = item }
       }
       none if @levels.is_empty() => return none
-      none => @end_item()
+      none => {
+        @end_item()
+
+        // The next item has the same parts, so they only change if that left the level.
+        if @at > 0 { parts = @parts(layout) }
+      }
     }
   }
 }
 
 // The field that `seek` found.
-pub fn Cursor.field(self, layout: Layout) -> read Field {
+pub inline fn Cursor.field(self, layout: Layout) -> read Field {
   from layout
   claim @is_at(layout, result.shape)
 
@@ -62,21 +72,25 @@ pub fn Cursor.field(self, layout: Layout) -> read Field {
 // a tag, the items or the case come next.
 pub fn Cursor.pass(edit self, shape: Shape, number: u64) {
   claim every layout: Layout {
-    if (old self).is_at(layout, shape) and not (shape is :tag(cases) and number >= cases.size) {
-      @coming(layout) == fields_after((old self).coming(layout), number)
+    if (old self).is_at(layout, shape)
+        and not (shape is :tag(case_count, _) and number >= case_count) {
+      @coming(layout) == fields_after(layout, (old self).coming(layout), number)
     }
   }
 
   match shape {
     :number(_) | :bytes(_) => @at += 1
     :count(_, _) => @enter(none, u32.of(number) else panic("a count is within its limit"))
-    :tag(_) => @enter(Size.of(number) else panic("a tag is one of the cases"), 1)
+    :tag(_, variant) => {
+      @enter(Case { variant, tag: Size.of(number) else panic("a tag is one of the cases") }, 1)
+    }
   }
 }
 
 // That field's name, with the index of each item that it's in.
 pub fn Cursor.path(self, layout: Layout) -> Text {
-  var path = "", rest = @field(layout).name[..]
+  name = @name(layout)
+  var path = "", rest = name[..]
   for level in @levels {
     if level.case is not none { continue }
 
@@ -88,17 +102,37 @@ pub fn Cursor.path(self, layout: Layout) -> Text {
   path + rest
 }
 
-fn Cursor.enter(edit self, case: Size?, count: u32) {
+// A variant's fields are named for the first place where it was found. So inside each variant, that
+// place's name gives way to the name of the tag that the cursor came through.
+fn Cursor.name(self, layout: Layout) -> Text {
+  var parts = layout.parts[..], place = "", first_place = ""[..]
+  for level in @levels {
+    part = parts.get(level.at) else panic("a level is a part of the layout")
+    if part is :field(Field { name, shape: :tag(_, variant) }) {
+      place.add(name.trim_prefix(first_place))
+      first_place = layout.variants.all.get(variant)?.name else panic("a tag has a variant")
+    }
+
+    parts = level.contents(layout, parts)
+  }
+
+  place + @field(layout).name.trim_prefix(first_place)
+}
+
+fn Cursor.enter(edit self, case: Case?, count: u32) {
   claim every layout: Layout {
     @coming(layout)
-      == repeated(fields_in(contents_of(parts_inside(layout, old @levels), old @at, case)), count)
-        + coming_from(layout, old @levels, old @at + 1)
+      == repeated(
+        fields_in(contents_of(layout, parts_inside(layout, old @levels), old @at, case)),
+        count,
+      ) + coming_from(layout, old @levels, old @at + 1)
   }
 
   claim every layout: Layout {
     moves_from(layout, @levels, @at)
-      == count * moves_for_item(contents_of(parts_inside(layout, old @levels), old @at, case))
-        + moves_from(layout, old @levels, old @at + 1)
+      == count * moves_for_item(
+        contents_of(layout, parts_inside(layout, old @levels), old @at, case)
+      ) + moves_from(layout, old @levels, old @at + 1)
   }
 
   if count == 0 {
@@ -118,12 +152,13 @@ fn Cursor.end_item(edit self) {
     }
   }
 
-  level = @levels.pop() else panic("the cursor is in an item")
+  edit level = @levels.last() else panic("the cursor is in an item")
   if level.index + 1 < level.count {
-    @levels.push(Level { ..level, index: level.index + 1 })
+    level.index += 1
     @at = 0
   } else {
     @at = Size.of(level.at + 1) else panic("a level is a part of the layout")
+    _ = @levels.pop()
   }
 }
 
@@ -132,11 +167,17 @@ fn Cursor.parts(self, layout: Layout) -> [Part] {
   claim result == parts_inside(layout, @levels)
 
   var parts = layout.parts[..]
-  for level in @levels {
-    parts = parts.get(level.at)?.contents(level.case) else panic("a level is a part of the layout")
-  }
+  for level in @levels { parts = level.contents(layout, parts) }
 
   parts
+}
+
+// The parts inside this level, which stands among those `around` it.
+inline fn Level.contents(self, layout: Layout, around: [Part]) -> [Part] {
+  from layout, around
+
+  if @case is some(case) { return layout.case(case.variant, case.tag) }
+  around.get(@at)?.item() else panic("a level is a part of the layout")
 }
 
 pub spec fn Cursor.is_fresh(self) -> Bool { @levels.size == 0 and @at == 0 }
@@ -162,10 +203,11 @@ spec fn coming_from(layout: Layout, levels: [Level], at: Int) -> [Field] {
 
 spec fn parts_inside(layout: Layout, levels: [Level]) -> [Part] {
   level = levels.last() else return layout.parts
-  contents_of(parts_inside(layout, levels[..levels.size - 1]), level.at, level.case)
+  contents_of(layout, parts_inside(layout, levels[..levels.size - 1]), level.at, level.case)
 }
 
-spec fn contents_of(parts: [Part], at: Int, case: Size?) -> [Part] {
+spec fn contents_of(layout: Layout, parts: [Part], at: Int, case: Case?) -> [Part] {
+  if case is some(chosen) { return layout.case(chosen.variant, chosen.tag) }
   part = parts.get(at) else return []
-  part.contents(case)
+  part.item()
 }

@@ -186,7 +186,7 @@ fn Decoder.finish_item(edit self, layout: Layout) {
         :count(limit, _) if @number > limit => {
           return @refuse(:too_many_items(@cursor.path(layout), @number, limit))
         }
-        :tag(cases) if @number >= cases.size => {
+        :tag(case_count, _) if @number >= case_count => {
           tag = u8.of(@number) else panic("a tag is one byte")
           return @refuse(:unknown_case(@cursor.path(layout), tag))
         }
@@ -212,8 +212,13 @@ fn Decoder.begin_field(edit self, layout: Layout) {
   require @needed == 0
   claim @is_valid()
   claim every stream: Stream {
-    @outcome(layout, stream.bytes)
-      == parse_fields((old @cursor).coming(layout), (old self).items(), old @left, stream.bytes)
+    @outcome(layout, stream.bytes) == parse_fields(
+      layout,
+      (old @cursor).coming(layout),
+      (old self).items(),
+      old @left,
+      stream.bytes,
+    )
   }
 
   field = @cursor.seek(layout) else {

@@ -1,8 +1,9 @@
-import ./layout { Field, Layout, Part, Shape, Value }
+import ./layout { Field, Layout, Part, Shape, Value, Variants }
 
 fn layout_of(shapes: [Shape]) -> Layout {
   fields = List.filled_by(shapes.size, i => Field { name: "field {i}", shape: shapes[i] })
-  Layout.of(fields.map(field => Part.field(field))) else panic("the tests' limits are small")
+  Layout.of(fields.map(field => Part.field(field)), Variants.new())
+    else panic("the tests' limits are small")
 }
 
 // Its records have from 7 to 10 bytes.

@@ -36,11 +36,17 @@ pub spec fn parse(layout: Layout, stream: [u8]) -> Outcome {
   if stream.size < 4 { return :unfinished }
   length = big_endian(stream[..4])
   if length > layout.limit { return :too_long(stream[4..], length) }
-  parse_fields(fields_in(layout.parts), [], length, stream[4..])
+  parse_fields(layout, fields_in(layout.parts), [], length, stream[4..])
 }
 
 // Parses the fields that are `coming`, which have to take up exactly `left` bytes.
-pub spec fn parse_fields(coming: [Field], done: [Item], left: Int, stream: [u8]) -> Outcome {
+pub spec fn parse_fields(
+  layout: Layout,
+  coming: [Field],
+  done: [Item],
+  left: Int,
+  stream: [u8],
+) -> Outcome {
   decreases stream.size
 
   if coming.size == 0 {
@@ -54,15 +60,27 @@ pub spec fn parse_fields(coming: [Field], done: [Item], left: Int, stream: [u8])
   (number, after, rest) = (big_endian(stream[..width]), left - width, stream[width..])
   match coming[0].shape {
     :count(limit, _) if number > limit => :too_many_items(rest, after)
-    :tag(cases) if number >= cases.size => :unknown_case(rest, after)
-    :number(_) | :count(_, _) | :tag(_) => {
-      parse_fields(fields_after(coming, number), done + [Item.number(number)], after, rest)
+    :tag(case_count, _) if number >= case_count => :unknown_case(rest, after)
+    :number(_) | :count(_, _) | :tag(_, _) => {
+      parse_fields(
+        layout,
+        fields_after(layout, coming, number),
+        done + [Item.number(number)],
+        after,
+        rest,
+      )
     }
     :bytes(limit) => {
       if number > limit { return :too_long(rest, after) }
       if number > after { return :malformed(rest, after) }
       if number > rest.size { return :unfinished }
-      parse_fields(coming[1..], done + [Item.bytes(rest[..number])], after - number, rest[number..])
+      parse_fields(
+        layout,
+        coming[1..],
+        done + [Item.bytes(rest[..number])],
+        after - number,
+        rest[number..],
+      )
     }
   }
 }
@@ -72,7 +90,7 @@ pub spec fn width_of(shape: Shape) -> Int {
   match shape {
     :number(width) => width
     :bytes(_) | :count(_, _) => 4
-    :tag(_) => 1
+    :tag(_, _) => 1
   }
 }
 
@@ -95,16 +113,16 @@ pub spec fn followed_by(outcome: Outcome, later: [u8]) -> Outcome {
 
 // A record as a producer writes it.
 pub spec fn written(layout: Layout, items: [Item]) -> [u8] {
-  fields = written_fields(fields_in(layout.parts), items)
+  fields = written_fields(layout, fields_in(layout.parts), items)
   big_endian_bytes(fields.size, 4) + fields
 }
 
-pub spec fn written_fields(fields: [Field], items: [Item]) -> [u8] {
+pub spec fn written_fields(layout: Layout, fields: [Field], items: [Item]) -> [u8] {
   decreases items.size
 
   if fields.size == 0 or items.size == 0 { return [] }
   written_field(fields[0].shape, items[0])
-    + written_fields(after_item(fields, items[0]), items[1..])
+    + written_fields(layout, after_item(layout, fields, items[0]), items[1..])
 }
 
 spec fn written_field(shape: Shape, item: Item) -> [u8] {
@@ -114,22 +132,22 @@ spec fn written_field(shape: Shape, item: Item) -> [u8] {
   }
 }
 
-spec fn after_item(fields: [Field], item: Item) -> [Field] {
-  fields_after(fields, if item is :number(number) { number } else { 0 })
+spec fn after_item(layout: Layout, fields: [Field], item: Item) -> [Field] {
+  fields_after(layout, fields, if item is :number(number) { number } else { 0 })
 }
 
 // The fields that are still to come after these items, if each of them fits its own.
-pub spec fn fields_left(fields: [Field], items: [Item]) -> [Field]? {
+pub spec fn fields_left(layout: Layout, fields: [Field], items: [Item]) -> [Field]? {
   decreases items.size
 
   if items.size == 0 { return fields }
   if fields.size == 0 or not fits(fields[0].shape, items[0]) { return none }
-  fields_left(after_item(fields, items[0]), items[1..])
+  fields_left(layout, after_item(layout, fields, items[0]), items[1..])
 }
 
 // Whether each field has one item that fits it, including those that a count or a tag brings in.
-pub spec fn is_within_limits(fields: [Field], items: [Item]) -> Bool {
-  fields_left(fields, items) is some(left) and left.size == 0
+pub spec fn is_within_limits(layout: Layout, fields: [Field], items: [Item]) -> Bool {
+  fields_left(layout, fields, items) is some(left) and left.size == 0
 }
 
 spec fn fits(shape: Shape, item: Item) -> Bool {
@@ -137,19 +155,19 @@ spec fn fits(shape: Shape, item: Item) -> Bool {
     :number(width) => item is :number(number) and 0 <= number < pow256(width)
     :bytes(limit) => item is :bytes(bytes) and bytes.size <= limit
     :count(limit, _) => item is :number(count) and 0 <= count <= limit
-    :tag(cases) => item is :number(tag) and 0 <= tag < min(cases.size, 256)
+    :tag(case_count, _) => item is :number(tag) and 0 <= tag < min(case_count, 256)
   }
 }
 
 // A record that's within its fields' limits is never refused. It's read exactly as it was written,
 // and what comes after it is left for the next one.
 pub proof fn what_is_written_is_read(layout: Layout, items: [Item], rest: [u8]) {
-  require layout.limit == longest_record(layout.parts)
-  require is_within_limits(fields_in(layout.parts), items)
+  require layout.limit == longest_record(layout.variants.all, layout.parts)
+  require is_within_limits(layout, fields_in(layout.parts), items)
   claim parse(layout, written(layout, items) + rest) == :decoded(items, rest)
 
-  written_is_within_limit(fields_in(layout.parts), items)
-  writing_out_keeps_the_limit(layout.parts)
+  writing_out_keeps_the_limit(layout, layout.parts)
+  written_is_within_limit(layout, fields_in(layout.parts), items)
   record_starts_with(layout, items, [], 0, rest)
 }
 
@@ -163,18 +181,19 @@ pub proof fn a_bad_tag_or_count_is_refused(
   left: Int,
   rest: [u8],
 ) {
-  require fields_left(fields_in(layout.parts), items) == coming, coming.size > 0, left >= 0
+  require fields_left(layout, fields_in(layout.parts), items) == coming, coming.size > 0, left >= 0
 
   spec width = width_of(coming[0].shape)
 
   require 0 <= number < pow256(width)
 
-  spec fields = written_fields(fields_in(layout.parts), items) + big_endian_bytes(number, width)
+  spec fields =
+    written_fields(layout, fields_in(layout.parts), items) + big_endian_bytes(number, width)
 
   require fields.size + left <= layout.limit
 
   spec outcome = parse(layout, big_endian_bytes(fields.size + left, 4) + fields + rest)
-  claim if coming[0].shape is :tag(cases) and number >= cases.size {
+  claim if coming[0].shape is :tag(case_count, _) and number >= case_count {
     outcome == :unknown_case(rest, left)
   }
 
@@ -188,11 +207,11 @@ pub proof fn a_bad_tag_or_count_is_refused(
 // Whatever the stream holds, no record is decoded with a field that's over its limit.
 pub proof fn what_is_read_is_within_limits(layout: Layout, stream: [u8]) {
   claim if parse(layout, stream) is :decoded(items, _) {
-    is_within_limits(fields_in(layout.parts), items)
+    is_within_limits(layout, fields_in(layout.parts), items)
   }
 
   if stream.size >= 4 {
-    parsed_fields_fit(fields_in(layout.parts), [], big_endian(stream[..4]), stream[4..])
+    parsed_fields_fit(layout, fields_in(layout.parts), [], big_endian(stream[..4]), stream[4..])
   }
 }
 
@@ -202,7 +221,7 @@ pub proof fn a_record_ends_where_it_says(layout: Layout, stream: [u8]) {
   require stream.size >= 4
   claim ends_at(parse(layout, stream), stream, 4 + big_endian(stream[..4]))
 
-  fields_end_at(fields_in(layout.parts), [], big_endian(stream[..4]), stream[4..])
+  fields_end_at(layout, fields_in(layout.parts), [], big_endian(stream[..4]), stream[4..])
 }
 
 spec fn ends_at(outcome: Outcome, stream: [u8], end: Int) -> Bool {

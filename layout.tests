@@ -1,5 +1,6 @@
 fn record_limit(shapes: [Shape]) -> u32? {
-  Layout.of(shapes.map(shape => Part.field(Field { name: "field", shape })))?.limit
+  parts = shapes.map(shape => Part.field(Field { name: "field", shape }))
+  Layout.of(parts, Variants.new())?.limit
 }
 
 test "a record's limit is the sum of its fields' limits and prefixes" {

@@ -160,7 +160,7 @@ fn receive(
   claim succeeds and (result or unsent.size > 0 or received.size == records.size)
 
   spec (count, waiting) = (received.size, ring.unread())
-  proof later_bytes_change_nothing(reader, waiting, unsent)
+  proof later_bytes_change_nothing(reader, layout_of<Sample>, waiting, unsent)
   proof if count < records.size {
     first_is_read(records[count..])
     parses_back(records[count], [])
@@ -168,7 +168,7 @@ fn receive(
 
   record = reader.next(edit ring) else return false
 
-  proof fresh_reader_parses(reader, ring.unread() + unsent)
+  proof fresh_reader_parses(reader, layout_of<Sample>, ring.unread() + unsent)
   received.push(record)
   true
 }

@@ -5,14 +5,15 @@ import ./conditions { count_limits }
 import ./cursor { Cursor }
 import ./footprint { Footprint }
 import ./format { Item, item_of, items_of }
-import ./layout { Field, Layout, Part, Value, Width }
+import ./layout { Field, Layout, Part, Value, Variants, Width }
 import ./refusal { Refusal }
 
 // A type that can be a record, or a field of one. A `data` record meets it if its fields do.
 pub trait Wire: Owned reads, builds {
   // Adds the fields that a value of this type has in the stream. `limit` is the lowest limit that
-  // the types around it have put on it.
-  internal describe(name: Str, limit: Int?, edit parts: List<Part>) fails Refused
+  // the types around it have put on it. Its variants are added too, if they aren't there yet.
+  internal describe(name: Str, limit: Int?, edit parts: List<Part>, edit variants: Variants)
+    fails Refused
 
   // What its limit is called, if it's a text or a list under any wrappers. Any other `.size` is a
   // field of that name, or an array's.
@@ -62,9 +63,9 @@ type Invalid = bad_field | broken_rule(Text)
 pub const layout_of<R: Wire>: Layout = describe_record<R>()
 
 fn describe_record<R: Wire>() -> Layout {
-  var parts = List<Part>()
-  R.describe("", none, edit parts)
-  Layout.of(parts) else fail too_large()
+  var parts = List<Part>(), variants = Variants.new()
+  R.describe("", none, edit parts, edit variants)
+  Layout.of(parts, variants) else fail too_large()
 }
 
 const footprint_of<T: Wire>: Footprint = T.footprint()
@@ -191,7 +192,8 @@ fn take_bytes(edit values: [Value], edit next: Size) -> List<u8> {
 }
 
 every record of Wire is Wire {
-  fn describe(name: Str, _limit: Int?, edit parts: List<Part>) fails Refused {
+  fn describe(name: Str, _limit: Int?, edit parts: List<Part>, edit variants: Variants)
+      fails Refused {
     if Self.facts.nests { fail contains_itself(Self.facts.name) }
 
     var variables: List<Str> = ["self"]
@@ -202,7 +204,7 @@ every record of Wire is Wire {
       label: Text = if Self.facts.is_tuple { "{part.index}" } else { part.name }
       path = "{if name.is_empty() { Self.facts.name } else { name }}.{label}"
       limit = size_limit<F>(part.name, variables, Self.facts.limits, Self.facts.rules)
-      F.describe(path, limit, edit parts)
+      F.describe(path, limit, edit parts, edit variants)
     }
   }
 
@@ -271,7 +273,8 @@ every record of Wire is Wire {
 
 // A refined or distinct type is written as the type beneath it.
 every wrapper of Wire is Wire {
-  fn describe(name: Str, limit: Int?, edit parts: List<Part>) fails Refused {
+  fn describe(name: Str, limit: Int?, edit parts: List<Part>, edit variants: Variants)
+      fails Refused {
     if Self.facts.nests { fail contains_itself(Self.facts.name) }
 
     own = size_limit<Self>("", ["it"], Self.facts.limits, Self.facts.rules)
@@ -280,6 +283,7 @@ every wrapper of Wire is Wire {
         if name.is_empty() { Self.facts.name } else { name },
         lower(limit, own),
         edit parts,
+        edit variants,
       )
     }
   }
@@ -356,7 +360,8 @@ Frozen<T: Wire> is Wire { is_boxed = true }
 const most_cases = 256
 
 every variant of Wire is Wire {
-  fn describe(name: Str, _limit: Int?, edit parts: List<Part>) fails Refused {
+  fn describe(name: Str, _limit: Int?, edit parts: List<Part>, edit variants: Variants)
+      fails Refused {
     if Self.facts.nests { fail contains_itself(Self.facts.name) }
     if Self.facts.size > most_cases {
       fail Refused {
@@ -365,19 +370,12 @@ every variant of Wire is Wire {
     }
 
     own_name = if name.is_empty() { Self.facts.name } else { name }
-    var cases = List<List<Part>>()
-    for case in Self {
-      var contents = List<Part>()
-      for part<F> in case {
-        label: Text = if part.name.is_empty() { "{part.index}" } else { part.name }
-        path: Text = if Self.is_optional { name } else { "{own_name}.{case.name}.{label}" }
-        F.describe(path, none, edit contents)
-      }
-
-      cases.push(contents)
+    variant = variants.find(Self.facts.full_name) else {
+      cases = describe_cases<Self>(own_name, edit variants)
+      variants.add(Self.facts.full_name, own_name, cases)
     }
 
-    parts.push(:field(Field { name: own_name, shape: :tag(cases) }))
+    parts.push(:field(Field { name: own_name, shape: :tag(Self.facts.size, variant) }))
   }
 
   spec fn wire_items(self) -> [Item] {
@@ -464,6 +462,25 @@ every variant of Wire is Wire {
     spare = allowed
     if is_short_of_room and seed > 0 { Self.stand_in(0, edit spare) } else { none }
   }
+}
+
+fn describe_cases<V: Wire + variant of Wire>(
+  name: Str,
+  edit variants: Variants,
+) -> List<List<Part>> {
+  var cases = List<List<Part>>()
+  for case in V {
+    var contents = List<Part>()
+    for part<F> in case {
+      label: Text = if part.name.is_empty() { "{part.index}" } else { part.name }
+      path: Text = if V.is_optional { name } else { "{name}.{case.name}.{label}" }
+      F.describe(path, none, edit contents, edit variants)
+    }
+
+    cases.push(contents)
+  }
+
+  cases
 }
 
 fn case_footprints<V: variant of Wire>() -> List<Footprint> {
@@ -627,7 +644,8 @@ fn put_bytes(bytes: [u8], edit out: List<u8>) {
 }
 
 Text is Wire {
-  fn describe(name: Str, limit: Int?, edit parts: List<Part>) fails Refused {
+  fn describe(name: Str, limit: Int?, edit parts: List<Part>, edit variants: Variants)
+      fails Refused {
     parts.push(bytes_field(name, limit))
   }
 
@@ -666,11 +684,12 @@ u8 is Wire {
 // Here and for arrays, `put` and `build` need claims of their own. `stet add` would otherwise try
 // those of `put_one` and `build_one` for any Wire at all, of which nothing is known.
 List<T: Wire> is Wire {
-  fn describe(name: Str, limit: Int?, edit parts: List<Part>) fails Refused {
+  fn describe(name: Str, limit: Int?, edit parts: List<Part>, edit variants: Variants)
+      fails Refused {
     if T.is_byte { return parts.push(bytes_field(name, limit)) }
 
     most = required_limit(name, "count limit", limit)
-    item = describe_item<T>(name)
+    item = describe_item<T>(name, edit variants)
 
     // Four bytes could otherwise keep a reader busy with billions of items.
     if item.is_empty() {
@@ -736,8 +755,9 @@ List<T: Wire> is Wire {
 }
 
 Array<T: Wire + Copy, n> is Wire {
-  fn describe(name: Str, _limit: Int?, edit parts: List<Part>) fails Refused {
-    item = describe_item<T>(name)
+  fn describe(name: Str, _limit: Int?, edit parts: List<Part>, edit variants: Variants)
+      fails Refused {
+    item = describe_item<T>(name, edit variants)
     if needs_stand_in<T, n>() and small_stand_in<T>() is none {
       fail Refused {
         message: "{subject(name)} is an array that needs a stand-in for its items, and their rules refuse each small one that's tried. Use a tuple, which has the same bytes.",
@@ -819,9 +839,9 @@ fn small_stand_in<T: Wire>() -> T? {
 }
 
 // No limit on what holds an item applies to the item.
-fn describe_item<T: Wire>(name: Str) -> List<Part> {
+fn describe_item<T: Wire>(name: Str, edit variants: Variants) -> List<Part> {
   var item = List<Part>()
-  T.describe("{name}[]", none, edit item)
+  T.describe("{name}[]", none, edit item, edit variants)
   item
 }
 
@@ -901,7 +921,8 @@ trait Scalar: Owned {
 }
 
 every Scalar is Wire {
-  fn describe(name: Str, _limit: Int?, edit parts: List<Part>) fails Refused {
+  fn describe(name: Str, _limit: Int?, edit parts: List<Part>, edit variants: Variants)
+      fails Refused {
     parts.push(:field(Field { name, shape: :number(Self.width) }))
   }
 

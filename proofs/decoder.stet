@@ -51,26 +51,32 @@ spec fn Decoder.outcome_after(
       if number > layout.limit {
         :too_long(rest, number)
       } else {
-        parse_fields(coming, @items(), number, rest)
+        parse_fields(layout, coming, @items(), number, rest)
       }
     }
-    :number => parse_fields(coming, @items() + [Item.number(number)], @left, rest)
+    :number => parse_fields(layout, coming, @items() + [Item.number(number)], @left, rest)
     :head if coming.size == 0 => :unfinished
     :head => match coming[0].shape {
       :count(limit, _) if number > limit => :too_many_items(rest, @left)
-      :tag(cases) if number >= cases.size => :unknown_case(rest, @left)
-      :number(_) | :count(_, _) | :tag(_) => {
-        parse_fields(fields_after(coming, number), @items() + [Item.number(number)], @left, rest)
+      :tag(case_count, _) if number >= case_count => :unknown_case(rest, @left)
+      :number(_) | :count(_, _) | :tag(_, _) => {
+        parse_fields(
+          layout,
+          fields_after(layout, coming, number),
+          @items() + [Item.number(number)],
+          @left,
+          rest,
+        )
       }
       :bytes(limit) => {
         if number > limit { return :too_long(rest, @left) }
         if number > @left { return :malformed(rest, @left) }
         if not (0 <= number <= rest.size) { return :unfinished }
         done = @items() + [Item.bytes(rest[..number])]
-        parse_fields(coming[1..], done, @left - number, rest[number..])
+        parse_fields(layout, coming[1..], done, @left - number, rest[number..])
       }
     }
-    :body => parse_fields(coming, @items() + [Item.bytes(body)], @left, rest)
+    :body => parse_fields(layout, coming, @items() + [Item.bytes(body)], @left, rest)
     else => parse(layout, rest)
   }
 }
@@ -134,12 +140,13 @@ pub proof fn outcome_is_final(decoder: Decoder, layout: Layout, stream: [u8], la
     prove (stream + later)[decoder.needed..] == rest + later
     parse_is_final(layout, rest, later)
     coming = decoder.cursor.coming(layout)
-    fields_are_final(coming, done, number, rest, later)
-    fields_are_final(coming, done + [Item.bytes(decoder.body + piece)], left, rest, later)
-    fields_are_final(coming, done + [Item.number(number)], left, rest, later)
+    fields_are_final(layout, coming, done, number, rest, later)
+    fields_are_final(layout, coming, done + [Item.bytes(decoder.body + piece)], left, rest, later)
+    fields_are_final(layout, coming, done + [Item.number(number)], left, rest, later)
     if coming.size > 0 {
       fields_are_final(
-        fields_after(coming, number),
+        layout,
+        fields_after(layout, coming, number),
         done + [Item.number(number)],
         left,
         rest,
@@ -147,7 +154,7 @@ pub proof fn outcome_is_final(decoder: Decoder, layout: Layout, stream: [u8], la
       )
       if 0 <= number <= rest.size {
         body = Item.bytes(rest[..number])
-        fields_are_final(coming[1..], done + [body], left - number, rest[number..], later)
+        fields_are_final(layout, coming[1..], done + [body], left - number, rest[number..], later)
       }
     }
   }

@@ -2,70 +2,86 @@
 
 part of format
 
-spec fn longest_fields(fields: [Field]) -> Int { fields.sum(field => longest_field(field.shape)) }
-
-proof fn repeating_multiplies(fields: [Field], count: Int) {
-  require count >= 0
-  claim longest_fields(repeated(fields, count)) == count * longest_fields(fields)
-
-  if count > 0 { repeating_multiplies(fields, count - 1) }
+spec fn longest_fields(layout: Layout, fields: [Field]) -> Int {
+  fields.sum(field => longest_field(layout.variants.all, field.shape))
 }
 
-proof fn writing_out_keeps_the_limit(parts: [Part]) {
-  claim longest_fields(fields_in(parts)) == longest_record(parts)
+proof fn repeating_multiplies(layout: Layout, fields: [Field], count: Int) {
+  require count >= 0
+  claim longest_fields(layout, repeated(fields, count)) == count * longest_fields(layout, fields)
+
+  if count > 0 { repeating_multiplies(layout, fields, count - 1) }
+}
+
+proof fn writing_out_keeps_the_limit(layout: Layout, parts: [Part]) {
+  claim longest_fields(layout, fields_in(parts)) == longest_record(layout.variants.all, parts)
 
   if parts.size > 0 {
     prove parts == [parts[0]] + parts[1..]
-    writing_out_keeps_the_limit(parts[1..])
+    writing_out_keeps_the_limit(layout, parts[1..])
     if parts[0] is :array(size, item) {
-      writing_out_keeps_the_limit(item)
-      repeating_multiplies(fields_in(item), size)
+      writing_out_keeps_the_limit(layout, item)
+      repeating_multiplies(layout, fields_in(item), size)
     }
   }
 }
 
-proof fn no_case_is_longer(cases: [List<Part>], tag: Int) {
+proof fn no_case_is_longer(layout: Layout, cases: [List<Part>], tag: Int) {
   require 0 <= tag < cases.size
-  claim longest_record(cases[tag]) <= longest_case(cases)
+  claim longest_record(layout.variants.all, cases[tag]) <= longest_case(layout.variants.all, cases)
 
-  if tag < cases.size - 1 { no_case_is_longer(cases[..cases.size - 1], tag) }
+  if tag < cases.size - 1 { no_case_is_longer(layout, cases[..cases.size - 1], tag) }
 }
 
-proof fn field_is_within_limit(fields: [Field], item: Item) {
+proof fn field_is_within_limit(layout: Layout, fields: [Field], item: Item) {
   require fields.size > 0, fits(fields[0].shape, item)
-  claim written_field(fields[0].shape, item).size + longest_fields(after_item(fields, item))
-    <= longest_fields(fields)
+  require longest_fields(layout, fields) <= u32.max_value()
+  claim written_field(fields[0].shape, item).size
+      + longest_fields(layout, after_item(layout, fields, item))
+    <= longest_fields(layout, fields)
 
   if item is :number(number) {
     if fields[0].shape is :count(limit, parts) {
-      writing_out_keeps_the_limit(parts)
-      repeating_multiplies(fields_in(parts), number)
+      writing_out_keeps_the_limit(layout, parts)
+      repeating_multiplies(layout, fields_in(parts), number)
     }
 
-    if fields[0].shape is :tag(cases) { no_case_is_longer(cases, number) }
+    if fields[0].shape is :tag(_, variant) and layout.variants.all.get(variant) is some(found) {
+      writing_out_keeps_the_limit(layout, layout.case(variant, number))
+      if number < found.cases.size { no_case_is_longer(layout, found.cases, number) }
+    }
   }
 }
 
-proof fn written_is_within_limit(fields: [Field], items: [Item]) {
-  require is_within_limits(fields, items)
+proof fn written_is_within_limit(layout: Layout, fields: [Field], items: [Item]) {
+  require is_within_limits(layout, fields, items)
+  require longest_fields(layout, fields) <= u32.max_value()
   decreases items.size
-  claim written_fields(fields, items).size <= longest_fields(fields)
+  claim written_fields(layout, fields, items).size <= longest_fields(layout, fields)
 
   if items.size > 0 {
-    field_is_within_limit(fields, items[0])
-    written_is_within_limit(after_item(fields, items[0]), items[1..])
+    field_is_within_limit(layout, fields, items[0])
+    written_is_within_limit(layout, after_item(layout, fields, items[0]), items[1..])
   }
 }
 
-proof fn field_is_read(coming: [Field], done: [Item], item: Item, left: Int, rest: [u8]) {
+proof fn field_is_read(
+  layout: Layout,
+  coming: [Field],
+  done: [Item],
+  item: Item,
+  left: Int,
+  rest: [u8],
+) {
   require coming.size > 0, fits(coming[0].shape, item), left >= 0
 
   spec field = written_field(coming[0].shape, item)
-  claim parse_fields(coming, done, field.size + left, field + rest)
-    == parse_fields(after_item(coming, item), done + [item], left, rest)
+  claim parse_fields(layout, coming, done, field.size + left, field + rest)
+    == parse_fields(layout, after_item(layout, coming, item), done + [item], left, rest)
 }
 
 proof fn fields_are_read(
+  layout: Layout,
   coming: [Field],
   done: [Item],
   items: [Item],
@@ -73,43 +89,59 @@ proof fn fields_are_read(
   left: Int,
   rest: [u8],
 ) {
-  require fields_left(coming, items) == later, left >= 0
+  require fields_left(layout, coming, items) == later, left >= 0
   decreases items.size
 
-  spec fields = written_fields(coming, items)
-  claim parse_fields(coming, done, fields.size + left, fields + rest)
-    == parse_fields(later, done + items, left, rest)
+  spec fields = written_fields(layout, coming, items)
+  claim parse_fields(layout, coming, done, fields.size + left, fields + rest)
+    == parse_fields(layout, later, done + items, left, rest)
 
   if items.size > 0 {
-    others = written_fields(after_item(coming, items[0]), items[1..])
-    field_is_read(coming, done, items[0], others.size + left, others + rest)
-    fields_are_read(after_item(coming, items[0]), done + [items[0]], items[1..], later, left, rest)
+    others = written_fields(layout, after_item(layout, coming, items[0]), items[1..])
+    field_is_read(layout, coming, done, items[0], others.size + left, others + rest)
+    fields_are_read(
+      layout,
+      after_item(layout, coming, items[0]),
+      done + [items[0]],
+      items[1..],
+      later,
+      left,
+      rest,
+    )
   }
 }
 
 proof fn record_starts_with(layout: Layout, items: [Item], later: [Field], left: Int, rest: [u8]) {
-  spec fields = written_fields(fields_in(layout.parts), items)
+  spec fields = written_fields(layout, fields_in(layout.parts), items)
 
-  require fields_left(fields_in(layout.parts), items) == later
+  require fields_left(layout, fields_in(layout.parts), items) == later
   require left >= 0, fields.size + left <= layout.limit
 
   claim parse(layout, big_endian_bytes(fields.size + left, 4) + fields + rest)
-    == parse_fields(later, items, left, rest)
+    == parse_fields(layout, later, items, left, rest)
 
-  fields_are_read(fields_in(layout.parts), [], items, later, left, rest)
+  fields_are_read(layout, fields_in(layout.parts), [], items, later, left, rest)
 }
 
 // Fields that have all of their items can be followed by any others.
-pub proof fn fields_join(fields: [Field], items: [Item], later: [Field], others: [Item]) {
-  require is_within_limits(fields, items)
+pub proof fn fields_join(
+  layout: Layout,
+  fields: [Field],
+  items: [Item],
+  later: [Field],
+  others: [Item],
+) {
+  require is_within_limits(layout, fields, items)
   decreases items.size
-  claim is_within_limits(fields + later, items + others) == is_within_limits(later, others)
-  claim written_fields(fields + later, items + others)
-    == written_fields(fields, items) + written_fields(later, others)
+  claim is_within_limits(layout, fields + later, items + others)
+    == is_within_limits(layout, later, others)
+  claim written_fields(layout, fields + later, items + others)
+    == written_fields(layout, fields, items) + written_fields(layout, later, others)
 
   if items.size > 0 {
-    prove after_item(fields + later, items[0]) == after_item(fields, items[0]) + later
-    fields_join(after_item(fields, items[0]), items[1..], later, others)
+    prove after_item(layout, fields + later, items[0])
+      == after_item(layout, fields, items[0]) + later
+    fields_join(layout, after_item(layout, fields, items[0]), items[1..], later, others)
   }
 }
 
@@ -125,24 +157,36 @@ spec fn first_item(coming: [Field], stream: [u8]) -> (Item, Int)? {
   (Item.bytes(stream[width..][..number]), width + number)
 }
 
-proof fn parsed_fields_fit(coming: [Field], done: [Item], left: Int, stream: [u8]) {
+proof fn parsed_fields_fit(layout: Layout, coming: [Field], done: [Item], left: Int, stream: [u8]) {
   decreases stream.size
-  claim if parse_fields(coming, done, left, stream) is :decoded(items, _) {
-    done.is_prefix_of(items) and is_within_limits(coming, items[done.size..])
+  claim if parse_fields(layout, coming, done, left, stream) is :decoded(items, _) {
+    done.is_prefix_of(items) and is_within_limits(layout, coming, items[done.size..])
   }
 
   if first_item(coming, stream) is some((item, size)) {
-    parsed_fields_fit(after_item(coming, item), done + [item], left - size, stream[size..])
+    parsed_fields_fit(
+      layout,
+      after_item(layout, coming, item),
+      done + [item],
+      left - size,
+      stream[size..],
+    )
   }
 }
 
-proof fn fields_end_at(coming: [Field], done: [Item], left: Int, stream: [u8]) {
+proof fn fields_end_at(layout: Layout, coming: [Field], done: [Item], left: Int, stream: [u8]) {
   require left >= 0
   decreases stream.size
-  claim ends_at(parse_fields(coming, done, left, stream), stream, left)
+  claim ends_at(parse_fields(layout, coming, done, left, stream), stream, left)
 
   if first_item(coming, stream) is some((item, size)) and size <= left {
-    fields_end_at(after_item(coming, item), done + [item], left - size, stream[size..])
+    fields_end_at(
+      layout,
+      after_item(layout, coming, item),
+      done + [item],
+      left - size,
+      stream[size..],
+    )
   }
 }
 
@@ -151,18 +195,39 @@ pub proof fn parse_is_final(layout: Layout, stream: [u8], later: [u8]) {
   claim outcome is :unfinished or parse(layout, stream + later) == followed_by(outcome, later)
 
   if stream.size >= 4 {
-    fields_are_final(fields_in(layout.parts), [], big_endian(stream[..4]), stream[4..], later)
+    fields_are_final(
+      layout,
+      fields_in(layout.parts),
+      [],
+      big_endian(stream[..4]),
+      stream[4..],
+      later,
+    )
   }
 }
 
-pub proof fn fields_are_final(coming: [Field], done: [Item], left: Int, stream: [u8], later: [u8]) {
+pub proof fn fields_are_final(
+  layout: Layout,
+  coming: [Field],
+  done: [Item],
+  left: Int,
+  stream: [u8],
+  later: [u8],
+) {
   decreases stream.size
 
-  spec outcome = parse_fields(coming, done, left, stream)
+  spec outcome = parse_fields(layout, coming, done, left, stream)
   claim outcome is :unfinished
-    or parse_fields(coming, done, left, stream + later) == followed_by(outcome, later)
+    or parse_fields(layout, coming, done, left, stream + later) == followed_by(outcome, later)
 
   if first_item(coming, stream) is some((item, size)) {
-    fields_are_final(after_item(coming, item), done + [item], left - size, stream[size..], later)
+    fields_are_final(
+      layout,
+      after_item(layout, coming, item),
+      done + [item],
+      left - size,
+      stream[size..],
+      later,
+    )
   }
 }

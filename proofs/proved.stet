@@ -3,7 +3,8 @@
 part of proved
 
 spec fn is_written_as(fields: [Field], items: [Item], bytes: [u8]) -> Bool {
-  is_within_limits(fields, items) and written_fields(fields, items) == bytes
+  is_within_limits(layout_of<Sample>, fields, items)
+    and written_fields(layout_of<Sample>, fields, items) == bytes
 }
 
 spec fn fits_in<T: Wire>(value: T, parts: [Part]) -> Bool {
@@ -19,7 +20,13 @@ proof fn all_fit<T: Wire>(all: [T], item: [Part]) {
     prove identical(all, [all[0]] + all[1..])
     all_fit(all[1..], item)
     others = repeated(fields_in(item), all.size - 1)
-    fields_join(fields_in(item), all[0].wire_items(), others, items_of_all(all[1..]))
+    fields_join(
+      layout_of<Sample>,
+      fields_in(item),
+      all[0].wire_items(),
+      others,
+      items_of_all(all[1..]),
+    )
   }
 }
 
@@ -29,24 +36,25 @@ const flat_count = 13
 spec fn sample_parts() -> [Part] { layout_of<Sample>.parts }
 
 proof fn command_fits(command: Command) {
-  spec item = sample_parts()[flat_count].contents(none)
+  spec item = sample_parts()[flat_count].item()
   claim fits_in(command, item)
 
-  prove is_within_limits(fields_in(item), fields_of(command)) by {
+  prove is_within_limits(layout_of<Sample>, fields_in(item), fields_of(command)) by {
     cases command
-    unfold fields_left(fields_in(item), fields_of(command)) 5
+    unfold fields_left(layout_of<Sample>, fields_in(item), fields_of(command)) 5
   }
 
-  prove written_fields(fields_in(item), fields_of(command)) == Wire.wire_bytes(command) by {
+  prove written_fields(layout_of<Sample>, fields_in(item), fields_of(command))
+      == Wire.wire_bytes(command) by {
     cases command
-    unfold written_fields(fields_in(item), fields_of(command)) 5
+    unfold written_fields(layout_of<Sample>, fields_in(item), fields_of(command)) 5
   }
 }
 
 proof fn commands_fit(record: Sample) {
   claim fits_in(record.commands, [sample_parts()[flat_count]])
 
-  item = sample_parts()[flat_count].contents(none)
+  item = sample_parts()[flat_count].item()
   prove every command in record.commands { fits_in(command, item) } by { command_fits(command) }
   all_fit(record.commands, item)
 }
@@ -54,7 +62,7 @@ proof fn commands_fit(record: Sample) {
 proof fn aliases_fit(record: Sample) {
   claim fits_in(record.aliases, [sample_parts()[flat_count + 1]])
 
-  all_fit(record.aliases, sample_parts()[flat_count + 1].contents(none))
+  all_fit(record.aliases, sample_parts()[flat_count + 1].item())
 }
 
 proof fn pair_fits<A: Wire, B: Wire>(first: A, second: B, parts: [Part], split: Int) {
@@ -64,6 +72,7 @@ proof fn pair_fits<A: Wire, B: Wire>(first: A, second: B, parts: [Part], split: 
   prove parts == parts[..split] + parts[split..]
 
   fields_join(
+    layout_of<Sample>,
     fields_in(parts[..split]),
     fields_of(first),
     fields_in(parts[split..]),
@@ -71,9 +80,24 @@ proof fn pair_fits<A: Wire, B: Wire>(first: A, second: B, parts: [Part], split: 
   )
 }
 
-proof fn unsigned_fit(flat: Flat) { claim fits_in(flat.unsigned, sample_parts()[3..6]) }
+proof fn unsigned_fit(flat: Flat) {
+  spec parts = sample_parts()[3..6]
+  claim fits_in(flat.unsigned, parts)
 
-proof fn signed_fit(flat: Flat) { claim fits_in(flat.signed, sample_parts()[6..10]) }
+  (a, b, c) = flat.unsigned
+  pair_fits(b, c, parts[1..], 1)
+  pair_fits(a, (b, c), parts, 1)
+}
+
+proof fn signed_fit(flat: Flat) {
+  spec parts = sample_parts()[6..10]
+  claim fits_in(flat.signed, parts)
+
+  (a, b, c, d) = flat.signed
+  pair_fits(a, b, parts[..2], 1)
+  pair_fits(c, d, parts[2..], 1)
+  pair_fits((a, b), (c, d), parts, 2)
+}
 
 // Unfolding all of the fields at once is too slow.
 proof fn flat_fits(flat: Flat) {
@@ -96,8 +120,8 @@ proof fn flat_fits(flat: Flat) {
 
 proof fn fits_its_layout(record: Sample) {
   spec layout = layout_of<Sample>
-  claim layout.limit == longest_record(layout.parts)
-  claim is_within_limits(fields_in(layout.parts), fields_of(record))
+  claim layout.limit == longest_record(layout.variants.all, layout.parts)
+  claim is_within_limits(layout_of<Sample>, fields_in(layout.parts), fields_of(record))
   claim bytes_of(record) == written(layout, fields_of(record))
 
   flat_fits(record.flat)

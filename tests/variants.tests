@@ -52,3 +52,49 @@ test "a refusal's path has each case, and the position of a value that has no na
   expect refusal_of<Script>(hex("00000006 00000000 01 00"))
     == (:broken_rule("Lit: it is not :red"), 0)
 }
+
+type Node<T> =
+  | number(i32)
+  | both(Box<T>, Box<T>)
+  | either(Box<T>, Box<T>)
+  | equal(Box<T>, Box<T>)
+  | less(Box<T>, Box<T>)
+  | plus(Box<T>, Box<T>)
+
+type Filter = Node<Node<Node<Node<Node<Node<i32>>>>>>
+
+test "an expression of six levels is read, and refused by the path that it took" {
+  nested: Filter = :both(Box.of(:number(1)), Box.of(:less(Box.of(:number(2)), Box.of(:number(3)))))
+  expect record_limit<Filter>() == 319
+  expect read_all<Filter>(hex("00000005 00 00000007"), 4) == [:number(7)]
+  expect read_all<Filter>(hex("00000011 01 00 00000001 04 00 00000002 00 00000003"), 4) == [nested]
+  expect refusal_of<Filter>(hex("00000011 01 00 00000001 04 00 00000002 06 00000003"))
+    == (:unknown_case("Node.both.1.less.1", 6), 4)
+}
+
+type Flags = List<Bool?> where it.size <= 2
+type Choice = off | on(Flags)
+
+data Places { grid: [[Choice; 1]; 1], choice: Choice, flag: Bool? }
+
+test "a variant that's in several places is named by the one that it's in" {
+  expect refusal_of<Places>(hex("0000000a 01 00000002 00 01 02 00 00"))
+    == (:invalid_field("Places.grid[0][0].on.0[1]"), 0)
+  expect refusal_of<Places>(hex("0000000a 00 01 00000002 00 01 02 00"))
+    == (:invalid_field("Places.choice.on.0[1]"), 0)
+  expect refusal_of<Places>(hex("00000004 00 00 01 02")) == (:invalid_field("Places.flag"), 0)
+}
+
+type Short = Text where it.size <= 1
+type Longest = Text where it.size <= 0xffff_fffb
+type Never = List<Longest?> where it.size <= 0
+
+test "variants that differ only in their limits each keep their own" {
+  expect record_limit<(Short?, Name?)>() == 6 + 9
+  expect refusal_of<(Name?, Short?)>(hex("00000008 00 01 00000002 6162")).0
+    is :field_too_long(_, 2, 1)
+}
+
+test "a variant that's too long adds nothing to a list that has to be empty" {
+  expect record_limit<Never>() == 4
+}
