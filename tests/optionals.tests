@@ -43,3 +43,12 @@ test "an item may be invalid, or missing from its record" {
   expect refusal_of<Batch>(hex("0000000e 0001 0002 00 00000002 00000001 61") + encode(noted), noted)
     == (:wrong_length, 19)
 }
+
+test "a refusal with an empty path is about a record" {
+  (bad_tag, _) = refusal_of<u16?>(hex("00000001 02"))
+  expect bad_tag == :unknown_case("", 2) and "{bad_tag}" == "a record has no case with the tag 2"
+
+  (bad_flag, _) = refusal_of<Bool>(hex("00000001 02"))
+  expect bad_flag == :invalid_field("")
+    and "{bad_flag}" == "a record isn't a valid value of its type"
+}
