@@ -54,7 +54,8 @@
   has an array of u8.
 - A path starts with the name of the record's type. An array, a tuple, an optional or a number has
   none, so a whole record that's one of those gives a path such as `[1]`, or an empty one. An
-  optional's value then starts the path with its own name.
+  optional's value then starts the path with its own name. If the path is empty, the refusal's
+  sentence starts with "a record".
 - A record that's wrong in several ways gets the refusal that its bytes show first. Invalid values
   and broken rules come last, as they're only tested on a whole record.
 - Every NaN in a stream is read as the same NaN, since Stet has only one.

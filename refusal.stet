@@ -20,13 +20,19 @@ pub Refusal is Shown {
     match self {
       :record_too_long(length, limit) => "a record has {length} bytes, and its limit is {limit}"
       :field_too_long(field, length, limit) => {
-        "{field} has {length} bytes, and its limit is {limit}"
+        "{subject(field)} has {length} bytes, and its limit is {limit}"
       }
-      :too_many_items(field, count, limit) => "{field} has {count} items, and its limit is {limit}"
-      :unknown_case(field, tag) => "{field} has no case with the tag {tag}"
+      :too_many_items(field, count, limit) =>
+        "{subject(field)} has {count} items, and its limit is {limit}"
+      :unknown_case(field, tag) => "{subject(field)} has no case with the tag {tag}"
       :wrong_length => "a record's fields don't add up to its length"
-      :invalid_field(field) => "{field} isn't a valid value of its type"
+      :invalid_field(field) => "{subject(field)} isn't a valid value of its type"
       :broken_rule(rule) => "a record breaks a rule of {rule}"
     }
   }
+}
+
+// A path is empty if it's the whole record, and that has no name.
+fn subject(path: Str) -> Str {
+  if path.is_empty() { "a record" } else { path }
 }
