@@ -120,7 +120,9 @@ const between_patterns = ascii_set("()[]\{}, \n")
 // The names that stand alone in a pattern, which the clauses after it can use.
 fn names_bound_by(pattern: [Str]) -> List<Str> {
   pattern.flat_map(term => term.split_in(between_patterns).list()).filter(word => {
-    word.get(0) is some('a'..='z') and word is not "is" | "not" | "some" | "none" | "true" | "false"
+    word.get(0) is some('a'..='z')
+      and not word.ends_with(":")
+      and word is not "is" | "not" | "some" | "none" | "true" | "false"
   })
 }
 

@@ -92,6 +92,7 @@ test "the same comparison is no limit if its bound uses a field too" {
 test "a name stands for a constant if a pattern took it from one, or it may be in a claim" {
   expect count(`sizes.get("t") is some(most) and t.size <= most`) == 1
   expect count("@t.size <= kind") == 1
+  expect count(`kind is Kind { most: _ } and t.size <= f(most: 1)`) == 1
 }
 
 test "no text makes it panic" (before: Text, after: Text) {
