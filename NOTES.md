@@ -35,8 +35,8 @@
 - A refusal repeats until the caller skips the record or drops the connection.
 - A drop frees the reader's texts and lists of bytes, but not its room for numbers, tags and counts.
 - What's left of a buffer that was on loan at a drop is thrown away, even if the drop returned 0.
-- An array of no items stops the build if no stand-in is found, and any array does if its items skip
-  a `unique` field. That's so even if they hold no text or list.
+- An array of no items stops the build if no stand-in of about 1 KiB or less is found, and any array
+  does if its items skip a `unique` field. That's so even if they hold no text or list.
 - Skipping trusts the record's prefix, even one that's too long. The refusal gives the length, so
   the caller can choose to stop.
 - These stop the build: a text or a list with no limit, a record's limit of 4 GiB or more, a variant

@@ -75,7 +75,7 @@ Stet makes an array by copying one value into every place, and the items then mo
 
 A stand-in's texts and lists are empty, or have one `a` or one item. Its numbers are 0 or 1, or the nearest whole number that a plain bound allows. So `[Name; 100]` works, even if a Name can't be empty, and so do items with `id != 0` or `port >= 1024`. But with `type Code = Text where it.size == 3`, write `(Code, Code)` for `[Code; 2]`. Your `where` is run on the stand-ins, so if it panics on one, the build stops too.
 
-A stand-in is *small* if it holds at most about 1 KiB more than the least that a value of its type can, on top of the room that each place takes anyway. So large cases are passed over, wherever they're declared, and an array costs about what its own items do. But `[Scan; 2]` stops the build, with `type Scan = image(Box<[u8; 4096]>) | coded(Code)`, since its only stand-in is an image. A list of large items counts as able to be empty, unless it has a bound such as `it.size >= 1`, or `not it.is_empty()` is a whole condition.
+A stand-in is *small* if it holds at most about 1 KiB more than the least that a value of its type can, on top of the room that each place takes anyway. So large cases are passed over, wherever they're declared, and an array costs about what its own items do. But `[Scan; 2]` stops the build, with `type Scan = image(Box<[u8; 4096]>) | coded(Code)`, since its only stand-in is an image. A list of large items counts as able to be empty, unless it has a bound such as `it.size >= 1`, or `not it.is_empty()` is a whole condition. An array of 0 items stops the build if even the least item holds more than about 1 KiB.
 
 An array's items also have to be Copy. That only rules out a record that skips a `unique` field, but generic code that makes its own `[T; n]` has to say `T: Wire + Copy`.
 

@@ -764,6 +764,12 @@ Array<T: Wire + Copy, n> is Wire {
       }
     }
 
+    if n == 0 and footprint_of<T>.least > most_excess {
+      fail Refused {
+        message: "{subject(name)} is an array of no items, which would need a large stand-in for every record. Leave it out, since it has no bytes.",
+      }
+    }
+
     // An array that takes no bytes is left out, so that a decoder spends no time on it.
     if n == 0 or item.is_empty() { return }
     parts.push(:array(u32.of(n) else fail too_large(), item))

@@ -309,6 +309,7 @@ test "an array is refused if its only stand-in is far larger than its items need
   expect complaint<[Scan; 2]>().ends_with("Use a tuple, which has the same bytes.")
   expect complaint<[[Shelf; 1]; 2]>().contains("Use a tuple")
   expect complaint<[Folder; 2]>().contains("Use a tuple")
+  expect complaint<(u8, [Page; 0])>().contains("is an array of no items")
 }
 
 test "but not if every item is as large" {
