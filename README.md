@@ -53,7 +53,7 @@ Any of these can be the whole record, and they nest in any way. A variant or an 
 
 Each Text and `List<u8>` needs a byte limit, and any other list needs a limit on its count. Write it on the field's type, as in `Text where it.size <= 24`, or on the record that directly holds the field, as above. A list's limit doesn't limit its items. So a text or a list that's itself an item, an optional's value or a case's value needs a type with a limit, like Name below. A limit has to compare the field's own `.size` with a number, or with a constant that's just arithmetic on numbers. A record's limit is its longest encoding, so a variant counts as its tag and its longest case.
 
-One rule tells a limit from any other comparison: **an upper bound on a field's own `.size` is a limit unless it names a field.** A limit is either applied at its prefix or stops the build. It stops it if it has to be computed, such as `u8.max_value()`, `widths["name"]` or a generic size, or if it's written backwards, as in `not name.size > 4`. So `name.size <= other.size` is no limit, and builds. A name doesn't count if it's in quotes, or is a case or a label. One that a pattern took from a field does. If you write the size as `@name.size`, as a claim has to, write the other field with `@` too.
+One rule tells a limit from any other comparison: **an upper bound on a field's own `.size`, if it always has to hold, is a limit unless it names a field.** A limit is either applied at its prefix or stops the build. It stops it if it has to be computed, such as `u8.max_value()`, `widths["name"]` or a generic size, or if it's written backwards, as in `not name.size > 4`. So `name.size <= other.size` is no limit, and builds. A name doesn't count if it's in quotes, or is a case or a label. One that a pattern took from a field does. If you write the size as `@name.size`, as a claim has to, write the other field with `@` too.
 
 The build also stops, and says why, for a missing limit, a record's limit of 4 GiB or more, a variant of more than 256 cases, a type that contains itself, a list whose items take no bytes, and the arrays under "A limit on arrays".
 
@@ -172,7 +172,7 @@ These hold for every call that returns. That no stream causes a panic is only te
 - A drop returns that number, leaves nothing waiting and keeps the count of fills. With no loan, every buffer is then free and counted as returned, and if nothing was waiting, the ring is unchanged.
 - After a drop during a loan, no buffer returns until the lent one is put back. Then all that were filled before the drop return, and none of their bytes is lent again.
 
-**Splitting a record into numbers and bytes.** These hold for any fields, limits and nesting. But a limit here is the one that the package read from your type. Reading it is only tested.
+**Splitting a record into numbers and bytes.** These hold for any fields, limits and nesting. But the limits and cases here are those that the package read from your type. Reading them is only tested.
 - However a stream falls across buffers, and however writes and reads take turns, a record gets the same fields or is refused at the same byte. `parse` in format.stet says which.
 - A record within its limits yields exactly the numbers, tags, counts and bytes that were written, and leaves what follows it.
 - No record is accepted with a field over its limit or an unknown tag.

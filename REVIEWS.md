@@ -1,4 +1,5 @@
 # Reviews
+Bugs 1 to 5 below have been fixed. The owner settled all seven points as the package behaved then.
 
 ## 2027-01-07, at dafdb01
 Three bugs. None loses a record or gives a wrong one.
