@@ -207,6 +207,12 @@ test "a computed limit stops the build, which quotes it" {
   expect is_unreadable<InBrackets>("(name.size) <= 2.pow(2)")
 }
 
+data MaybeClaim { name: Name, most: u8 } where @name.size <= most
+
+test "a bare name counts as a constant if the size has an @, even though a field has that name" {
+  expect is_unreadable<MaybeClaim>("@name.size <= most")
+}
+
 type OtherRules { name: Name, other: Name, most: u8, cache: Int = 9 }
   where name.size <= most,
     name.size <= other.size,

@@ -85,6 +85,8 @@ data Record { names: List<Name> }"
 unbuilt 'The byte limit in `name.size <= widths["name"]`' "$name"'
 const widths = Map.of_pairs([("name", 2)])
 data Record { name: Name } where name.size <= widths["name"]'
+unbuilt 'The byte limit in `@name.size <= most`' 'type Name = Text where it.size <= 16
+data Record { name: Name, most: u8 } where @name.size <= most'
 unbuilt 'Record[] needs a byte limit' 'type Record = List<Text> where it.size <= 3'
 unbuilt 'Record.note needs a byte limit' 'data Record { note: Text? }'
 unbuilt 'Record is a list whose items take no bytes' 'data Empty {}

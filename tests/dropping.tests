@@ -116,6 +116,22 @@ test "a drop during a loan frees its buffers when the loan ends, and keeps none 
   expect reader.next(edit ring) == :quit(258) and reader.next(edit ring) == :ping
 }
 
+test "a second drop during the same loan throws away what was written after the first" {
+  var ring = ring_with([1; 12]), reader = Reader<u8>.new()
+  buffer = ring.borrow() else panic("a buffer was filled")
+  first = reader.drop_connection(edit ring)
+  written = ring.write(hex("00000001 07"))
+  second = reader.drop_connection(edit ring)
+  free_during = ring.free_count()
+  ring.put_back(buffer)
+
+  expect first == 8 and written == 5 and second == 5 and free_during == 0
+  expect ring.free_count() == 5 and ring.fill_count == 5 and ring.return_count == 5
+
+  send(edit ring, hex("00000001 09"))
+  expect reader.next(edit ring) == 9 and reader.next(edit ring) is none
+}
+
 type Small = Size where 1 <= it <= 5
 
 // The producer queues a command or offers this many bytes, the reader asks for a record, or the

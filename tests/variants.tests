@@ -1,5 +1,6 @@
-import bufring { encode, record_limit }
+import bufring { Reader, Ring, encode, record_limit }
 import ./helpers { expect_round_trip, hex, read_all, refusal_of }
+import ./namesakes
 
 type Name = Text where it.size <= 4
 type Contents = List<u8> where it.size <= 8
@@ -97,4 +98,31 @@ test "variants that differ only in their limits each keep their own" {
 
 test "a variant that's too long adds nothing to a list that has to be empty" {
   expect record_limit<Never>() == 4
+}
+
+// This is README.md's Command.
+type Key = Text where it.size <= 8
+type Keys = List<Key> where it.size <= 3
+type Request = ping | put(key: Key, note: Key?) | remove(Keys)
+
+test "a new case that's longer than any old one is refused as too long, and can be skipped" {
+  expect record_limit<Request>() == 41
+  var ring = Ring.new(10, 8), reader = Reader<Request>.new()
+  expect ring.write(hex("00000041 03") + [0; 64] + hex("00000001 00")) == 74
+  expect reader.next(edit ring) fails :record_too_long(65, 41)
+  expect ring.unread_size() == 70
+
+  reader.skip()
+  expect reader.next(edit ring) == :ping
+}
+
+type N = Text where it.size <= 1
+type V = a | b(N)
+
+data R { a: V, b: namesakes.V }
+
+test "variants of the same name in two modules each keep their own limits" {
+  expect record_limit<R>() == 15
+  expect read_all<R>(hex("00000008 00 01 00000002 6162"), 4) == [R { a: :a, b: :b("ab") }]
+  expect refusal_of<R>(hex("00000008 01 00000002 6162 00")) == (:field_too_long("R.a.b.0", 2, 1), 3)
 }
