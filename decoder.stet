@@ -70,7 +70,7 @@ pub fn Decoder.restart(edit self) {
 }
 
 // Restarts from any stage, and frees the text or the list that was arriving.
-pub fn Decoder.abandon(edit self) {
+pub fn Decoder.drop_connection(edit self) {
   claim @is_fresh()
 
   @body = []

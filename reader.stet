@@ -97,15 +97,15 @@ pub fn Reader.drop_connection(edit self, edit ring: Ring) -> Size {
   claim if ring.lent is none {
     ring.free_count() == ring.buffer_count and ring.return_count == ring.fill_count
   } else {
-    ring.is_loan_discarded()
+    ring.is_loan_dropped()
       and ring.return_count == (old ring).return_count
-      and ring.return_count + ring.discarded_count() == ring.fill_count
+      and ring.return_count + ring.dropped_count() == ring.fill_count
   }
 
   claim if ring.lent is none and result == 0 { identical(ring, old ring) }
 
-  @decoder.abandon()
-  ring.discard()
+  @decoder.drop_connection()
+  ring.drop_connection()
 }
 
 // If this is false when the stream has ended, its last record was cut short or refused.

@@ -9,7 +9,7 @@ type Memory = Frozen<List<u8>>
 // A buffer as the ring knows it. `offset` counts the bytes that have been consumed.
 type Slot { id: Size, bytes: Memory, offset: Size } where offset <= bytes.size
 
-// A buffer on loan. It can't be copied or dropped, so it has to go to `Ring.put_back` exactly once.
+// A buffer on loan. It can't be copied or lost, so it has to go to `Ring.put_back` exactly once.
 pub unique type Buffer {
   pub readonly id: Size,
   bytes: Memory,
@@ -33,15 +33,15 @@ pub type Ring {
   filled: Deque<Slot>,
   free: Deque<Slot>,
 
-  // How many of the oldest filled buffers have had their bytes thrown away. They only stay in
-  // `filled` while the first of them is on loan, since buffers come back in order.
-  discarded: Size,
+  // How many of the oldest filled buffers belong to a connection that was dropped. They only stay
+  // in `filled` while the first of them is on loan, since buffers come back in order.
+  dropped: Size,
 
   // The bytes that haven't been consumed, apart from those in a buffer on loan.
   waiting: Size,
 }
-  claim @discarded <= @filled.size and (@discarded == 0 or @lent is not none)
-  claim @waiting == unread_in(@filled.items()[max(loans(@lent), @discarded)..]).size
+  claim @dropped <= @filled.size and (@dropped == 0 or @lent is not none)
+  claim @waiting == unread_in(@filled.items()[first_waiting(@lent, @dropped)..]).size
 
   // Every buffer is free or filled, and each fill is either still out or came back once.
   claim @free.size + @filled.size == @buffer_count
@@ -76,7 +76,7 @@ pub fn Ring.new(buffer_count: Positive, buffer_size: Positive) -> Ring {
     lent: none,
     filled: Deque(),
     free,
-    discarded: 0,
+    dropped: 0,
     waiting: 0,
   }
 }
@@ -99,7 +99,7 @@ pub fn Ring.fill(edit self, bytes: [u8]) -> Size {
     list.extend(bytes[..size])
   })
 
-  spec first = max(loans(@lent), @discarded)
+  spec first = first_waiting(@lent, @dropped)
   spec earlier = @filled.items()[first..]
   @filled.push_back(Slot { id, bytes: contents, offset: 0 })
 
@@ -133,7 +133,7 @@ pub fn Ring.borrow(edit self) -> Buffer? {
   claim match result {
     some(buffer) => {
       @has_lent(buffer)
-        and not @is_loan_discarded()
+        and not @is_loan_dropped()
         and buffer.unread() == @on_loan()
         and buffer.unread().size > 0
         and buffer.unread() + @unread() == old @unread()
@@ -166,9 +166,9 @@ pub fn Ring.has_lent(self, buffer: Buffer) -> Bool {
 // buffer isn't the one on loan.
 pub inline fn Ring.put_back(edit self, take buffer: Buffer) {
   require @has_lent(buffer)
-  spec kept = if old @is_loan_discarded() { [] } else { (old buffer).unread() }
+  spec kept = if old @is_loan_dropped() { [] } else { (old buffer).unread() }
   claim @lent is none and @unread() == kept + old @unread()
-  claim @return_count == old @return_count + max(old @discarded, if kept.size == 0 { 1 } else { 0 })
+  claim @return_count == old @return_count + max(old @dropped, if kept.size == 0 { 1 } else { 0 })
   claim @fill_count == old @fill_count
 
   // Whatever buffer it's given, the ring gains no byte that it didn't lend.
@@ -180,16 +180,16 @@ pub inline fn Ring.put_back(edit self, take buffer: Buffer) {
 // Puts back a buffer that's proved to be the right one, so that no build has to compare its bytes.
 internal inline fn Ring.end_loan(edit self, take buffer: Buffer) {
   proved require @has_lent(buffer)
-  spec kept = if old @is_loan_discarded() { [] } else { (old buffer).unread() }
+  spec kept = if old @is_loan_dropped() { [] } else { (old buffer).unread() }
   claim @lent is none and @unread() == kept + old @unread()
-  claim @return_count == old @return_count + max(old @discarded, if kept.size == 0 { 1 } else { 0 })
+  claim @return_count == old @return_count + max(old @dropped, if kept.size == 0 { 1 } else { 0 })
   claim @fill_count == old @fill_count
 
   Buffer { offset, .. } = take buffer
-  if @discarded > 0 {
-    free_oldest(@discarded, edit @filled, edit @free)
-    @return_count += @discarded
-    @discarded = 0
+  if @dropped > 0 {
+    free_oldest(@dropped, edit @filled, edit @free)
+    @return_count += @dropped
+    @dropped = 0
     @lent = none
     return
   }
@@ -210,7 +210,7 @@ internal inline fn Ring.end_loan(edit self, take buffer: Buffer) {
 
 // Throws away the bytes that are waiting, and returns how many there were. Every buffer returns to
 // the producer, unless one is on loan. Then they return when that's put back.
-internal fn Ring.discard(edit self) -> Size {
+internal fn Ring.drop_connection(edit self) -> Size {
   claim result == (old @unread()).size and @unread() == []
   claim @fill_count == old @fill_count and @lent == old @lent
   claim if @lent is none {
@@ -218,8 +218,7 @@ internal fn Ring.discard(edit self) -> Size {
   }
 
   claim if @lent is not none {
-    @is_loan_discarded()
-      and identical(self, Ring { ..old self, discarded: @filled.size, waiting: 0 })
+    @is_loan_dropped() and identical(self, Ring { ..old self, dropped: @filled.size, waiting: 0 })
   }
 
   claim if @lent is none and result == 0 { identical(self, old self) }
@@ -229,7 +228,7 @@ internal fn Ring.discard(edit self) -> Size {
     free_oldest(count, edit @filled, edit @free)
     @return_count += count
   } else {
-    @discarded = count
+    @dropped = count
   }
 
   replace(edit @waiting, 0)
@@ -237,7 +236,7 @@ internal fn Ring.discard(edit self) -> Size {
 
 fn free_oldest(count: Size, edit filled: Deque<Slot>, edit free: Deque<Slot>) {
   for _ in 0..count {
-    var slot = filled.pop_front() else panic("a discarded buffer is a filled one")
+    var slot = filled.pop_front() else panic("a dropped buffer is a filled one")
     slot.offset = slot.bytes.size
     free.push_back(slot)
   }
@@ -270,21 +269,21 @@ pub fn Buffer.consume(edit self, count: Size) {
 
 // The bytes that are waiting in the ring, oldest first, apart from those in a buffer on loan.
 pub spec fn Ring.unread(self) -> [u8] {
-  unread_in(@filled.items()[max(loans(@lent), @discarded)..])
+  unread_in(@filled.items()[first_waiting(@lent, @dropped)..])
 }
 
 // The bytes that the buffer on loan had left when it was lent.
 pub spec fn Ring.on_loan(self) -> [u8] { unread_in(@filled.items()[..loans(@lent)]) }
 
 // Whether the buffer on loan belongs to a connection that has been dropped.
-pub spec fn Ring.is_loan_discarded(self) -> Bool { @discarded > 0 }
+pub spec fn Ring.is_loan_dropped(self) -> Bool { @dropped > 0 }
 
 // How many buffers are only waiting for that one to be put back, including itself.
-pub spec fn Ring.discarded_count(self) -> Int { @discarded }
+pub spec fn Ring.dropped_count(self) -> Int { @dropped }
 
 pub spec fn Ring.has_same_loan(self, other: Ring) -> Bool {
   @lent == other.lent
-    and @discarded == other.discarded
+    and @dropped == other.dropped
     and (@lent is none or identical(@filled.first(), other.filled.first()))
 }
 
@@ -297,6 +296,10 @@ pub proof fn a_full_ring_has_bytes(ring: Ring) {
 }
 
 spec fn unread_in(slots: [Slot]) -> [u8] { slots.flat_map(slot => slot.bytes[slot.offset..]) }
+
+// The position in `filled` of the first buffer whose bytes are waiting. Those before it are on loan
+// or dropped, and the dropped ones include the one on loan.
+spec fn first_waiting(lent: Size?, dropped: Size) -> Int { max(loans(lent), dropped) }
 
 spec fn loans(lent: Size?) -> Int {
   if lent is none { 0 } else { 1 }
