@@ -12,8 +12,8 @@ import ./layout { Layout, Value, fields_after, prefix_size }
 import ./refusal { Refusal }
 
 pub type Stage =
-  // The items that a decoder can be in the middle of. A head is a field's length, count or tag, and
-  // a body is the bytes of a text or a list.
+  // What a decoder can be in the middle of reading. A head is a field's length, count or tag, and a
+  // body is the bytes of a text or a list.
   | record_prefix
   | number
   | head
@@ -27,16 +27,16 @@ pub type Stage =
 pub type Decoder {
   pub readonly stage: Stage = :record_prefix,
 
-  // The bytes that the current item still needs, which is 0 only when the decoder has stopped.
+  // The bytes that the current stage still needs, which is 0 only when the decoder has stopped.
   needed: u64 = prefix_size,
 
-  // The bytes of the record that come after the current item.
+  // The bytes of the record that come after the current stage.
   pub readonly left: u64 = 0,
 
   // It's at the field whose head is being read, or past one whose number or body is.
   cursor: Cursor = Cursor.new(),
 
-  // What has arrived of the current item. A body is the very list that the record will own.
+  // What has arrived in the current stage. A body is the very list that the record will own.
   number: u64 = 0,
   body: List<u8> = [],
 
@@ -88,11 +88,11 @@ pub fn Decoder.skip(edit self) {
   }
 
   if @stage is not :refused(_) { return }
-  if @left == 0 { @restart() } else { @begin_item(:skipping, @left) }
+  if @left == 0 { @restart() } else { @begin_stage(:skipping, @left) }
 }
 
 // Consumes bytes until they run out or the decoder stops, and returns how many it consumed. It
-// takes all that it can of each item at once.
+// takes all that it can of each stage's bytes at once.
 pub fn Decoder.feed(edit self, layout: Layout, bytes: [u8]) -> Size {
   claim same as Decoder.plain_feed
   claim result == bytes.size or (result < bytes.size and @has_stopped())
@@ -105,7 +105,7 @@ pub fn Decoder.feed(edit self, layout: Layout, bytes: [u8]) -> Size {
 
     end = at + Size(min(@needed, u64(bytes.size - at)))
 
-    // Until the piece's last byte, the plain version only adds to the current item.
+    // Until the piece's last byte, the plain version only adds to the current stage.
     prove every i in at..end {
       Decoder.plain_feed.after(i).self.has_added(self, bytes[at..i])
     }
@@ -114,7 +114,7 @@ pub fn Decoder.feed(edit self, layout: Layout, bytes: [u8]) -> Size {
     @add_piece(bytes[at..end])
     prove @has_added(Decoder.plain_feed.after(end - 1).self, [bytes[end - 1]])
     spec added = self
-    if @needed == 0 { @finish_item(layout) }
+    if @needed == 0 { @finish_stage(layout) }
     proof if (old self).is_valid() {
       adding_follows(before, added, layout, bytes[at..end])
       follows_on(old self, before, added, layout, bytes[..at], bytes[at..end])
@@ -133,7 +133,7 @@ fn Decoder.plain_feed(edit self, layout: Layout, bytes: [u8]) -> Size {
     if @needed == 0 { return at }
 
     @add_byte(byte)
-    if @needed == 0 { @finish_item(layout) }
+    if @needed == 0 { @finish_stage(layout) }
   }
 
   bytes.size
@@ -166,8 +166,8 @@ fn Decoder.add_piece(edit self, piece: [u8]) {
   @needed -= u64(piece.size)
 }
 
-// Acts on an item whose last byte has just been consumed.
-fn Decoder.finish_item(edit self, layout: Layout) {
+// Acts on a stage whose last byte has just been consumed.
+fn Decoder.finish_stage(edit self, layout: Layout) {
   require @needed == 0
   claim @is_valid() and @follows(old self, layout, [])
 
@@ -229,22 +229,22 @@ fn Decoder.begin_field(edit self, layout: Layout) {
   // A plain number has no say in what comes next, so the cursor needn't wait for it.
   if field.shape is :number(width) {
     @cursor.pass(field.shape, 0)
-    @begin_item(:number, u64(width))
+    @begin_stage(:number, u64(width))
   } else {
-    @begin_item(:head, u64(field.shape.head_size()))
+    @begin_stage(:head, u64(field.shape.head_size()))
   }
 }
 
 fn Decoder.begin_body(edit self, length: u32) {
-  @begin_item(:body, length)
+  @begin_stage(:body, length)
   @body = []
 
   // A list that grew as the pieces came would copy the earlier ones again.
   if @stage is :body { @body.reserve_exact(length) }
 }
 
-// No item may run past its record, or it would consume bytes of the next one.
-fn Decoder.begin_item(edit self, take stage: Stage, size: u64) {
+// No stage may run past its record, or it would consume bytes of the next one.
+fn Decoder.begin_stage(edit self, take stage: Stage, size: u64) {
   proved require stage is not :complete
 
   if size > @left { return @refuse(:wrong_length) }

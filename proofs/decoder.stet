@@ -8,7 +8,7 @@ spec fn shifted(number: Int, bytes: [u8]) -> Int {
   (shifted(number, bytes[..bytes.size - 1]) * 256 + last) % (1 << 64)
 }
 
-// Whether this decoder is the earlier one with these bytes added to its current item.
+// Whether this decoder is the earlier one with these bytes added to its current stage.
 spec fn Decoder.has_added(self, earlier: Decoder, bytes: [u8]) -> Bool {
   opaque
   identical(@stage, earlier.stage)
@@ -37,7 +37,7 @@ proof fn adds_same(a: Decoder, b: Decoder, c: Decoder, bytes: [u8]) {
   claim identical(b, c)
 }
 
-// The outcome once the current item has ended as this number or this body.
+// The outcome once the current stage has ended with this number or this body.
 spec fn Decoder.outcome_after(
   self,
   layout: Layout,
