@@ -5,8 +5,8 @@ part proofs/decoder
 
 import ./cursor { Cursor }
 import ./format {
-  Item, Outcome, Stream, fields_are_final, followed_by, items_of, parse, parse_after, parse_fields,
-  parse_is_final,
+  Token, Outcome, Stream, fields_are_final, followed_by, as_tokens, parse, parse_after,
+  parse_fields, parse_is_final,
 }
 import ./layout { Layout, Value, fields_after, prefix_size }
 import ./refusal { Refusal }
@@ -215,7 +215,7 @@ fn Decoder.begin_field(edit self, layout: Layout) {
     @outcome(layout, stream.bytes) == parse_fields(
       layout,
       (old @cursor).coming(layout),
-      (old self).items(),
+      (old self).tokens(),
       old @left,
       stream.bytes,
     )
@@ -285,7 +285,7 @@ fn shift_in(number: u64, bytes: [u8]) -> u64 {
 // What will become of the current record, if these are the bytes that come next.
 pub spec fn Decoder.outcome(self, layout: Layout, stream: [u8]) -> Outcome {
   match @stage {
-    :complete => return :decoded(@items(), stream)
+    :complete => return :decoded(@tokens(), stream)
     :refused(:record_too_long(_, _) | :field_too_long(_, _, _)) => return :too_long(stream, @left)
     :refused(:too_many_items(_, _, _)) => return :too_many_items(stream, @left)
     :refused(:unknown_case(_, _)) => return :unknown_case(stream, @left)
@@ -319,4 +319,4 @@ pub spec fn Decoder.is_fresh(self) -> Bool {
     and @cursor.is_fresh()
 }
 
-pub spec fn Decoder.items(self) -> [Item] { items_of(@values) }
+pub spec fn Decoder.tokens(self) -> [Token] { as_tokens(@values) }

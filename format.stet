@@ -11,11 +11,12 @@ import ./layout {
 // Unlike a List, this can be of any size.
 pub spec data Stream { bytes: List<u8> }
 
-pub spec type Item = number(Int) | bytes(List<u8>)
+// What one field holds. It's a Value whose number or bytes can be of any size.
+pub spec type Token = number(Int) | bytes(List<u8>)
 
-pub spec fn items_of(values: [Value]) -> [Item] { values.map(value => item_of(value)) }
+pub spec fn as_tokens(values: [Value]) -> [Token] { values.map(value => as_token(value)) }
 
-pub spec fn item_of(value: Value) -> Item {
+pub spec fn as_token(value: Value) -> Token {
   match value {
     :number(number) => :number(number)
     :bytes(bytes) => :bytes(bytes)
@@ -26,7 +27,7 @@ pub spec fn item_of(value: Value) -> Item {
 // `left` is how many more bytes a refused record has, going by its length prefix.
 pub spec type Outcome =
   | unfinished
-  | decoded(items: List<Item>, rest: List<u8>)
+  | decoded(tokens: List<Token>, rest: List<u8>)
   | too_long(rest: List<u8>, left: Int)
   | too_many_items(rest: List<u8>, left: Int)
   | unknown_case(rest: List<u8>, left: Int)
@@ -43,7 +44,7 @@ pub spec fn parse(layout: Layout, stream: [u8]) -> Outcome {
 pub spec fn parse_fields(
   layout: Layout,
   coming: [Field],
-  done: [Item],
+  done: [Token],
   left: Int,
   stream: [u8],
 ) -> Outcome {
@@ -65,7 +66,7 @@ pub spec fn parse_fields(
       parse_fields(
         layout,
         fields_after(layout, coming, number),
-        done + [Item.number(number)],
+        done + [Token.number(number)],
         after,
         rest,
       )
@@ -77,7 +78,7 @@ pub spec fn parse_fields(
       parse_fields(
         layout,
         coming[1..],
-        done + [Item.bytes(rest[..number])],
+        done + [Token.bytes(rest[..number])],
         after - number,
         rest[number..],
       )
@@ -103,7 +104,7 @@ pub spec fn parse_after(layout: Layout, count: Int, stream: [u8]) -> Outcome {
 pub spec fn followed_by(outcome: Outcome, later: [u8]) -> Outcome {
   match outcome {
     :unfinished => :unfinished
-    :decoded(items, rest) => :decoded(items, rest + later)
+    :decoded(tokens, rest) => :decoded(tokens, rest + later)
     :too_long(rest, left) => :too_long(rest + later, left)
     :too_many_items(rest, left) => :too_many_items(rest + later, left)
     :unknown_case(rest, left) => :unknown_case(rest + later, left)
@@ -112,83 +113,83 @@ pub spec fn followed_by(outcome: Outcome, later: [u8]) -> Outcome {
 }
 
 // A record as a producer writes it.
-pub spec fn written(layout: Layout, items: [Item]) -> [u8] {
-  fields = written_fields(layout, fields_in(layout.parts), items)
+pub spec fn written(layout: Layout, tokens: [Token]) -> [u8] {
+  fields = written_fields(layout, fields_in(layout.parts), tokens)
   big_endian_bytes(fields.size, 4) + fields
 }
 
-pub spec fn written_fields(layout: Layout, fields: [Field], items: [Item]) -> [u8] {
-  decreases items.size
+pub spec fn written_fields(layout: Layout, fields: [Field], tokens: [Token]) -> [u8] {
+  decreases tokens.size
 
-  if fields.size == 0 or items.size == 0 { return [] }
-  written_field(fields[0].shape, items[0])
-    + written_fields(layout, after_item(layout, fields, items[0]), items[1..])
+  if fields.size == 0 or tokens.size == 0 { return [] }
+  written_field(fields[0].shape, tokens[0])
+    + written_fields(layout, after_token(layout, fields, tokens[0]), tokens[1..])
 }
 
-spec fn written_field(shape: Shape, item: Item) -> [u8] {
-  match item {
+spec fn written_field(shape: Shape, token: Token) -> [u8] {
+  match token {
     :number(number) => if number >= 0 { big_endian_bytes(number, width_of(shape)) } else { [] }
     :bytes(bytes) => big_endian_bytes(bytes.size, 4) + bytes
   }
 }
 
-spec fn after_item(layout: Layout, fields: [Field], item: Item) -> [Field] {
-  fields_after(layout, fields, if item is :number(number) { number } else { 0 })
+spec fn after_token(layout: Layout, fields: [Field], token: Token) -> [Field] {
+  fields_after(layout, fields, if token is :number(number) { number } else { 0 })
 }
 
-// The fields that are still to come after these items, if each of them fits its own.
-pub spec fn fields_left(layout: Layout, fields: [Field], items: [Item]) -> [Field]? {
-  decreases items.size
+// The fields that are still to come after these tokens, if each of them fits its own.
+pub spec fn fields_left(layout: Layout, fields: [Field], tokens: [Token]) -> [Field]? {
+  decreases tokens.size
 
-  if items.size == 0 { return fields }
-  if fields.size == 0 or not fits(fields[0].shape, items[0]) { return none }
-  fields_left(layout, after_item(layout, fields, items[0]), items[1..])
+  if tokens.size == 0 { return fields }
+  if fields.size == 0 or not fits(fields[0].shape, tokens[0]) { return none }
+  fields_left(layout, after_token(layout, fields, tokens[0]), tokens[1..])
 }
 
-// Whether each field has one item that fits it, including those that a count or a tag brings in.
-pub spec fn is_within_limits(layout: Layout, fields: [Field], items: [Item]) -> Bool {
-  fields_left(layout, fields, items) is some(left) and left.size == 0
+// Whether each field has one token that fits it, including those that a count or a tag brings in.
+pub spec fn is_within_limits(layout: Layout, fields: [Field], tokens: [Token]) -> Bool {
+  fields_left(layout, fields, tokens) is some(left) and left.size == 0
 }
 
-spec fn fits(shape: Shape, item: Item) -> Bool {
+spec fn fits(shape: Shape, token: Token) -> Bool {
   match shape {
-    :number(width) => item is :number(number) and 0 <= number < pow256(width)
-    :bytes(limit) => item is :bytes(bytes) and bytes.size <= limit
-    :count(limit, _) => item is :number(count) and 0 <= count <= limit
-    :tag(case_count, _) => item is :number(tag) and 0 <= tag < min(case_count, 256)
+    :number(width) => token is :number(number) and 0 <= number < pow256(width)
+    :bytes(limit) => token is :bytes(bytes) and bytes.size <= limit
+    :count(limit, _) => token is :number(count) and 0 <= count <= limit
+    :tag(case_count, _) => token is :number(tag) and 0 <= tag < min(case_count, 256)
   }
 }
 
 // A record that's within its fields' limits is never refused. It's read exactly as it was written,
 // and what comes after it is left for the next one.
-pub proof fn what_is_written_is_read(layout: Layout, items: [Item], rest: [u8]) {
+pub proof fn what_is_written_is_read(layout: Layout, tokens: [Token], rest: [u8]) {
   require layout.limit == longest_record(layout.variants.all, layout.parts)
-  require is_within_limits(layout, fields_in(layout.parts), items)
-  claim parse(layout, written(layout, items) + rest) == :decoded(items, rest)
+  require is_within_limits(layout, fields_in(layout.parts), tokens)
+  claim parse(layout, written(layout, tokens) + rest) == :decoded(tokens, rest)
 
   writing_out_keeps_the_limit(layout, layout.parts)
-  written_is_within_limit(layout, fields_in(layout.parts), items)
-  record_starts_with(layout, items, [], 0, rest)
+  written_is_within_limit(layout, fields_in(layout.parts), tokens)
+  record_starts_with(layout, tokens, [], 0, rest)
 }
 
 // Wherever an unknown tag or a count over its limit stands, if all is well before it, the record is
 // refused as soon as that has been consumed. `left` is how much more the record's prefix promises.
 pub proof fn a_bad_tag_or_count_is_refused(
   layout: Layout,
-  items: [Item],
+  tokens: [Token],
   coming: [Field],
   number: Int,
   left: Int,
   rest: [u8],
 ) {
-  require fields_left(layout, fields_in(layout.parts), items) == coming, coming.size > 0, left >= 0
+  require fields_left(layout, fields_in(layout.parts), tokens) == coming, coming.size > 0, left >= 0
 
   spec width = width_of(coming[0].shape)
 
   require 0 <= number < pow256(width)
 
   spec fields =
-    written_fields(layout, fields_in(layout.parts), items) + big_endian_bytes(number, width)
+    written_fields(layout, fields_in(layout.parts), tokens) + big_endian_bytes(number, width)
 
   require fields.size + left <= layout.limit
 
@@ -201,13 +202,13 @@ pub proof fn a_bad_tag_or_count_is_refused(
     outcome == :too_many_items(rest, left)
   }
 
-  record_starts_with(layout, items, coming, width + left, big_endian_bytes(number, width) + rest)
+  record_starts_with(layout, tokens, coming, width + left, big_endian_bytes(number, width) + rest)
 }
 
 // Whatever the stream holds, no record is decoded with a field that's over its limit.
 pub proof fn what_is_read_is_within_limits(layout: Layout, stream: [u8]) {
-  claim if parse(layout, stream) is :decoded(items, _) {
-    is_within_limits(layout, fields_in(layout.parts), items)
+  claim if parse(layout, stream) is :decoded(tokens, _) {
+    is_within_limits(layout, fields_in(layout.parts), tokens)
   }
 
   if stream.size >= 4 {

@@ -5,13 +5,13 @@ part proofs/proved
 import ./bufring { Command, Flat, Sample, encode }
 import ./decoder { Decoder }
 import ./format {
-  Item, Stream, fields_join, fields_left, is_within_limits, parse, what_is_written_is_read, written,
-  written_fields,
+  Token, Stream, fields_join, fields_left, is_within_limits, parse, what_is_written_is_read,
+  written, written_fields,
 }
 import ./layout { Field, Layout, Part, fields_in, longest_record, repeated }
 import ./reader { Reader, drain, fresh_reader_parses, later_bytes_change_nothing }
 import ./ring { Buffer, Positive, Ring, a_full_ring_has_bytes }
-import ./wire { Wire, are_read_from, bytes_of, bytes_of_all, fields_of, items_of_all, layout_of }
+import ./wire { Wire, are_read_from, bytes_of, bytes_of_all, tokens_of, tokens_of_all, layout_of }
 
 // The producer offers this many bytes, or the reader consumes what it can.
 pub type Turn = fill(Size) | read
@@ -44,7 +44,7 @@ pub fn buffers_make_no_difference(
 // Every record is within the limits that were read off its type, and `encode` writes it as the
 // format says. So it parses to its own fields, and leaves what follows it.
 pub proof fn samples_round_trip(record: Sample, rest: [u8]) {
-  claim parse(layout_of<Sample>, encode(record) + rest) == :decoded(fields_of(record), rest)
+  claim parse(layout_of<Sample>, encode(record) + rest) == :decoded(tokens_of(record), rest)
 
   parses_back(record, rest)
 }

@@ -52,9 +52,9 @@ pub fn Reader.next(edit self, edit ring: Ring) -> R? fails Refusal {
   }
 
   // The record is made of the fields that were decoded, and if any R has those, it isn't refused.
-  claim if (old self).outcome((old ring).unread()) is :decoded(items, _) {
-    (fails or (result is some(record) and record.is_read_from(items, 0))) and every sent: R {
-      if sent.is_read_from(items, 0) { succeeds and identical(result, some(sent)) }
+  claim if (old self).outcome((old ring).unread()) is :decoded(tokens, _) {
+    (fails or (result is some(record) and record.is_read_from(tokens, 0))) and every sent: R {
+      if sent.is_read_from(tokens, 0) { succeeds and identical(result, some(sent)) }
     }
   }
 

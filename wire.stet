@@ -4,7 +4,7 @@ import type_parts { Array, Limit, Optional, Refused, Rule, Unmet }
 import ./conditions { count_limits }
 import ./cursor { Cursor }
 import ./footprint { Footprint }
-import ./format { Item, item_of, items_of }
+import ./format { Token, as_token, as_tokens }
 import ./layout { Field, Layout, Part, Value, Variants, Width }
 import ./refusal { Refusal }
 
@@ -28,11 +28,11 @@ pub trait Wire: Owned reads, builds {
   internal from_bytes(take bytes: List<u8>) -> List<Self> { panic("only a u8 is a byte") }
 
   // What a value has in those fields, as plain numbers and bytes.
-  internal spec wire_items(self) -> [Item]
+  internal spec wire_tokens(self) -> [Token]
 
-  // Whether the items from `at` on start with this value's. That's so of its own, and it only
+  // Whether the tokens from `at` on start with this value's. That's so of its own, and it only
   // allows others if they differ in which NaN they hold, since Stet has just one.
-  internal spec is_read_from(self, items: [Item], at: Int) -> Bool
+  internal spec is_read_from(self, tokens: [Token], at: Int) -> Bool
 
   // Those fields, as bytes.
   internal spec wire_bytes(self) -> [u8]
@@ -94,9 +94,9 @@ pub fn encode<R: Wire>(record: R) -> List<u8> {
 
 // Makes a record of the values that were decoded with its layout. Their lists are moved into it.
 pub fn assemble<R: Wire>(edit values: [Value]) -> R fails Refusal {
-  claim if succeeds { result.is_read_from(items_of(old values), 0) }
+  claim if succeeds { result.is_read_from(as_tokens(old values), 0) }
   claim every record: R {
-    if record.is_read_from(items_of(old values), 0) { succeeds and identical(result, record) }
+    if record.is_read_from(as_tokens(old values), 0) { succeeds and identical(result, record) }
   }
 
   var next: Size = 0
@@ -120,7 +120,7 @@ fn path_of_last(layout: Layout, values: [Value], next: Size) -> Text {
   panic("only a value that was taken is invalid")
 }
 
-pub spec fn fields_of<R: Wire>(record: R) -> [Item] { record.wire_items() }
+pub spec fn tokens_of<R: Wire>(record: R) -> [Token] { record.wire_tokens() }
 
 // A record's length, and then its fields.
 pub spec fn bytes_of<R: Wire>(record: R) -> [u8] {
@@ -128,13 +128,13 @@ pub spec fn bytes_of<R: Wire>(record: R) -> [u8] {
 }
 
 // Unlike a List, this can be of any size.
-spec data Items { items: List<Item> }
+spec data Tokens { tokens: List<Token> }
 
-// Whether the values that haven't been taken yet are still those items.
-spec fn agrees_from(next: Int, values: [Value], items: [Item]) -> Bool {
+// Whether the values that haven't been taken yet are still those tokens.
+spec fn agrees_from(next: Int, values: [Value], tokens: [Token]) -> Bool {
   opaque
-  values.size == items.size
-    and every i in max(next, 0)..items.size { items[i] == item_of(values[i]) }
+  values.size == tokens.size
+    and every i in max(next, 0)..tokens.size { tokens[i] == as_token(values[i]) }
 }
 
 // These two hold the claims on Wire's members. If those stood in the trait, every program that
@@ -146,15 +146,15 @@ fn put_one<F: Wire>(value: F, edit out: List<u8>) {
 }
 
 fn build_one<F: Wire>(edit values: [Value], edit next: Size) -> F fails Invalid {
-  claim if succeeds { next == old next + result.wire_items().size }
-  claim every all: Items {
-    if succeeds and agrees_from(old next, old values, all.items) {
-      result.is_read_from(all.items, old next) and agrees_from(next, values, all.items)
+  claim if succeeds { next == old next + result.wire_tokens().size }
+  claim every all: Tokens {
+    if succeeds and agrees_from(old next, old values, all.tokens) {
+      result.is_read_from(all.tokens, old next) and agrees_from(next, values, all.tokens)
     }
   }
 
-  claim every all: Items, value: F {
-    if agrees_from(old next, old values, all.items) and value.is_read_from(all.items, old next) {
+  claim every all: Tokens, value: F {
+    if agrees_from(old next, old values, all.tokens) and value.is_read_from(all.tokens, old next) {
       succeeds and identical(result, value)
     }
   }
@@ -164,9 +164,9 @@ fn build_one<F: Wire>(edit values: [Value], edit next: Size) -> F fails Invalid 
 
 fn take_value(edit values: [Value], edit next: Size) -> Value {
   claim next == old next + 1
-  claim every all: Items {
-    if agrees_from(old next, old values, all.items) {
-      all.items.get(old next) == item_of(result) and agrees_from(next, values, all.items)
+  claim every all: Tokens {
+    if agrees_from(old next, old values, all.tokens) {
+      all.tokens.get(old next) == as_token(result) and agrees_from(next, values, all.tokens)
     }
   }
 
@@ -208,17 +208,17 @@ every record of Wire is Wire {
     }
   }
 
-  spec fn wire_items(self) -> [Item] {
-    var items: [Item] = []
-    for part in Self { items = items + self[part].wire_items() }
-    items
+  spec fn wire_tokens(self) -> [Token] {
+    var tokens: [Token] = []
+    for part in Self { tokens = tokens + self[part].wire_tokens() }
+    tokens
   }
 
-  spec fn is_read_from(self, items: [Item], at: Int) -> Bool {
+  spec fn is_read_from(self, tokens: [Token], at: Int) -> Bool {
     var next = at, agrees = true
     for part in Self {
-      agrees = agrees and self[part].is_read_from(items, next)
-      next += self[part].wire_items().size
+      agrees = agrees and self[part].is_read_from(tokens, next)
+      next += self[part].wire_tokens().size
     }
 
     agrees
@@ -293,17 +293,17 @@ every wrapper of Wire is Wire {
     none
   }
 
-  spec fn wire_items(self) -> [Item] {
-    var items: [Item] = []
-    for part in Self { items = items + self[part].wire_items() }
-    items
+  spec fn wire_tokens(self) -> [Token] {
+    var tokens: [Token] = []
+    for part in Self { tokens = tokens + self[part].wire_tokens() }
+    tokens
   }
 
-  spec fn is_read_from(self, items: [Item], at: Int) -> Bool {
+  spec fn is_read_from(self, tokens: [Token], at: Int) -> Bool {
     var next = at, agrees = true
     for part in Self {
-      agrees = agrees and self[part].is_read_from(items, next)
-      next += self[part].wire_items().size
+      agrees = agrees and self[part].is_read_from(tokens, next)
+      next += self[part].wire_tokens().size
     }
 
     agrees
@@ -378,23 +378,23 @@ every variant of Wire is Wire {
     parts.push(:field(Field { name: own_name, shape: :tag(Self.facts.size, variant) }))
   }
 
-  spec fn wire_items(self) -> [Item] {
+  spec fn wire_tokens(self) -> [Token] {
     match self {
       for case(values) => {
-        var items: [Item] = [Item.number(case.index)]
-        for part in case { items = items + values[part].wire_items() }
-        items
+        var tokens: [Token] = [Token.number(case.index)]
+        for part in case { tokens = tokens + values[part].wire_tokens() }
+        tokens
       }
     }
   }
 
-  spec fn is_read_from(self, items: [Item], at: Int) -> Bool {
+  spec fn is_read_from(self, tokens: [Token], at: Int) -> Bool {
     match self {
       for case(values) => {
-        var next = at + 1, agrees = items.get(at) == Item.number(case.index)
+        var next = at + 1, agrees = tokens.get(at) == Token.number(case.index)
         for part in case {
-          agrees = agrees and values[part].is_read_from(items, next)
-          next += values[part].wire_items().size
+          agrees = agrees and values[part].is_read_from(tokens, next)
+          next += values[part].wire_tokens().size
         }
 
         agrees
@@ -651,9 +651,11 @@ Text is Wire {
 
   fn limit_name() -> Str? { "byte limit" }
 
-  spec fn wire_items(self) -> [Item] { [Item.bytes(@bytes)] }
+  spec fn wire_tokens(self) -> [Token] { [Token.bytes(@bytes)] }
 
-  spec fn is_read_from(self, items: [Item], at: Int) -> Bool { items.get(at) == Item.bytes(@bytes) }
+  spec fn is_read_from(self, tokens: [Token], at: Int) -> Bool {
+    tokens.get(at) == Token.bytes(@bytes)
+  }
 
   spec fn wire_bytes(self) -> [u8] { big_endian_bytes(@size, 4) + @bytes }
 
@@ -703,17 +705,17 @@ List<T: Wire> is Wire {
     if T.is_byte { "byte limit" } else { "count limit" }
   }
 
-  spec fn wire_items(self) -> [Item] {
+  spec fn wire_tokens(self) -> [Token] {
     if T.is_byte {
-      [Item.bytes(T.as_bytes(self))]
+      [Token.bytes(T.as_bytes(self))]
     } else {
-      [Item.number(@size)] + items_of_all(self)
+      [Token.number(@size)] + tokens_of_all(self)
     }
   }
 
-  spec fn is_read_from(self, items: [Item], at: Int) -> Bool {
-    if T.is_byte { return items.get(at) == Item.bytes(T.as_bytes(self)) }
-    items.get(at) == Item.number(@size) and are_read_from(self, items, at + 1)
+  spec fn is_read_from(self, tokens: [Token], at: Int) -> Bool {
+    if T.is_byte { return tokens.get(at) == Token.bytes(T.as_bytes(self)) }
+    tokens.get(at) == Token.number(@size) and are_read_from(self, tokens, at + 1)
   }
 
   spec fn wire_bytes(self) -> [u8] {
@@ -730,7 +732,7 @@ List<T: Wire> is Wire {
   }
 
   fn build(edit values: [Value], edit next: Size) -> List<T> fails Invalid {
-    claim if succeeds { next == old next + Wire.wire_items(result).size }
+    claim if succeeds { next == old next + Wire.wire_tokens(result).size }
 
     if T.is_byte { return T.from_bytes(take_bytes(edit values, edit next)) }
 
@@ -775,9 +777,9 @@ Array<T: Wire + Copy, n> is Wire {
     parts.push(:array(u32.of(n) else fail too_large(), item))
   }
 
-  spec fn wire_items(self) -> [Item] { items_of_all(self) }
+  spec fn wire_tokens(self) -> [Token] { tokens_of_all(self) }
 
-  spec fn is_read_from(self, items: [Item], at: Int) -> Bool { are_read_from(self, items, at) }
+  spec fn is_read_from(self, tokens: [Token], at: Int) -> Bool { are_read_from(self, tokens, at) }
 
   spec fn wire_bytes(self) -> [u8] { bytes_of_all(self) }
 
@@ -788,7 +790,7 @@ Array<T: Wire + Copy, n> is Wire {
   }
 
   fn build(edit values: [Value], edit next: Size) -> [T; n] fails Invalid {
-    claim if succeeds { next == old next + Wire.wire_items(result).size }
+    claim if succeeds { next == old next + Wire.wire_tokens(result).size }
 
     array_of<T, n>(build_all<T>(n, edit values, edit next))
   }
@@ -859,19 +861,19 @@ fn put_all<T: Wire>(all: [T], edit out: List<u8>) {
 
 fn build_all<T: Wire>(count: Size, edit values: [Value], edit next: Size) -> List<T> fails Invalid {
   claim if succeeds {
-    result.size == count and next == old next + items_of_all(result).size
+    result.size == count and next == old next + tokens_of_all(result).size
   }
 
-  claim every source: Items {
-    if succeeds and agrees_from(old next, old values, source.items) {
-      are_read_from(result, source.items, old next) and agrees_from(next, values, source.items)
+  claim every source: Tokens {
+    if succeeds and agrees_from(old next, old values, source.tokens) {
+      are_read_from(result, source.tokens, old next) and agrees_from(next, values, source.tokens)
     }
   }
 
-  claim every source: Items, sent: List<T> {
+  claim every source: Tokens, sent: List<T> {
     if sent.size == count
-        and agrees_from(old next, old values, source.items)
-        and are_read_from(sent, source.items, old next) {
+        and agrees_from(old next, old values, source.tokens)
+        and are_read_from(sent, source.tokens, old next) {
       succeeds and identical(result, sent)
     }
   }
@@ -879,17 +881,17 @@ fn build_all<T: Wire>(count: Size, edit values: [Value], edit next: Size) -> Lis
   var all = List<T>()
   all.reserve_exact(count)
   for at in 0..count {
-    invariant all.size == at and next == old next + items_of_all(all).size
-    invariant every source: Items {
-      if agrees_from(old next, old values, source.items) {
-        are_read_from(all, source.items, old next) and agrees_from(next, values, source.items)
+    invariant all.size == at and next == old next + tokens_of_all(all).size
+    invariant every source: Tokens {
+      if agrees_from(old next, old values, source.tokens) {
+        are_read_from(all, source.tokens, old next) and agrees_from(next, values, source.tokens)
       }
     }
 
-    invariant every source: Items, sent: List<T> {
+    invariant every source: Tokens, sent: List<T> {
       if sent.size == count
-          and agrees_from(old next, old values, source.items)
-          and are_read_from(sent, source.items, old next) {
+          and agrees_from(old next, old values, source.tokens)
+          and are_read_from(sent, source.tokens, old next) {
         identical(all, sent[..at])
       }
     }
@@ -900,12 +902,16 @@ fn build_all<T: Wire>(count: Size, edit values: [Value], edit next: Size) -> Lis
   all
 }
 
-pub spec fn items_of_all<T: Wire>(all: [T]) -> [Item] { all.flat_map(value => value.wire_items()) }
+pub spec fn tokens_of_all<T: Wire>(all: [T]) -> [Token] {
+  all.flat_map(value => value.wire_tokens())
+}
 
 pub spec fn bytes_of_all<T: Wire>(all: [T]) -> [u8] { all.flat_map(value => value.wire_bytes()) }
 
-pub spec fn are_read_from<T: Wire>(all: [T], items: [Item], at: Int) -> Bool {
-  every i in 0..all.size { all[i].is_read_from(items, at + items_of_all(all[..i]).size) }
+pub spec fn are_read_from<T: Wire>(all: [T], tokens: [Token], at: Int) -> Bool {
+  every i in 0..all.size {
+    all[i].is_read_from(tokens, at + tokens_of_all(all[..i]).size)
+  }
 }
 
 // A type that's written as the low `width` bytes of a u64.
@@ -932,10 +938,10 @@ every Scalar is Wire {
     parts.push(:field(Field { name, shape: :number(Self.width) }))
   }
 
-  spec fn wire_items(self) -> [Item] { [Item.number(@to_bits())] }
+  spec fn wire_tokens(self) -> [Token] { [Token.number(@to_bits())] }
 
-  spec fn is_read_from(self, items: [Item], at: Int) -> Bool {
-    items.get(at) is some(:number(bits)) and @has_bits(bits)
+  spec fn is_read_from(self, tokens: [Token], at: Int) -> Bool {
+    tokens.get(at) is some(:number(bits)) and @has_bits(bits)
   }
 
   spec fn wire_bytes(self) -> [u8] { big_endian_bytes(@to_bits(), Self.width) }

@@ -51,10 +51,10 @@ spec fn Decoder.outcome_after(
       if number > layout.limit {
         :too_long(rest, number)
       } else {
-        parse_fields(layout, coming, @items(), number, rest)
+        parse_fields(layout, coming, @tokens(), number, rest)
       }
     }
-    :number => parse_fields(layout, coming, @items() + [Item.number(number)], @left, rest)
+    :number => parse_fields(layout, coming, @tokens() + [Token.number(number)], @left, rest)
     :head if coming.size == 0 => :unfinished
     :head => match coming[0].shape {
       :count(limit, _) if number > limit => :too_many_items(rest, @left)
@@ -63,7 +63,7 @@ spec fn Decoder.outcome_after(
         parse_fields(
           layout,
           fields_after(layout, coming, number),
-          @items() + [Item.number(number)],
+          @tokens() + [Token.number(number)],
           @left,
           rest,
         )
@@ -72,11 +72,11 @@ spec fn Decoder.outcome_after(
         if number > limit { return :too_long(rest, @left) }
         if number > @left { return :malformed(rest, @left) }
         if not (0 <= number <= rest.size) { return :unfinished }
-        done = @items() + [Item.bytes(rest[..number])]
+        done = @tokens() + [Token.bytes(rest[..number])]
         parse_fields(layout, coming[1..], done, @left - number, rest[number..])
       }
     }
-    :body => parse_fields(layout, coming, @items() + [Item.bytes(body)], @left, rest)
+    :body => parse_fields(layout, coming, @tokens() + [Token.bytes(body)], @left, rest)
     else => parse(layout, rest)
   }
 }
@@ -136,24 +136,24 @@ pub proof fn outcome_is_final(decoder: Decoder, layout: Layout, stream: [u8], la
 
   if stream.size >= decoder.needed {
     (piece, rest) = (stream[..decoder.needed], stream[decoder.needed..])
-    (done, left, number) = (decoder.items(), decoder.left, shifted(decoder.number, piece))
+    (done, left, number) = (decoder.tokens(), decoder.left, shifted(decoder.number, piece))
     prove (stream + later)[decoder.needed..] == rest + later
     parse_is_final(layout, rest, later)
     coming = decoder.cursor.coming(layout)
     fields_are_final(layout, coming, done, number, rest, later)
-    fields_are_final(layout, coming, done + [Item.bytes(decoder.body + piece)], left, rest, later)
-    fields_are_final(layout, coming, done + [Item.number(number)], left, rest, later)
+    fields_are_final(layout, coming, done + [Token.bytes(decoder.body + piece)], left, rest, later)
+    fields_are_final(layout, coming, done + [Token.number(number)], left, rest, later)
     if coming.size > 0 {
       fields_are_final(
         layout,
         fields_after(layout, coming, number),
-        done + [Item.number(number)],
+        done + [Token.number(number)],
         left,
         rest,
         later,
       )
       if 0 <= number <= rest.size {
-        body = Item.bytes(rest[..number])
+        body = Token.bytes(rest[..number])
         fields_are_final(layout, coming[1..], done + [body], left - number, rest[number..], later)
       }
     }

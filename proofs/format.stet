@@ -33,14 +33,14 @@ proof fn no_case_is_longer(layout: Layout, cases: [List<Part>], tag: Int) {
   if tag < cases.size - 1 { no_case_is_longer(layout, cases[..cases.size - 1], tag) }
 }
 
-proof fn field_is_within_limit(layout: Layout, fields: [Field], item: Item) {
-  require fields.size > 0, fits(fields[0].shape, item)
+proof fn field_is_within_limit(layout: Layout, fields: [Field], token: Token) {
+  require fields.size > 0, fits(fields[0].shape, token)
   require longest_fields(layout, fields) <= u32.max_value()
-  claim written_field(fields[0].shape, item).size
-      + longest_fields(layout, after_item(layout, fields, item))
+  claim written_field(fields[0].shape, token).size
+      + longest_fields(layout, after_token(layout, fields, token))
     <= longest_fields(layout, fields)
 
-  if item is :number(number) {
+  if token is :number(number) {
     if fields[0].shape is :count(limit, parts) {
       writing_out_keeps_the_limit(layout, parts)
       repeating_multiplies(layout, fields_in(parts), number)
@@ -53,57 +53,57 @@ proof fn field_is_within_limit(layout: Layout, fields: [Field], item: Item) {
   }
 }
 
-proof fn written_is_within_limit(layout: Layout, fields: [Field], items: [Item]) {
-  require is_within_limits(layout, fields, items)
+proof fn written_is_within_limit(layout: Layout, fields: [Field], tokens: [Token]) {
+  require is_within_limits(layout, fields, tokens)
   require longest_fields(layout, fields) <= u32.max_value()
-  decreases items.size
-  claim written_fields(layout, fields, items).size <= longest_fields(layout, fields)
+  decreases tokens.size
+  claim written_fields(layout, fields, tokens).size <= longest_fields(layout, fields)
 
-  if items.size > 0 {
-    field_is_within_limit(layout, fields, items[0])
-    written_is_within_limit(layout, after_item(layout, fields, items[0]), items[1..])
+  if tokens.size > 0 {
+    field_is_within_limit(layout, fields, tokens[0])
+    written_is_within_limit(layout, after_token(layout, fields, tokens[0]), tokens[1..])
   }
 }
 
 proof fn field_is_read(
   layout: Layout,
   coming: [Field],
-  done: [Item],
-  item: Item,
+  done: [Token],
+  token: Token,
   left: Int,
   rest: [u8],
 ) {
-  require coming.size > 0, fits(coming[0].shape, item), left >= 0
+  require coming.size > 0, fits(coming[0].shape, token), left >= 0
 
-  spec field = written_field(coming[0].shape, item)
+  spec field = written_field(coming[0].shape, token)
   claim parse_fields(layout, coming, done, field.size + left, field + rest)
-    == parse_fields(layout, after_item(layout, coming, item), done + [item], left, rest)
+    == parse_fields(layout, after_token(layout, coming, token), done + [token], left, rest)
 }
 
 proof fn fields_are_read(
   layout: Layout,
   coming: [Field],
-  done: [Item],
-  items: [Item],
+  done: [Token],
+  tokens: [Token],
   later: [Field],
   left: Int,
   rest: [u8],
 ) {
-  require fields_left(layout, coming, items) == later, left >= 0
-  decreases items.size
+  require fields_left(layout, coming, tokens) == later, left >= 0
+  decreases tokens.size
 
-  spec fields = written_fields(layout, coming, items)
+  spec fields = written_fields(layout, coming, tokens)
   claim parse_fields(layout, coming, done, fields.size + left, fields + rest)
-    == parse_fields(layout, later, done + items, left, rest)
+    == parse_fields(layout, later, done + tokens, left, rest)
 
-  if items.size > 0 {
-    others = written_fields(layout, after_item(layout, coming, items[0]), items[1..])
-    field_is_read(layout, coming, done, items[0], others.size + left, others + rest)
+  if tokens.size > 0 {
+    others = written_fields(layout, after_token(layout, coming, tokens[0]), tokens[1..])
+    field_is_read(layout, coming, done, tokens[0], others.size + left, others + rest)
     fields_are_read(
       layout,
-      after_item(layout, coming, items[0]),
-      done + [items[0]],
-      items[1..],
+      after_token(layout, coming, tokens[0]),
+      done + [tokens[0]],
+      tokens[1..],
       later,
       left,
       rest,
@@ -111,79 +111,91 @@ proof fn fields_are_read(
   }
 }
 
-proof fn record_starts_with(layout: Layout, items: [Item], later: [Field], left: Int, rest: [u8]) {
-  spec fields = written_fields(layout, fields_in(layout.parts), items)
+proof fn record_starts_with(
+  layout: Layout,
+  tokens: [Token],
+  later: [Field],
+  left: Int,
+  rest: [u8],
+) {
+  spec fields = written_fields(layout, fields_in(layout.parts), tokens)
 
-  require fields_left(layout, fields_in(layout.parts), items) == later
+  require fields_left(layout, fields_in(layout.parts), tokens) == later
   require left >= 0, fields.size + left <= layout.limit
 
   claim parse(layout, big_endian_bytes(fields.size + left, 4) + fields + rest)
-    == parse_fields(layout, later, items, left, rest)
+    == parse_fields(layout, later, tokens, left, rest)
 
-  fields_are_read(layout, fields_in(layout.parts), [], items, later, left, rest)
+  fields_are_read(layout, fields_in(layout.parts), [], tokens, later, left, rest)
 }
 
-// Fields that have all of their items can be followed by any others.
+// Fields that have all of their tokens can be followed by any others.
 pub proof fn fields_join(
   layout: Layout,
   fields: [Field],
-  items: [Item],
+  tokens: [Token],
   later: [Field],
-  others: [Item],
+  others: [Token],
 ) {
-  require is_within_limits(layout, fields, items)
-  decreases items.size
-  claim is_within_limits(layout, fields + later, items + others)
+  require is_within_limits(layout, fields, tokens)
+  decreases tokens.size
+  claim is_within_limits(layout, fields + later, tokens + others)
     == is_within_limits(layout, later, others)
-  claim written_fields(layout, fields + later, items + others)
-    == written_fields(layout, fields, items) + written_fields(layout, later, others)
+  claim written_fields(layout, fields + later, tokens + others)
+    == written_fields(layout, fields, tokens) + written_fields(layout, later, others)
 
-  if items.size > 0 {
-    prove after_item(layout, fields + later, items[0])
-      == after_item(layout, fields, items[0]) + later
-    fields_join(layout, after_item(layout, fields, items[0]), items[1..], later, others)
+  if tokens.size > 0 {
+    prove after_token(layout, fields + later, tokens[0])
+      == after_token(layout, fields, tokens[0]) + later
+    fields_join(layout, after_token(layout, fields, tokens[0]), tokens[1..], later, others)
   }
 }
 
-// The first field's item and its size in the stream, if the stream has all of it.
-spec fn first_item(coming: [Field], stream: [u8]) -> (Item, Int)? {
+// The first field's token and its size in the stream, if the stream has all of it.
+spec fn first_token(coming: [Field], stream: [u8]) -> (Token, Int)? {
   shape = (try coming.first()).shape
   width = width_of(shape)
   if width > stream.size { return none }
 
   number = big_endian(stream[..width])
-  if shape is not :bytes(_) { return (Item.number(number), width) }
+  if shape is not :bytes(_) { return (Token.number(number), width) }
   if width + number > stream.size { return none }
-  (Item.bytes(stream[width..][..number]), width + number)
+  (Token.bytes(stream[width..][..number]), width + number)
 }
 
-proof fn parsed_fields_fit(layout: Layout, coming: [Field], done: [Item], left: Int, stream: [u8]) {
+proof fn parsed_fields_fit(
+  layout: Layout,
+  coming: [Field],
+  done: [Token],
+  left: Int,
+  stream: [u8],
+) {
   decreases stream.size
-  claim if parse_fields(layout, coming, done, left, stream) is :decoded(items, _) {
-    done.is_prefix_of(items) and is_within_limits(layout, coming, items[done.size..])
+  claim if parse_fields(layout, coming, done, left, stream) is :decoded(tokens, _) {
+    done.is_prefix_of(tokens) and is_within_limits(layout, coming, tokens[done.size..])
   }
 
-  if first_item(coming, stream) is some((item, size)) {
+  if first_token(coming, stream) is some((token, size)) {
     parsed_fields_fit(
       layout,
-      after_item(layout, coming, item),
-      done + [item],
+      after_token(layout, coming, token),
+      done + [token],
       left - size,
       stream[size..],
     )
   }
 }
 
-proof fn fields_end_at(layout: Layout, coming: [Field], done: [Item], left: Int, stream: [u8]) {
+proof fn fields_end_at(layout: Layout, coming: [Field], done: [Token], left: Int, stream: [u8]) {
   require left >= 0
   decreases stream.size
   claim ends_at(parse_fields(layout, coming, done, left, stream), stream, left)
 
-  if first_item(coming, stream) is some((item, size)) and size <= left {
+  if first_token(coming, stream) is some((token, size)) and size <= left {
     fields_end_at(
       layout,
-      after_item(layout, coming, item),
-      done + [item],
+      after_token(layout, coming, token),
+      done + [token],
       left - size,
       stream[size..],
     )
@@ -209,7 +221,7 @@ pub proof fn parse_is_final(layout: Layout, stream: [u8], later: [u8]) {
 pub proof fn fields_are_final(
   layout: Layout,
   coming: [Field],
-  done: [Item],
+  done: [Token],
   left: Int,
   stream: [u8],
   later: [u8],
@@ -220,11 +232,11 @@ pub proof fn fields_are_final(
   claim outcome is :unfinished
     or parse_fields(layout, coming, done, left, stream + later) == followed_by(outcome, later)
 
-  if first_item(coming, stream) is some((item, size)) {
+  if first_token(coming, stream) is some((token, size)) {
     fields_are_final(
       layout,
-      after_item(layout, coming, item),
-      done + [item],
+      after_token(layout, coming, token),
+      done + [token],
       left - size,
       stream[size..],
       later,

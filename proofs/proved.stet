@@ -2,19 +2,19 @@
 
 part of proved
 
-spec fn is_written_as(fields: [Field], items: [Item], bytes: [u8]) -> Bool {
-  is_within_limits(layout_of<Sample>, fields, items)
-    and written_fields(layout_of<Sample>, fields, items) == bytes
+spec fn is_written_as(fields: [Field], tokens: [Token], bytes: [u8]) -> Bool {
+  is_within_limits(layout_of<Sample>, fields, tokens)
+    and written_fields(layout_of<Sample>, fields, tokens) == bytes
 }
 
 spec fn fits_in<T: Wire>(value: T, parts: [Part]) -> Bool {
-  is_written_as(fields_in(parts), value.wire_items(), value.wire_bytes())
+  is_written_as(fields_in(parts), value.wire_tokens(), value.wire_bytes())
 }
 
 proof fn all_fit<T: Wire>(all: [T], item: [Part]) {
   require every value in all { fits_in(value, item) }
   decreases all.size
-  claim is_written_as(repeated(fields_in(item), all.size), items_of_all(all), bytes_of_all(all))
+  claim is_written_as(repeated(fields_in(item), all.size), tokens_of_all(all), bytes_of_all(all))
 
   if all.size > 0 {
     prove identical(all, [all[0]] + all[1..])
@@ -23,9 +23,9 @@ proof fn all_fit<T: Wire>(all: [T], item: [Part]) {
     fields_join(
       layout_of<Sample>,
       fields_in(item),
-      all[0].wire_items(),
+      all[0].wire_tokens(),
       others,
-      items_of_all(all[1..]),
+      tokens_of_all(all[1..]),
     )
   }
 }
@@ -39,15 +39,15 @@ proof fn command_fits(command: Command) {
   spec item = sample_parts()[flat_count].item()
   claim fits_in(command, item)
 
-  prove is_within_limits(layout_of<Sample>, fields_in(item), fields_of(command)) by {
+  prove is_within_limits(layout_of<Sample>, fields_in(item), tokens_of(command)) by {
     cases command
-    unfold fields_left(layout_of<Sample>, fields_in(item), fields_of(command)) 5
+    unfold fields_left(layout_of<Sample>, fields_in(item), tokens_of(command)) 5
   }
 
-  prove written_fields(layout_of<Sample>, fields_in(item), fields_of(command))
+  prove written_fields(layout_of<Sample>, fields_in(item), tokens_of(command))
       == Wire.wire_bytes(command) by {
     cases command
-    unfold written_fields(layout_of<Sample>, fields_in(item), fields_of(command)) 5
+    unfold written_fields(layout_of<Sample>, fields_in(item), tokens_of(command)) 5
   }
 }
 
@@ -74,9 +74,9 @@ proof fn pair_fits<A: Wire, B: Wire>(first: A, second: B, parts: [Part], split: 
   fields_join(
     layout_of<Sample>,
     fields_in(parts[..split]),
-    fields_of(first),
+    tokens_of(first),
     fields_in(parts[split..]),
-    fields_of(second),
+    tokens_of(second),
   )
 }
 
@@ -121,8 +121,8 @@ proof fn flat_fits(flat: Flat) {
 proof fn fits_its_layout(record: Sample) {
   spec layout = layout_of<Sample>
   claim layout.limit == longest_record(layout.variants.all, layout.parts)
-  claim is_within_limits(layout_of<Sample>, fields_in(layout.parts), fields_of(record))
-  claim bytes_of(record) == written(layout, fields_of(record))
+  claim is_within_limits(layout_of<Sample>, fields_in(layout.parts), tokens_of(record))
+  claim bytes_of(record) == written(layout, tokens_of(record))
 
   flat_fits(record.flat)
   commands_fit(record)
@@ -132,37 +132,37 @@ proof fn fits_its_layout(record: Sample) {
   pair_fits(record.flat, (record.commands, record.aliases), layout.parts, flat_count)
 }
 
-proof fn are_read_between<T: Wire>(all: [T], before: [Item], after: [Item]) {
-  spec items = before + items_of_all(all) + after
-  claim are_read_from(all, items, before.size)
+proof fn are_read_between<T: Wire>(all: [T], before: [Token], after: [Token]) {
+  spec tokens = before + tokens_of_all(all) + after
+  claim are_read_from(all, tokens, before.size)
 
   prove every i in 0..all.size {
-    all[i].is_read_from(items, before.size + items_of_all(all[..i]).size)
+    all[i].is_read_from(tokens, before.size + tokens_of_all(all[..i]).size)
   }
 }
 
 proof fn is_read_from_its_fields(record: Sample) {
-  claim Wire.is_read_from(record, fields_of(record), 0)
+  claim Wire.is_read_from(record, tokens_of(record), 0)
 
   (flat, commands, aliases) =
-    (fields_of(record.flat), fields_of(record.commands), fields_of(record.aliases))
-  are_read_between(record.commands, flat + [Item.number(record.commands.size)], aliases)
+    (tokens_of(record.flat), tokens_of(record.commands), tokens_of(record.aliases))
+  are_read_between(record.commands, flat + [Token.number(record.commands.size)], aliases)
   are_read_between(record.aliases, flat + commands, [])
 }
 
 proof fn parses_back(record: Sample, rest: [u8]) {
-  claim parse(layout_of<Sample>, bytes_of(record) + rest) == :decoded(fields_of(record), rest)
-  claim Wire.is_read_from(record, fields_of(record), 0)
+  claim parse(layout_of<Sample>, bytes_of(record) + rest) == :decoded(tokens_of(record), rest)
+  claim Wire.is_read_from(record, tokens_of(record), 0)
 
   fits_its_layout(record)
   is_read_from_its_fields(record)
-  what_is_written_is_read(layout_of<Sample>, fields_of(record), rest)
+  what_is_written_is_read(layout_of<Sample>, tokens_of(record), rest)
 }
 
 proof fn first_is_read(records: [Sample]) {
   require records.size > 0
   claim parse(layout_of<Sample>, stream_of(records))
-    == :decoded(fields_of(records[0]), stream_of(records[1..]))
+    == :decoded(tokens_of(records[0]), stream_of(records[1..]))
 
   prove identical(records, [records[0]] + records[1..])
 
