@@ -3,13 +3,13 @@
 part proofs/proved
 
 import ./bufring { Command, Flat, Sample, encode }
-import ./decoder { Decoder }
+import ./decoder { Decoder, fresh_decoder_parses, outcome_is_final }
 import ./format {
   Token, Stream, fields_join, fields_left, is_within_limits, parse, what_is_written_is_read,
   written, written_fields,
 }
 import ./layout { Field, Layout, Part, fields_in, longest_record, repeated }
-import ./reader { Reader, drain, fresh_reader_parses, later_bytes_change_nothing }
+import ./reader { Reader, drain }
 import ./ring { Buffer, Positive, Ring, a_full_ring_has_bytes }
 import ./wire { Wire, are_read_from, bytes_of, bytes_of_all, tokens_of, tokens_of_all, layout_of }
 
@@ -160,7 +160,7 @@ fn receive(
   claim succeeds and (result or unsent.size > 0 or received.size == records.size)
 
   spec (count, waiting) = (received.size, ring.unread())
-  proof later_bytes_change_nothing(reader, layout_of<Sample>, waiting, unsent)
+  proof outcome_is_final(reader.decoder, layout_of<Sample>, waiting, unsent)
   proof if count < records.size {
     first_is_read(records[count..])
     parses_back(records[count], [])
@@ -168,7 +168,7 @@ fn receive(
 
   record = reader.next(edit ring) else return false
 
-  proof fresh_reader_parses(reader, layout_of<Sample>, ring.unread() + unsent)
+  proof fresh_decoder_parses(reader.decoder, layout_of<Sample>, ring.unread() + unsent)
   received.push(record)
   true
 }

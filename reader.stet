@@ -1,9 +1,7 @@
 // Reads the caller's records out of a ring.
 
-part proofs/reader
-
-import ./decoder { Decoder, outcome_is_final }
-import ./format { Outcome, Stream, followed_by, parse, parse_after }
+import ./decoder { Decoder }
+import ./format { Outcome, Stream, parse_after }
 import ./layout { Layout }
 import ./refusal { Refusal }
 import ./ring { Ring }
@@ -11,7 +9,7 @@ import ./wire { Wire, assemble, layout_of }
 
 // Reads records of type R from one stream. It holds no buffer between calls, so a record may be
 // larger than the whole ring.
-pub type Reader<R: Wire> { decoder: Decoder }
+pub type Reader<R: Wire> { internal readonly decoder: Decoder }
   claim @decoder.is_valid()
 
 pub fn Reader.new() -> Reader<R> {
