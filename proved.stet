@@ -2,7 +2,7 @@
 
 part proofs/proved
 
-import ./bufring { Command, Flat, Sample, encode }
+import ./bufring { Command, Flat, Floats, Sample, Sender, Signed, Unsigned, encode }
 import ./decoder { Decoder, fresh_decoder_parses, outcome_is_final }
 import ./format {
   Token, Stream, fields_join, fields_left, is_within_limits, parse, what_is_written_is_read,

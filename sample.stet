@@ -9,14 +9,17 @@ part of bufring
 // kind.
 internal type Name = Text where it.size <= 16
 internal type Meters = distinct i32
+internal type Unsigned = (u8, u16, u64)
+internal type Signed = (i8, i16, Meters, Int)
+internal type Floats = (F32, F64)
 internal data Sender { id: u32, name: Name }
 
 internal data Flat {
   is_urgent: Bool,
   sender: Sender,
-  unsigned: (u8, u16, u64),
-  signed: (i8, i16, Meters, Int),
-  floats: (F32, F64),
+  unsigned: Unsigned,
+  signed: Signed,
+  floats: Floats,
   payload: List<u8>,
 } where payload.size <= 1000
 

@@ -30,13 +30,19 @@ proof fn all_fit<T: Wire>(all: [T], item: [Part]) {
   }
 }
 
-// Sample's parts are this many fields of its Flat, and then its list and its array.
-const flat_count = 13
+const part_count<T: Wire>: Size = layout_of<T>.parts.size
+
+// Where Sample's fields start among its parts. Its Flat is written out, with the tuples in that.
+const unsigned_at = part_count<(Bool, Sender)>
+const signed_at = unsigned_at + part_count<Unsigned>
+const floats_at = signed_at + part_count<Signed>
+const commands_at = part_count<Flat>
+const aliases_at = commands_at + 1
 
 spec fn sample_parts() -> [Part] { layout_of<Sample>.parts }
 
 proof fn command_fits(command: Command) {
-  spec item = sample_parts()[flat_count].item()
+  spec item = sample_parts()[commands_at].item()
   claim fits_in(command, item)
 
   prove is_within_limits(layout_of<Sample>, fields_in(item), tokens_of(command)) by {
@@ -52,19 +58,20 @@ proof fn command_fits(command: Command) {
 }
 
 proof fn commands_fit(record: Sample) {
-  claim fits_in(record.commands, [sample_parts()[flat_count]])
+  claim fits_in(record.commands, [sample_parts()[commands_at]])
 
-  item = sample_parts()[flat_count].item()
+  item = sample_parts()[commands_at].item()
   prove every command in record.commands { fits_in(command, item) } by { command_fits(command) }
   all_fit(record.commands, item)
 }
 
 proof fn aliases_fit(record: Sample) {
-  claim fits_in(record.aliases, [sample_parts()[flat_count + 1]])
+  claim fits_in(record.aliases, [sample_parts()[aliases_at]])
 
-  all_fit(record.aliases, sample_parts()[flat_count + 1].item())
+  all_fit(record.aliases, sample_parts()[aliases_at].item())
 }
 
+// `split` is how many of the parts are the first value's. A number or a list has one.
 proof fn pair_fits<A: Wire, B: Wire>(first: A, second: B, parts: [Part], split: Int) {
   require 0 <= split <= parts.size, fits_in(first, parts[..split]), fits_in(second, parts[split..])
   claim fits_in((first, second), parts)
@@ -81,7 +88,7 @@ proof fn pair_fits<A: Wire, B: Wire>(first: A, second: B, parts: [Part], split: 
 }
 
 proof fn unsigned_fit(flat: Flat) {
-  spec parts = sample_parts()[3..6]
+  spec parts = sample_parts()[unsigned_at..signed_at]
   claim fits_in(flat.unsigned, parts)
 
   (a, b, c) = flat.unsigned
@@ -90,31 +97,32 @@ proof fn unsigned_fit(flat: Flat) {
 }
 
 proof fn signed_fit(flat: Flat) {
-  spec parts = sample_parts()[6..10]
+  spec parts = sample_parts()[signed_at..floats_at]
   claim fits_in(flat.signed, parts)
 
   (a, b, c, d) = flat.signed
-  pair_fits(a, b, parts[..2], 1)
-  pair_fits(c, d, parts[2..], 1)
-  pair_fits((a, b), (c, d), parts, 2)
+  half = parts.size / 2
+  pair_fits(a, b, parts[..half], 1)
+  pair_fits(c, d, parts[half..], 1)
+  pair_fits((a, b), (c, d), parts, half)
 }
 
 // Unfolding all of the fields at once is too slow.
 proof fn flat_fits(flat: Flat) {
-  spec parts = sample_parts()[..flat_count]
+  spec parts = sample_parts()[..commands_at]
   claim fits_in(flat, parts)
 
   unsigned_fit(flat)
   signed_fit(flat)
-  pair_fits(flat.floats, flat.payload, parts[10..], 2)
-  pair_fits(flat.signed, (flat.floats, flat.payload), parts[6..], 4)
-  pair_fits(flat.is_urgent, flat.sender, parts[..3], 1)
-  pair_fits((flat.is_urgent, flat.sender), flat.unsigned, parts[..6], 3)
+  pair_fits(flat.floats, flat.payload, parts[floats_at..], part_count<Floats>)
+  pair_fits(flat.signed, (flat.floats, flat.payload), parts[signed_at..], part_count<Signed>)
+  pair_fits(flat.is_urgent, flat.sender, parts[..unsigned_at], part_count<Bool>)
+  pair_fits((flat.is_urgent, flat.sender), flat.unsigned, parts[..signed_at], unsigned_at)
   pair_fits(
     ((flat.is_urgent, flat.sender), flat.unsigned),
     (flat.signed, (flat.floats, flat.payload)),
     parts,
-    6,
+    signed_at,
   )
 }
 
@@ -128,8 +136,8 @@ proof fn fits_its_layout(record: Sample) {
   commands_fit(record)
   aliases_fit(record)
 
-  pair_fits(record.commands, record.aliases, layout.parts[flat_count..], 1)
-  pair_fits(record.flat, (record.commands, record.aliases), layout.parts, flat_count)
+  pair_fits(record.commands, record.aliases, layout.parts[commands_at..], 1)
+  pair_fits(record.flat, (record.commands, record.aliases), layout.parts, commands_at)
 }
 
 proof fn are_read_between<T: Wire>(all: [T], before: [Token], after: [Token]) {
