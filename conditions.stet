@@ -1,23 +1,40 @@
-// Finds the size limits in the text of a `where` condition. type_parts leaves out a limit whose
-// constant has to be computed, as in `text.size <= u8.max_value()`, so only the text shows it.
+// Reads the text of a `where` condition, for what type_parts doesn't say about it. Most of this is
+// for a limit whose constant has to be computed, as in `text.size <= u8.max_value()`. type_parts
+// leaves that out, so only the text shows it.
 
 // A colon stays with its name, so that a case or a label is never taken for a field.
 const not_in_names =
   ascii_set_where(c => not (c.is_letter() or c.is_digit() or c is '_' | '.' | '@' | ':'))
 
-// How many times the condition puts the size of `subject` under a bound that names no variable.
-// The `variables` are the names that stand for the value or its parts, and `subject` is one of
-// them.
-pub fn count_limits(condition: Str, subject: Str, variables: [Str]) -> Int {
-  if not condition.contains(subject) { return 0 }
+// What a type's rules call this part. A wrapper's has no name.
+pub fn variable_of(part: Str) -> Str {
+  if part.is_empty() { "it" } else { part }
+}
+
+// Whether the whole condition is `not variable.is_empty()`.
+pub fn says_not_empty(condition: Str, variable: Str) -> Bool {
+  condition.strip_prefix("not ")?.strip_suffix(".is_empty()") == variable
+}
+
+// If this is false, none of the condition's comparisons is a `<` or a `>`. To be safe, it's true
+// wherever one of those characters stands alone, even in a string or a shift.
+pub fn may_compare_strictly(condition: Str) -> Bool {
+  others = condition.replace("<=", "").replace(">=", "").replace("=>", "")
+  others.has('<') or others.has('>')
+}
+
+// How many times the condition puts the size of `variable` under a bound that names no variable.
+// The `variables` are the names that stand for the value or its parts, and include that one.
+pub fn count_limits(condition: Str, variable: Str, variables: [Str]) -> Int {
+  if not condition.contains(variable) { return 0 }
 
   // Only these comparisons can be written with no spaces around them.
   var code = without_literals(condition)
   for operator in ["<=", ">=", "==", "!="] { code = code.replace(operator, " {operator} ") }
 
   // A claim reaches its fields through self, and a bare name there is a constant.
-  size = "{subject}.size"
-  may_be_claim = names_in(code).any(name => name == "self" or name == "@{subject}")
+  size = "{variable}.size"
+  may_be_claim = names_in(code).any(name => name == "self" or name == "@{variable}")
     and not code.split_in(not_in_names).has(size)
 
   var count = 0, names: List<Str> = if may_be_claim { ["self"] } else { copy variables }

@@ -98,3 +98,15 @@ test "a name stands for a constant if a pattern took it from one, or it may be i
 test "no text makes it panic" (before: Text, after: Text) {
   expect count("{before} t.size <= {after}") >= 0
 }
+
+test says_not_empty {
+  "not t.is_empty()", "t"              => true
+  "not other.is_empty()", "t"          => false
+  "kind == 0 or not t.is_empty()", "t" => false
+}
+
+test may_compare_strictly {
+  "t.size <= 5 and t.all(c => c >= 1)" => false
+  "n > 0 and t.size <= 5"              => true
+  `t != "<" and t.size <= 5`           => true
+}

@@ -3,7 +3,7 @@
 part wire/scalars
 
 import type_parts { Array, Limit, Optional, Refused, Rule, Unmet }
-import ./conditions { count_limits }
+import ./conditions { count_limits, may_compare_strictly, says_not_empty, variable_of }
 import ./cursor { Cursor }
 import ./footprint { Footprint }
 import ./format { Token, as_token, as_tokens }
@@ -525,14 +525,7 @@ fn part_stand_in<F: Wire>(seed: Int, part: Str, rules: [Rule], edit spare: Size)
 // Whether a part is a list, and one of the rules plainly says that it isn't empty.
 fn needs_item<F: Wire>(part: Str, rules: [Rule]) -> Bool {
   if footprint_of<F>.first_item == 0 { return false }
-  nearest(0, part, rules) > 0 or rules.any(rule => {
-    rule.source.strip_prefix("not ")?.strip_suffix(".is_empty()") == variable_of(part)
-  })
-}
-
-// What a type's rules call this part. A wrapper's has no name.
-fn variable_of(part: Str) -> Str {
-  if part.is_empty() { "it" } else { part }
+  nearest(0, part, rules) > 0 or rules.any(rule => says_not_empty(rule.source, variable_of(part)))
 }
 
 // The number that's nearest to `seed`, of those that the rules' ranges allow a part or its size.
@@ -607,8 +600,7 @@ fn largest_size(limit: Limit, rule: Rule) -> Int {
     return size
   }
 
-  operators = rule.source.replace("<=", "").replace(">=", "").replace("=>", "")
-  if operators.has('<') or operators.has('>') {
+  if may_compare_strictly(rule.source) {
     fail Refused {
       message: "The limit in `{rule.source}` is unclear. Join its conditions with commas.",
     }
