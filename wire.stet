@@ -3,11 +3,12 @@
 part wire/scalars
 
 import type_parts { Array, Limit, Optional, Refused, Rule, Unmet }
-import ./conditions { count_limits, may_compare_strictly, says_not_empty, variable_of }
+import ./conditions { says_not_empty, variable_of }
 import ./cursor { Cursor }
 import ./footprint { Footprint }
 import ./format { Token, as_token, as_tokens }
 import ./layout { Field, Layout, Part, Value, Variants, Width }
+import ./limits { lower, size_limit }
 import ./refusal { Refusal }
 
 // A type that can be a record, or a field of one. A `data` record meets it if its fields do.
@@ -205,7 +206,7 @@ every record of Wire is Wire {
     for part<F> in Self {
       label: Text = if Self.facts.is_tuple { "{part.index}" } else { part.name }
       path = "{if name.is_empty() { Self.facts.name } else { name }}.{label}"
-      limit = size_limit<F>(part.name, variables, Self.facts.limits, Self.facts.rules)
+      limit = limit_on<F>(part.name, variables, Self.facts.limits, Self.facts.rules)
       F.describe(path, limit, edit parts, edit variants)
     }
   }
@@ -279,7 +280,7 @@ every wrapper of Wire is Wire {
       fails Refused {
     if Self.facts.nests { fail contains_itself(Self.facts.name) }
 
-    own = size_limit<Self>("", ["it"], Self.facts.limits, Self.facts.rules)
+    own = limit_on<Self>("", ["it"], Self.facts.limits, Self.facts.rules)
     for _<F> in Self {
       F.describe(
         if name.is_empty() { Self.facts.name } else { name },
@@ -547,70 +548,9 @@ fn nearest(seed: Int, part: Str, rules: [Rule]) -> Int {
   number
 }
 
-// The limit that a type's `where` puts on its part of type F.
-fn size_limit<F: Wire>(part: Str, variables: [Str], limits: [Limit], rules: [Rule]) -> Int? {
-  kind = try F.limit_name()
-
-  // If a limit were passed over, a looser one would take its place.
-  own = limits.filter(limit => limit.part == part)
-  for at, rule in rules {
-    known = own.count(limit => limit.rule == at)
-    if count_limits(rule.source, variable_of(part), variables) > known {
-      fail unreadable(kind, rule)
-    }
-  }
-
-  declared_limit(part, limits, rules)
-}
-
-fn unreadable(kind: Str, rule: Rule) -> Refused {
-  Refused {
-    message: "The {kind} in `{rule.source}` can't be read. Write it in a `where`, as a number or as a constant that's just arithmetic on numbers. If it depends on a field, name that outside any quotes, and with `@` if the size has one.",
-  }
-}
-
-// The lowest limit that a type's `where` puts on the size of one of its parts.
-fn declared_limit(part: Str, limits: [Limit], rules: [Rule]) -> Int? {
-  // No limit on the part is passed over, and none is made up.
-  claim every limit in limits {
-    if succeeds and limit.part == part {
-      result is some(size) and size <= largest_size(limit, rules[limit.rule])
-    }
-  }
-
-  claim if succeeds and result is some(size) {
-    any limit in limits {
-      limit.part == part and size == largest_size(limit, rules[limit.rule])
-    }
-  }
-
-  var lowest: Int? = none
-  for limit in limits {
-    rule = rules.get(limit.rule) else panic("each limit comes from a rule")
-    if limit.part == part { lowest = lower(lowest, largest_size(limit, rule)) }
-  }
-
-  lowest
-}
-
-// A Limit doesn't say whether it was written with `<` or `<=`. The rule's range does, but a rule
-// only has one if it's about nothing else. A guess could let a prefix through that's 1 too large.
-fn largest_size(limit: Limit, rule: Rule) -> Int {
-  if rule.range?.high is some(high) and high.whole is some(size) and not high.is_open {
-    return size
-  }
-
-  if may_compare_strictly(rule.source) {
-    fail Refused {
-      message: "The limit in `{rule.source}` is unclear. Join its conditions with commas.",
-    }
-  }
-
-  limit.size
-}
-
-fn lower(a: Int?, b: Int?) -> Int? {
-  if a is some(x) and b is some(y) { min(x, y) } else { a else b }
+// The limit that a type's `where` puts on its part of type F, if that's a text or a list.
+fn limit_on<F: Wire>(part: Str, variables: [Str], known: [Limit], rules: [Rule]) -> Int? {
+  size_limit(try F.limit_name(), part, variables, known, rules)
 }
 
 fn required_limit(name: Str, kind: Str, limit: Int?) -> u32 {
