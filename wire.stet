@@ -1,6 +1,6 @@
 // Connects the caller's types to the stream, by going through their parts.
 
-part wire/scalars
+part wire/scalars, wire/sizes
 
 import type_parts { Array, Limit, Optional, Refused, Rule, Unmet }
 import ./conditions { says_not_empty, variable_of }
@@ -70,8 +70,6 @@ fn describe_record<R: Wire>() -> Layout {
   R.describe("", none, edit parts, edit variants)
   Layout.of(parts, variants) else fail too_large()
 }
-
-const footprint_of<T: Wire>: Footprint = T.footprint()
 
 fn too_large() -> Refused {
   Refused { message: "A record's limits have to add up to less than 4 GiB." }
@@ -243,21 +241,8 @@ every record of Wire is Wire {
     }
   }
 
-  fn footprint() -> Footprint {
-    var total = Footprint {}
-    if not Self.facts.nests {
-      for part<F> in Self { total.add(part_footprint<F>(part.name, Self.facts.rules)) }
-    }
-
-    total
-  }
-
-  fn excess(self) -> Size {
-    var total: Size = 0
-    for part in Self { total.add_capped(self[part].excess()) }
-    total
-  }
-
+  fn footprint() -> Footprint { record_footprint<Self>() }
+  fn excess(self) -> Size { record_excess(self) }
   fn stand_in(seed: Int, edit spare: Size) -> Self? {
     allowed = spare
     for guess in [seed, 1] {
@@ -328,20 +313,8 @@ every wrapper of Wire is Wire {
     }
   }
 
-  fn footprint() -> Footprint {
-    var inside = Footprint {}
-    if not Self.facts.nests {
-      for _<F> in Self { inside = part_footprint<F>("", Self.facts.rules) }
-    }
-
-    if Self.is_boxed { footprint.of_box(inside) } else { inside }
-  }
-
-  fn excess(self) -> Size {
-    for part in Self { return self[part].excess() }
-    0
-  }
-
+  fn footprint() -> Footprint { wrapper_footprint<Self>() }
+  fn excess(self) -> Size { wrapper_excess<Self>(self) }
   fn stand_in(seed: Int, edit spare: Size) -> Self? {
     allowed = spare
     for guess in [seed, 1] {
@@ -433,17 +406,7 @@ every variant of Wire is Wire {
   }
 
   fn footprint() -> Footprint { footprint.of_variant(case_footprints<Self>()) }
-
-  fn excess(self) -> Size {
-    match self {
-      for case(values) => {
-        var total = case_excess<Self>(case.index)
-        for part in case { total.add_capped(values[part].excess()) }
-        total
-      }
-    }
-  }
-
+  fn excess(self) -> Size { variant_excess(self) }
   fn stand_in(seed: Int, edit spare: Size) -> Self? {
     allowed = spare
     var is_short_of_room = false
@@ -486,25 +449,6 @@ fn describe_cases<V: Wire + variant of Wire>(
   cases
 }
 
-fn case_footprints<V: variant of Wire>() -> List<Footprint> {
-  var cases = List<Footprint>()
-  if not V.facts.nests {
-    for case in V {
-      var total = Footprint {}
-      for _<F> in case { total.add(footprint_of<F>) }
-      cases.push(total)
-    }
-  }
-
-  cases
-}
-
-const case_excesses<V: variant of Wire>: List<Size> = footprint.excesses(case_footprints<V>())
-
-fn case_excess<V: variant of Wire>(tag: Int) -> Size {
-  case_excesses<V>.get(tag) else panic("a tag is one of the cases")
-}
-
 // An optional is the variant of `none` and `some`, but it adds nothing to its value's path.
 Optional<T: Wire> is Wire { is_optional = true }
 
@@ -513,20 +457,10 @@ fn broken_rule(type_name: Str, rules: [Rule], unmet: Unmet) -> Invalid {
   :broken_rule("{type_name}: {rule.message else rule.source}")
 }
 
-fn part_footprint<F: Wire>(part: Str, rules: [Rule]) -> Footprint {
-  if needs_item<F>(part, rules) { footprint_of<F>.with_item() } else { footprint_of<F> }
-}
-
 fn part_stand_in<F: Wire>(seed: Int, part: Str, rules: [Rule], edit spare: Size) -> F? {
   // An item that the rules ask for has been counted in the least of the type that has them.
   if needs_item<F>(part, rules) { spare.add_capped(footprint_of<F>.first_item) }
   F.stand_in(nearest(seed, part, rules), edit spare)
-}
-
-// Whether a part is a list, and one of the rules plainly says that it isn't empty.
-fn needs_item<F: Wire>(part: Str, rules: [Rule]) -> Bool {
-  if footprint_of<F>.first_item == 0 { return false }
-  nearest(0, part, rules) > 0 or rules.any(rule => says_not_empty(rule.source, variable_of(part)))
 }
 
 // The number that's nearest to `seed`, of those that the rules' ranges allow a part or its size.
@@ -730,13 +664,7 @@ Array<T: Wire + Copy, n> is Wire {
   }
 
   fn footprint() -> Footprint { footprint.of_array(n, footprint_of<T>) }
-
-  fn excess(self) -> Size {
-    var total: Size = 0
-    for item in self { total.add_capped(item.excess()) }
-    total
-  }
-
+  fn excess(self) -> Size { array_excess<T, n>(self) }
   fn stand_in(seed: Int, edit spare: Size) -> [T; n]? {
     share = spare / max(n, 1)
     var left: Size = share
