@@ -1,6 +1,6 @@
 // Connects the caller's types to the stream, by going through their parts.
 
-part wire/scalars, wire/sizes
+part wire/scalars, wire/sizes, wire/stand_ins
 
 import type_parts { Array, Limit, Optional, Refused, Rule, Unmet }
 import ./conditions { says_not_empty, variable_of }
@@ -243,23 +243,12 @@ every record of Wire is Wire {
 
   fn footprint() -> Footprint { record_footprint<Self>() }
   fn excess(self) -> Size { record_excess(self) }
-  fn stand_in(seed: Int, edit spare: Size) -> Self? {
-    allowed = spare
-    for guess in [seed, 1] {
-      spare = allowed
-      return (Self {
-        for part<F> =>
-          part_stand_in<F>(guess, part.name, Self.facts.rules, edit spare) else continue
-      }) catch Unmet(_) {
-        continue
-      }
-    }
-
-    none
-  }
+  fn stand_in(seed: Int, edit spare: Size) -> Self? { record_stand_in<Self>(seed, edit spare) }
 }
 
-// A refined or distinct type is written as the type beneath it.
+// A refined or distinct type is written as the type beneath it, so it's like a record of one part.
+// Stet lets no block or function go through the parts of both shapes, so each has its own loops,
+// and they share what's done with a part or a broken rule.
 every wrapper of Wire is Wire {
   fn describe(name: Str, limit: Int?, edit parts: List<Part>, edit variants: Variants)
       fails Refused {
@@ -315,19 +304,7 @@ every wrapper of Wire is Wire {
 
   fn footprint() -> Footprint { wrapper_footprint<Self>() }
   fn excess(self) -> Size { wrapper_excess<Self>(self) }
-  fn stand_in(seed: Int, edit spare: Size) -> Self? {
-    allowed = spare
-    for guess in [seed, 1] {
-      spare = allowed
-      return (Self {
-        for _<F> => part_stand_in<F>(guess, "", Self.facts.rules, edit spare) else continue
-      }) catch Unmet(_) {
-        continue
-      }
-    }
-
-    none
-  }
+  fn stand_in(seed: Int, edit spare: Size) -> Self? { wrapper_stand_in<Self>(seed, edit spare) }
 }
 
 Box<T: Wire> is Wire { is_boxed = true }
@@ -407,27 +384,7 @@ every variant of Wire is Wire {
 
   fn footprint() -> Footprint { footprint.of_variant(case_footprints<Self>()) }
   fn excess(self) -> Size { variant_excess(self) }
-  fn stand_in(seed: Int, edit spare: Size) -> Self? {
-    allowed = spare
-    var is_short_of_room = false
-    for tag in min(seed, Self.facts.size - 1)..Self.facts.size {
-      match tag {
-        for case in Self => {
-          spare = Size.of(allowed - case_excess<Self>(tag)) else {
-            is_short_of_room = true
-            continue
-          }
-
-          return case { for _<F> => F.stand_in(0, edit spare) else continue }
-        }
-        else => {}
-      }
-    }
-
-    // One of the earlier cases may be smaller.
-    spare = allowed
-    if is_short_of_room and seed > 0 { Self.stand_in(0, edit spare) } else { none }
-  }
+  fn stand_in(seed: Int, edit spare: Size) -> Self? { variant_stand_in<Self>(seed, edit spare) }
 }
 
 fn describe_cases<V: Wire + variant of Wire>(
@@ -455,31 +412,6 @@ Optional<T: Wire> is Wire { is_optional = true }
 fn broken_rule(type_name: Str, rules: [Rule], unmet: Unmet) -> Invalid {
   rule = rules.get(unmet.rule) else return :broken_rule("{type_name}: one of its claims")
   :broken_rule("{type_name}: {rule.message else rule.source}")
-}
-
-fn part_stand_in<F: Wire>(seed: Int, part: Str, rules: [Rule], edit spare: Size) -> F? {
-  // An item that the rules ask for has been counted in the least of the type that has them.
-  if needs_item<F>(part, rules) { spare.add_capped(footprint_of<F>.first_item) }
-  F.stand_in(nearest(seed, part, rules), edit spare)
-}
-
-// The number that's nearest to `seed`, of those that the rules' ranges allow a part or its size.
-fn nearest(seed: Int, part: Str, rules: [Rule]) -> Int {
-  var number = seed
-  for rule in rules {
-    range = rule.range else continue
-    if range.part != part { continue }
-
-    if range.low is some(low) and low.whole is some(bound) and number <= bound {
-      number = bound.saturating_add(Int(low.is_open))
-    }
-
-    if range.high is some(high) and high.whole is some(bound) and number >= bound {
-      number = bound.saturating_sub(Int(high.is_open))
-    }
-  }
-
-  number
 }
 
 // The limit that a type's `where` puts on its part of type F, if that's a text or a list.
@@ -610,18 +542,7 @@ List<T: Wire> is Wire {
 
   fn footprint() -> Footprint { footprint.of_list(footprint_of<T>) }
 
-  fn stand_in(seed: Int, edit spare: Size) -> List<T>? {
-    var items = List<T>()
-    if seed <= 0 { return items }
-
-    var left = Size.of(spare - footprint_of<List<T>>.first_item) else return items
-    if T.stand_in(0, edit left) is some(item) {
-      items.push(item)
-      spare = left
-    }
-
-    items
-  }
+  fn stand_in(seed: Int, edit spare: Size) -> List<T>? { list_stand_in<T>(seed, edit spare) }
 }
 
 Array<T: Wire + Copy, n> is Wire {
@@ -665,13 +586,7 @@ Array<T: Wire + Copy, n> is Wire {
 
   fn footprint() -> Footprint { footprint.of_array(n, footprint_of<T>) }
   fn excess(self) -> Size { array_excess<T, n>(self) }
-  fn stand_in(seed: Int, edit spare: Size) -> [T; n]? {
-    share = spare / max(n, 1)
-    var left: Size = share
-    item = try T.stand_in(seed, edit left)
-    spare = Size.of(spare - n * (share - left)) else panic("an item takes at most its share")
-    [item; n]
-  }
+  fn stand_in(seed: Int, edit spare: Size) -> [T; n]? { array_stand_in<T, n>(seed, edit spare) }
 }
 
 // Moves the items into an array. Stet can only make one by copying a value into every place, so
@@ -690,22 +605,6 @@ fn array_of<T: Wire + Copy, n>(take items: List<T>) -> [T; n] {
 
   for at, item in take items { array[at] = item }
   array
-}
-
-fn needs_stand_in<T: Wire, n>() -> Bool { n == 0 or footprint_of<T>.has_text_or_list }
-
-// What a stand-in may hold beyond its type's least. The larger amount is only tried if need be, and
-// the item's room is added to it, since each place takes that anyway.
-const usual_excess = 256
-const most_excess = 1024
-
-fn small_stand_in<T: Wire>() -> T? {
-  for allowed in [usual_excess, footprint_of<T>.room.plus_capped(most_excess)] {
-    var spare: Size = allowed
-    return T.stand_in(0, edit spare) else continue
-  }
-
-  none
 }
 
 // No limit on what holds an item applies to the item.
