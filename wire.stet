@@ -1,6 +1,6 @@
 // Connects the caller's types to the stream, by going through their parts.
 
-part wire/scalars, wire/sizes, wire/stand_ins
+part wire/describing, wire/scalars, wire/sizes, wire/stand_ins
 
 import type_parts { Array, Limit, Optional, Refused, Rule, Unmet }
 import ./conditions { says_not_empty, variable_of }
@@ -64,20 +64,6 @@ type Invalid = bad_field | broken_rule(Text)
 
 // A type that can't be bounded stops the build of the program that chose it.
 pub const layout_of<R: Wire>: Layout = describe_record<R>()
-
-fn describe_record<R: Wire>() -> Layout {
-  var parts = List<Part>(), variants = Variants.new()
-  R.describe("", none, edit parts, edit variants)
-  Layout.of(parts, variants) else fail too_large()
-}
-
-fn too_large() -> Refused {
-  Refused { message: "A record's limits have to add up to less than 4 GiB." }
-}
-
-fn contains_itself(type_name: Str) -> Refused {
-  Refused { message: "{type_name} contains itself, so there's no limit on its length." }
-}
 
 // Returns a record's bytes in the stream, with its length prefix.
 pub fn encode<R: Wire>(record: R) -> List<u8> {
@@ -195,18 +181,7 @@ fn take_bytes(edit values: [Value], edit next: Size) -> List<u8> {
 every record of Wire is Wire {
   fn describe(name: Str, _limit: Int?, edit parts: List<Part>, edit variants: Variants)
       fails Refused {
-    if Self.facts.nests { fail contains_itself(Self.facts.name) }
-
-    var variables: List<Str> = ["self"]
-    variables.extend(Self.facts.skipped)
-    for part in Self { variables.push(part.name) }
-
-    for part<F> in Self {
-      label: Text = if Self.facts.is_tuple { "{part.index}" } else { part.name }
-      path = "{if name.is_empty() { Self.facts.name } else { name }}.{label}"
-      limit = limit_on<F>(part.name, variables, Self.facts.limits, Self.facts.rules)
-      F.describe(path, limit, edit parts, edit variants)
-    }
+    describe_fields<Self>(name, edit parts, edit variants)
   }
 
   spec fn wire_tokens(self) -> [Token] {
@@ -252,17 +227,7 @@ every record of Wire is Wire {
 every wrapper of Wire is Wire {
   fn describe(name: Str, limit: Int?, edit parts: List<Part>, edit variants: Variants)
       fails Refused {
-    if Self.facts.nests { fail contains_itself(Self.facts.name) }
-
-    own = limit_on<Self>("", ["it"], Self.facts.limits, Self.facts.rules)
-    for _<F> in Self {
-      F.describe(
-        if name.is_empty() { Self.facts.name } else { name },
-        lower(limit, own),
-        edit parts,
-        edit variants,
-      )
-    }
+    describe_wrapper<Self>(name, limit, edit parts, edit variants)
   }
 
   fn limit_name() -> Str? {
@@ -310,25 +275,10 @@ every wrapper of Wire is Wire {
 Box<T: Wire> is Wire { is_boxed = true }
 Frozen<T: Wire> is Wire { is_boxed = true }
 
-const most_cases = 256
-
 every variant of Wire is Wire {
   fn describe(name: Str, _limit: Int?, edit parts: List<Part>, edit variants: Variants)
       fails Refused {
-    if Self.facts.nests { fail contains_itself(Self.facts.name) }
-    if Self.facts.size > most_cases {
-      fail Refused {
-        message: "{Self.facts.name} has more than {most_cases} cases, and a tag is one byte.",
-      }
-    }
-
-    own_name = if name.is_empty() { Self.facts.name } else { name }
-    variant = variants.find(Self.facts.full_name) else {
-      cases = describe_cases<Self>(own_name, edit variants)
-      variants.add(Self.facts.full_name, own_name, cases)
-    }
-
-    parts.push(:field(Field { name: own_name, shape: :tag(Self.facts.size, variant) }))
+    parts.push(describe_variant<Self>(name, edit variants))
   }
 
   spec fn wire_tokens(self) -> [Token] {
@@ -387,51 +337,12 @@ every variant of Wire is Wire {
   fn stand_in(seed: Int, edit spare: Size) -> Self? { variant_stand_in<Self>(seed, edit spare) }
 }
 
-fn describe_cases<V: Wire + variant of Wire>(
-  name: Str,
-  edit variants: Variants,
-) -> List<List<Part>> {
-  var cases = List<List<Part>>()
-  for case in V {
-    var contents = List<Part>()
-    for part<F> in case {
-      label: Text = if part.name.is_empty() { "{part.index}" } else { part.name }
-      path: Text = if V.is_optional { name } else { "{name}.{case.name}.{label}" }
-      F.describe(path, none, edit contents, edit variants)
-    }
-
-    cases.push(contents)
-  }
-
-  cases
-}
-
 // An optional is the variant of `none` and `some`, but it adds nothing to its value's path.
 Optional<T: Wire> is Wire { is_optional = true }
 
 fn broken_rule(type_name: Str, rules: [Rule], unmet: Unmet) -> Invalid {
   rule = rules.get(unmet.rule) else return :broken_rule("{type_name}: one of its claims")
   :broken_rule("{type_name}: {rule.message else rule.source}")
-}
-
-// The limit that a type's `where` puts on its part of type F, if that's a text or a list.
-fn limit_on<F: Wire>(part: Str, variables: [Str], known: [Limit], rules: [Rule]) -> Int? {
-  size_limit(try F.limit_name(), part, variables, known, rules)
-}
-
-fn required_limit(name: Str, kind: Str, limit: Int?) -> u32 {
-  most = limit
-    else fail Refused { message: "{subject(name)} needs a {kind}, such as `where it.size <= 64`." }
-
-  u32.of(most) else fail too_large()
-}
-
-fn subject(name: Str) -> Str {
-  if name.is_empty() { "A record" } else { name }
-}
-
-fn bytes_field(name: Str, limit: Int?) -> Part {
-  :field(Field { name, shape: :bytes(required_limit(name, "byte limit", limit)) })
 }
 
 fn put_size(size: Size, edit out: List<u8>) {
@@ -488,17 +399,7 @@ u8 is Wire {
 List<T: Wire> is Wire {
   fn describe(name: Str, limit: Int?, edit parts: List<Part>, edit variants: Variants)
       fails Refused {
-    if T.is_byte { return parts.push(bytes_field(name, limit)) }
-
-    most = required_limit(name, "count limit", limit)
-    item = describe_item<T>(name, edit variants)
-
-    // Four bytes could otherwise keep a reader busy with billions of items.
-    if item.is_empty() {
-      fail Refused { message: "{subject(name)} is a list whose items take no bytes." }
-    }
-
-    parts.push(:field(Field { name, shape: :count(most, item) }))
+    parts.push(describe_list<T>(name, limit, edit variants))
   }
 
   fn limit_name() -> Str? {
@@ -548,22 +449,7 @@ List<T: Wire> is Wire {
 Array<T: Wire + Copy, n> is Wire {
   fn describe(name: Str, _limit: Int?, edit parts: List<Part>, edit variants: Variants)
       fails Refused {
-    item = describe_item<T>(name, edit variants)
-    if needs_stand_in<T, n>() and small_stand_in<T>() is none {
-      fail Refused {
-        message: "{subject(name)} is an array that needs a stand-in for its items, and their rules refuse each small one that's tried. Use a tuple, which has the same bytes.",
-      }
-    }
-
-    if n == 0 and footprint_of<T>.least > most_excess {
-      fail Refused {
-        message: "{subject(name)} is an array of no items, which would need a large stand-in for every record. Leave it out, since it has no bytes.",
-      }
-    }
-
-    // An array that takes no bytes is left out, so that a decoder spends no time on it.
-    if n == 0 or item.is_empty() { return }
-    parts.push(:array(u32.of(n) else fail too_large(), item))
+    if describe_array<T, n>(name, edit variants) is some(part) { parts.push(part) }
   }
 
   spec fn wire_tokens(self) -> [Token] { tokens_of_all(self) }
@@ -605,13 +491,6 @@ fn array_of<T: Wire + Copy, n>(take items: List<T>) -> [T; n] {
 
   for at, item in take items { array[at] = item }
   array
-}
-
-// No limit on what holds an item applies to the item.
-fn describe_item<T: Wire>(name: Str, edit variants: Variants) -> List<Part> {
-  var item = List<Part>()
-  T.describe("{name}[]", none, edit item, edit variants)
-  item
 }
 
 fn put_all<T: Wire>(all: [T], edit out: List<u8>) {
