@@ -43,7 +43,7 @@ pub inline fn Cursor.seek(edit self, layout: Layout) -> read Field? {
     part: read Part? = parts.get(@at)
     match part {
       some(:field(field)) => return field
-      some(:array(size, item)) => {
+      some(:array(_, size, item)) => {
         proof an_array_is_its_items(layout, @levels, @at)
         @enter(none, size)
         if size > 0 { parts = item }
@@ -87,36 +87,17 @@ pub fn Cursor.pass(edit self, shape: Shape, number: u64) {
   }
 }
 
-// That field's name, with the index of each item that it's in.
+// That field's path, which has the label of each part that leads to it, and the index of each item.
 pub fn Cursor.path(self, layout: Layout) -> Text {
-  name = @name(layout)
-  var path = "", rest = name[..]
+  var path = "", parts = layout.parts[..]
   for level in @levels {
-    if level.case is not none { continue }
-
-    (before, after) = rest.cut(']')
-    path.add("{before}{level.index}]")
-    rest = after else panic("a name has brackets for each item that it's in")
-  }
-
-  path + rest
-}
-
-// A variant's fields are named for the first place where it was found. So inside each variant, that
-// place's name gives way to the name of the tag that the cursor came through.
-fn Cursor.name(self, layout: Layout) -> Text {
-  var parts = layout.parts[..], place = "", first_place = ""[..]
-  for level in @levels {
-    part = parts.get(level.at) else panic("a level is a part of the layout")
-    if part is :field(Field { name, shape: :tag(_, variant) }) {
-      place.add(name.trim_prefix(first_place))
-      first_place = layout.variants.all.get(variant)?.name else panic("a tag has a variant")
-    }
-
+    path.add(parts.get(level.at)?.label() else panic("a level is a part of the layout"))
+    if level.case is none { path.add("[{level.index}]") }
     parts = level.contents(layout, parts)
   }
 
-  place + @field(layout).name.trim_prefix(first_place)
+  path.add(parts.get(@at)?.label() else panic("the cursor is at a field"))
+  path
 }
 
 fn Cursor.enter(edit self, case: Case?, count: u32) {

@@ -1,7 +1,7 @@
 import ./layout { Field, Layout, Part, Shape, Value, Variants }
 
 fn layout_of(shapes: [Shape]) -> Layout {
-  fields = List.filled_by(shapes.size, i => Field { name: "field {i}", shape: shapes[i] })
+  fields = List.filled_by(shapes.size, i => Field { label: "field {i}", shape: shapes[i] })
   Layout.of(fields.map(field => Part.field(field)), Variants.new())
     else panic("the tests' limits are small")
 }

@@ -25,16 +25,17 @@ pub type Shape =
   | count(limit: u32, item: List<Part>)
   | tag(case_count: Size, variant: Size)
 
-// The name is only for refusals. It has `[]` where an item's index goes.
-pub data Field { name: Text, shape: Shape }
+// A label is only for refusals. It's what a part adds to the path of the item or the variant that
+// it's in, such as `.put.key`. `Cursor.path` joins the labels.
+pub data Field { label: Text, shape: Shape }
 
-// An item is described once, however many there are.
-pub type Part = field(Field) | array(size: u32, item: List<Part>)
+// An item is described once, however many there are. The Box keeps a Part as small as a Field,
+// which saves a decoder about 1% of its instructions.
+pub type Part = field(Field) | array(label: Box<Text>, size: u32, item: List<Part>)
 
-// A variant is described once too, however many ways lead to it. Its fields' names all start with
-// `name`, which is that of the first place where it was found. `longest` is the most bytes that any
-// of its cases can have, or `too_long`.
-pub data Variant { type_name: Text, name: Text, cases: List<List<Part>>, longest: Size }
+// A variant is described once too, however many ways lead to it. `longest` is the most bytes that
+// any of its cases can have, or `too_long`.
+pub data Variant { type_name: Text, cases: List<List<Part>>, longest: Size }
   where longest <= too_long
 
 // More than a length prefix can say.
@@ -59,12 +60,12 @@ pub fn Variants.find(self, type_name: Str) -> Size? {
 }
 
 // Adds a variant, after any that are in its cases, and returns its position.
-pub fn Variants.add(edit self, type_name: Str, name: Str, take cases: List<List<Part>>) -> Size {
+pub fn Variants.add(edit self, type_name: Str, take cases: List<List<Part>>) -> Size {
   claim result == old @all.size and @all.size == result + 1
   claim @all[result].longest == min(longest_case(old @all, old cases), too_long)
 
   longest: Size = limit_of_cases(@all, cases) else too_long
-  added = Variant { type_name, name, cases, longest }
+  added = Variant { type_name, cases, longest }
   prove every variant in @all + [added] {
     variant.longest == too_long or variant.longest == longest_case(@all + [added], variant.cases)
   } by {
@@ -104,7 +105,7 @@ fn limit_of(variants: [Variant], parts: [Part]) -> u32? {
         :count(most, item) => prefix_size + Int(try limit_of_items(variants, most, item))
         :tag(_, variant) => tag_size + Int((try variants.get(variant)).longest)
       }
-      :array(size, item) => Int(try limit_of_items(variants, size, item))
+      :array(_, size, item) => Int(try limit_of_items(variants, size, item))
     }
 
     limit = try u32.of(Int(limit) + longest)
@@ -137,10 +138,17 @@ pub fn Shape.head_size(self) -> Width {
   }
 }
 
+pub fn Part.label(self) -> Str {
+  match self {
+    :array(label, _, _) => label.value
+    :field(Field { label, .. }) => label
+  }
+}
+
 // The parts of this one's item, if it's an array or a list.
 pub fn Part.item(self) -> [Part] {
   match self {
-    :array(_, item) | :field(Field { shape: :count(_, item), .. }) => item
+    :array(_, _, item) | :field(Field { shape: :count(_, item), .. }) => item
     :field(_) => []
   }
 }
@@ -158,7 +166,7 @@ pub fn Layout.case(self, variant: Size, tag: Int) -> [Part] {
 pub spec fn fields_in(parts: [Part]) -> [Field] {
   parts.flat_map(part => match part {
     :field(field) => [field]
-    :array(size, item) => repeated(fields_in(item), size)
+    :array(_, size, item) => repeated(fields_in(item), size)
   })
 }
 
@@ -184,7 +192,7 @@ pub spec fn longest_record(variants: [Variant], parts: [Part]) -> Int {
 
   parts.sum(part => match part {
     :field(field) => longest_field(variants, field.shape)
-    :array(size, item) => size * longest_record(variants, item)
+    :array(_, size, item) => size * longest_record(variants, item)
   })
 }
 

@@ -1,5 +1,5 @@
 fn record_limit(shapes: [Shape]) -> u32? {
-  parts = shapes.map(shape => Part.field(Field { name: "field", shape }))
+  parts = shapes.map(shape => Part.field(Field { label: "field", shape }))
   Layout.of(parts, Variants.new())?.limit
 }
 

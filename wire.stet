@@ -9,13 +9,14 @@ import ./footprint { Footprint }
 import ./format { Token, as_token, as_tokens }
 import ./layout { Field, Layout, Part, Value, Variants, Width }
 import ./limits { lower, size_limit }
+import ./place { Place }
 import ./refusal { Refusal }
 
 // A type that can be a record, or a field of one. A `data` record meets it if its fields do.
 pub trait Wire: Owned reads, builds {
   // Adds the fields that a value of this type has in the stream. `limit` is the lowest limit that
   // the types around it have put on it. Its variants are added too, if they aren't there yet.
-  internal describe(name: Str, limit: Int?, edit parts: List<Part>, edit variants: Variants)
+  internal describe(place: Place, limit: Int?, edit parts: List<Part>, edit variants: Variants)
     fails Refused
 
   // What its limit is called, if it's a text or a list under any wrappers. Any other `.size` is a
@@ -179,9 +180,9 @@ fn take_bytes(edit values: [Value], edit next: Size) -> List<u8> {
 }
 
 every record of Wire is Wire {
-  fn describe(name: Str, _limit: Int?, edit parts: List<Part>, edit variants: Variants)
+  fn describe(place: Place, _limit: Int?, edit parts: List<Part>, edit variants: Variants)
       fails Refused {
-    describe_fields<Self>(name, edit parts, edit variants)
+    describe_fields<Self>(place, edit parts, edit variants)
   }
 
   spec fn wire_tokens(self) -> [Token] {
@@ -225,9 +226,9 @@ every record of Wire is Wire {
 // Stet lets no block or function go through the parts of both shapes, so each has its own loops,
 // and they share what's done with a part or a broken rule.
 every wrapper of Wire is Wire {
-  fn describe(name: Str, limit: Int?, edit parts: List<Part>, edit variants: Variants)
+  fn describe(place: Place, limit: Int?, edit parts: List<Part>, edit variants: Variants)
       fails Refused {
-    describe_wrapper<Self>(name, limit, edit parts, edit variants)
+    describe_wrapper<Self>(place, limit, edit parts, edit variants)
   }
 
   fn limit_name() -> Str? {
@@ -276,9 +277,9 @@ Box<T: Wire> is Wire { is_boxed = true }
 Frozen<T: Wire> is Wire { is_boxed = true }
 
 every variant of Wire is Wire {
-  fn describe(name: Str, _limit: Int?, edit parts: List<Part>, edit variants: Variants)
+  fn describe(place: Place, _limit: Int?, edit parts: List<Part>, edit variants: Variants)
       fails Refused {
-    parts.push(describe_variant<Self>(name, edit variants))
+    parts.push(describe_variant<Self>(place, edit variants))
   }
 
   spec fn wire_tokens(self) -> [Token] {
@@ -355,9 +356,9 @@ fn put_bytes(bytes: [u8], edit out: List<u8>) {
 }
 
 Text is Wire {
-  fn describe(name: Str, limit: Int?, edit parts: List<Part>, edit variants: Variants)
+  fn describe(place: Place, limit: Int?, edit parts: List<Part>, edit variants: Variants)
       fails Refused {
-    parts.push(bytes_field(name, limit))
+    parts.push(bytes_field(place, limit))
   }
 
   fn limit_name() -> Str? { "byte limit" }
@@ -397,9 +398,9 @@ u8 is Wire {
 // Here and for arrays, `put` and `build` need claims of their own. `stet add` would otherwise try
 // those of `put_one` and `build_one` for any Wire at all, of which nothing is known.
 List<T: Wire> is Wire {
-  fn describe(name: Str, limit: Int?, edit parts: List<Part>, edit variants: Variants)
+  fn describe(place: Place, limit: Int?, edit parts: List<Part>, edit variants: Variants)
       fails Refused {
-    parts.push(describe_list<T>(name, limit, edit variants))
+    parts.push(describe_list<T>(place, limit, edit variants))
   }
 
   fn limit_name() -> Str? {
@@ -447,9 +448,9 @@ List<T: Wire> is Wire {
 }
 
 Array<T: Wire + Copy, n> is Wire {
-  fn describe(name: Str, _limit: Int?, edit parts: List<Part>, edit variants: Variants)
+  fn describe(place: Place, _limit: Int?, edit parts: List<Part>, edit variants: Variants)
       fails Refused {
-    if describe_array<T, n>(name, edit variants) is some(part) { parts.push(part) }
+    if describe_array<T, n>(place, edit variants) is some(part) { parts.push(part) }
   }
 
   spec fn wire_tokens(self) -> [Token] { tokens_of_all(self) }

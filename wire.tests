@@ -77,7 +77,7 @@ data Header { id: u16, size: u8, from: Name }
 data Message { header: Header, pair: (Bool, Name) } where header.size <= 3
 
 test "a nested record's fields are named by their paths, and keep their own limits" {
-  expect layout_of<Message>.fields().map(field => field.name) == [
+  expect layout_of<Message>.fields().map(field => field.label) == [
     "Message.header.id",
     "Message.header.size",
     "Message.header.from",

@@ -18,13 +18,13 @@ spec fn moves_from(layout: Layout, levels: [Level], at: Int) -> Int {
 spec fn moves_in(parts: [Part]) -> Int {
   claim result >= 0
 
-  parts.sum(part => if part is :array(size, item) { 1 + size * (1 + moves_in(item)) } else { 0 })
+  parts.sum(part => if part is :array(_, size, item) { 1 + size * (1 + moves_in(item)) } else { 0 })
 }
 
 spec fn moves_for_item(item: [Part]) -> Int { 1 + moves_in(item) }
 
 proof fn an_array_is_its_items(layout: Layout, levels: [Level], at: Int) {
-  claim if parts_inside(layout, levels).get(at) is some(:array(size, item)) {
+  claim if parts_inside(layout, levels).get(at) is some(:array(_, size, item)) {
     coming_from(layout, levels, at)
         == repeated(fields_in(item), size) + coming_from(layout, levels, at + 1)
       and moves_from(layout, levels, at)

@@ -19,7 +19,7 @@ proof fn writing_out_keeps_the_limit(layout: Layout, parts: [Part]) {
   if parts.size > 0 {
     prove parts == [parts[0]] + parts[1..]
     writing_out_keeps_the_limit(layout, parts[1..])
-    if parts[0] is :array(size, item) {
+    if parts[0] is :array(_, size, item) {
       writing_out_keeps_the_limit(layout, item)
       repeating_multiplies(layout, fields_in(item), size)
     }

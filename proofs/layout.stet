@@ -10,7 +10,7 @@ proof fn record_is_as_long(variants: [Variant], later: Variant, parts: [Part]) {
   if parts.size > 0 {
     prove parts == [parts[0]] + parts[1..]
     record_is_as_long(variants, later, parts[1..])
-    if parts[0] is :array(_, item) { record_is_as_long(variants, later, item) }
+    if parts[0] is :array(_, _, item) { record_is_as_long(variants, later, item) }
     if parts[0] is :field(Field { shape: :count(_, item), .. }) {
       record_is_as_long(variants, later, item)
     }

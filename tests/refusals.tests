@@ -12,3 +12,10 @@ type V = a | b(Bool)
 test "a tuple that's the whole record adds no name to a path" {
   expect refusal_of<(V, V)>(hex("00000003 00 01 02")) == (:invalid_field(".1.b.0"), 0)
 }
+
+type Pair = empty | full([Bool?; 2])
+
+test "a path has each array's own name and index, inside a variant or around one" {
+  expect refusal_of<(Pair, [Pair; 2])>(hex("00000006 00 00 01 00 01 02"))
+    == (:invalid_field(".1[1].full.0[1]"), 0)
+}

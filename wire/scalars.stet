@@ -21,9 +21,9 @@ trait Scalar: Owned {
 }
 
 every Scalar is Wire {
-  fn describe(name: Str, _limit: Int?, edit parts: List<Part>, edit variants: Variants)
+  fn describe(place: Place, _limit: Int?, edit parts: List<Part>, edit variants: Variants)
       fails Refused {
-    parts.push(:field(Field { name, shape: :number(Self.width) }))
+    parts.push(:field(Field { label: place.label, shape: :number(Self.width) }))
   }
 
   spec fn wire_tokens(self) -> [Token] { [Token.number(@to_bits())] }
