@@ -1,13 +1,12 @@
-import ./layout { Field, Layout, Part, Shape, Value, Variants }
+import ./layout { Layout, Shape }
+import ./internal_helpers { layout_with }
 
-fn layout_of(shapes: [Shape]) -> Layout {
-  fields = List.filled_by(shapes.size, i => Field { label: "field {i}", shape: shapes[i] })
-  Layout.of(fields.map(field => Part.field(field)), Variants.new())
-    else panic("the tests' limits are small")
+fn small_layout(shapes: [Shape]) -> Layout {
+  layout_with(shapes) else panic("its limits are small")
 }
 
 // Its records have from 7 to 10 bytes.
-const sample: Layout = layout_of([:number(2), :bytes(3), :number(1)])
+const sample: Layout = small_layout([:number(2), :bytes(3), :number(1)])
 
 // Feeds a new decoder, and returns how many bytes it consumed and where that left it.
 fn outcome(bytes: [u8]) -> (Size, Stage) {
@@ -27,11 +26,11 @@ test "a record is decoded wherever it's cut, and the next one is left alone" {
 
 test "a record is complete at its last byte, even if that ends a prefix" {
   var decoder = Decoder.new()
-  expect decoder.feed(layout_of([:bytes(3)]), [0, 0, 0, 4, 0, 0, 0, 0]) == 8
+  expect decoder.feed(small_layout([:bytes(3)]), [0, 0, 0, 4, 0, 0, 0, 0]) == 8
   expect decoder.stage is :complete and decoder.values == [:bytes([])]
 
   decoder = Decoder.new()
-  expect decoder.feed(layout_of([]), [0, 0, 0, 0]) == 4 and decoder.stage is :complete
+  expect decoder.feed(small_layout([]), [0, 0, 0, 0]) == 4 and decoder.stage is :complete
 }
 
 test "a length at its limit is accepted" {

@@ -1,5 +1,5 @@
 // The proof covers the calls that return, so this checks that they do.
-type Small = Size where 1 <= it <= 9
+import ./tests/helpers { Small }
 
 test "the proved relay runs to its end" (
   records: List<Sample>,

@@ -1,5 +1,6 @@
 import sim
 import tasks
+import ./tests/helpers { Small, ring_with }
 
 // Borrows the oldest buffer, consumes at most `count` bytes of it and puts it back. Returns its id,
 // the offset that it was lent with and the bytes that were consumed.
@@ -50,7 +51,6 @@ test "the producer can't have a buffer that's on loan, even a spent one" {
   expect written == 2 and ring.write("ef") == 2
 }
 
-type Small = Size where 1 <= it <= 4
 type Step = fill(List<u8>) | consume(Small) | look
 
 test "a ring behaves like a queue of chunks" (count: Small, size: Small, steps: List<Step>) {
@@ -96,32 +96,27 @@ fn would_swap(edit a: Ring, edit b: Ring) -> (Bool, Bool) {
   answers
 }
 
-fn ring_with(buffer_size: Positive, bytes: [u8]) -> Ring {
-  var ring = Ring.new(2, buffer_size)
-  _ = ring.write(bytes)
-  ring
-}
-
 test "a ring knows its own buffer from another's of the same id" {
-  var a = ring_with(4, "aaaa"), b = ring_with(8, each("bbbbbbbb", "bbbb", "aaab", "aaaaa", "aaa"))
+  var a = ring_with("aaaa")
+  var b = ring_with(each("bbbbbbbb", "bbbb", "aaab", "aaaaa", "aaa"), size: 8)
   expect would_swap(edit a, edit b) == (false, false)
 }
 
 test "even if they have the same bytes, but were lent at different offsets" {
-  var a = ring_with(4, "aaaa"), b = ring_with(4, "aaaa")
+  var a = ring_with("aaaa"), b = ring_with("aaaa")
   _ = b.nibble(1)
   expect would_swap(edit a, edit b) == (false, false)
 }
 
 test "or differ only in their ids" {
-  var a = ring_with(4, "aaaa"), b = ring_with(4, "aaaaaaaa")
+  var a = ring_with("aaaa"), b = ring_with("aaaaaaaa")
   _ = b.nibble(4)
   expect would_swap(edit a, edit b) == (false, false)
 }
 
 // Puts each ring's buffer back in itself, or in the other.
 fn put_back_two(is_swapped: Bool) {
-  var a = ring_with(4, "aaaa"), b = ring_with(8, "bbbbbbbb")
+  var a = ring_with("aaaa"), b = ring_with("bbbbbbbb", size: 8)
   var first = a.borrow() else panic("a buffer was filled")
   var second = b.borrow() else panic("a buffer was filled")
   if is_swapped { swap(edit first, edit second) }
@@ -137,7 +132,7 @@ test "putting a buffer back in another ring panics" {
 }
 
 test "a ring takes another's buffer that has the same id, bytes and offset as its own" {
-  var a = ring_with(4, "aaaa"), b = ring_with(4, "aaaa")
+  var a = ring_with("aaaa"), b = ring_with("aaaa")
   from_a = a.borrow() else panic("a buffer was filled")
   from_b = b.borrow() else panic("a buffer was filled")
   a.put_back(from_b)
@@ -146,7 +141,7 @@ test "a ring takes another's buffer that has the same id, bytes and offset as it
 }
 
 test "the bytes of a buffer on loan aren't counted as waiting" {
-  var ring = ring_with(4, "abcdef")
+  var ring = ring_with("abcdef")
   buffer = ring.borrow() else panic("a buffer was filled")
   waiting = ring.unread_size()
   ring.put_back(buffer)

@@ -1,6 +1,7 @@
 // Compares a Reader with a plain parser of whole streams, on records that may be damaged. The
 // parser is written from the format alone, and calls nothing of the package's.
 import bufring { Reader, Refusal, Ring, Wire, encode }
+import ./helpers { Small }
 
 data Entry { is_set: Bool, key: Text, code: u16, value: List<u8> }
   where key.size <= 3, value.size <= 4, code != 0
@@ -103,7 +104,6 @@ fn next_outcome<R: Wire>(edit reader: Reader<R>, edit ring: Ring) -> Outcome<R>?
   :read(try record)
 }
 
-type Small = Size where 1 <= it <= 9
 type Slip = Int where -2 <= it <= 2
 type Short = List<u8> where it.size <= 5
 type Flag = u8 where it <= 2

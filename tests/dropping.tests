@@ -1,6 +1,6 @@
 // Tests starting afresh after a dropped connection.
 import bufring { Reader, Ring, encode }
-import ./helpers { hex }
+import ./helpers { Small, hex, ring_with, send }
 
 type Name = Text where it.size <= 4
 type Contents = List<u8> where it.size <= 8
@@ -11,14 +11,6 @@ data Batch { pair: [u16; 2], note: Name?, tags: List<Name> } where tags.size <= 
 const ping = "00000001 00"
 const quit = "00000003 02 0102"
 const put = "0000000c 01 00000002 6162 00000001 ff"
-
-fn send(edit ring: Ring, bytes: [u8]) { expect ring.write(bytes) == bytes.size }
-
-fn ring_with(bytes: [u8]) -> Ring {
-  var ring = Ring.new(5, 4)
-  send(edit ring, bytes)
-  ring
-}
 
 // The id of the buffer that's the next to be read.
 fn oldest_id(edit ring: Ring) -> Size {
@@ -131,8 +123,6 @@ test "a second drop during the same loan throws away what was written after the 
   send(edit ring, hex("00000001 09"))
   expect reader.next(edit ring) == 9 and reader.next(edit ring) is none
 }
-
-type Small = Size where 1 <= it <= 5
 
 // The producer queues a command or offers this many bytes, the reader asks for a record, or the
 // connection drops. In `drop_on_loan`, the next connection sends its command before the loan ends.

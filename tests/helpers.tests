@@ -1,19 +1,40 @@
-// What the tests of arrays, lists, variants and optionals share.
-import bufring { Reader, Refusal, Ring, Wire, encode }
+// The helpers that tests share, and that see only what a user can. The others are in
+// internal_helpers.tests, beside the code.
+import bufring { Positive, Reader, Refusal, Ring, Wire, encode }
 import codec
+
+// A count or a size of buffers that makes records straddle them and fill the ring.
+pub type Small = Size where 1 <= it <= 9
 
 pub fn hex(text: Str) -> List<u8> { codec.from_hex(text.replace(" ", "")) else panic("it's hex") }
 
-// Sends a stream through a ring of two buffers, and expects every buffer to return.
+pub fn send(edit ring: Ring, bytes: [u8]) { expect ring.write(bytes) == bytes.size }
+
+// A ring of five buffers, which has been sent these bytes.
+pub fn ring_with(bytes: [u8], size: Positive = 4) -> Ring {
+  var ring = Ring.new(5, size)
+  send(edit ring, bytes)
+  ring
+}
+
+// Sends a stream through a new ring of two buffers, and returns its records.
 pub fn read_all<R: Wire>(stream: [u8], buffer_size: Int) -> List<R> {
-  var ring = Ring.new(2, buffer_size), reader = Reader<R>.new(), records = List<R>(), sent: Size = 0
-  while sent < stream.size {
+  var ring = Ring.new(2, buffer_size), reader = Reader<R>.new()
+  read_rest(stream, edit ring, edit reader)
+}
+
+// Sends the rest of a stream, and returns the records that haven't been read yet. It expects the
+// last of them to be whole, and every buffer to return.
+pub fn read_rest<R: Wire>(stream: [u8], edit ring: Ring, edit reader: Reader<R>) -> List<R> {
+  var records = List<R>(), sent: Size = 0
+  loop {
     sent += ring.write(stream[sent..])
     while reader.next(edit ring) is some(record) { records.push(record) }
+    if sent == stream.size { break }
   }
 
   expect reader.is_between_records()
-  expect ring.free_count() == 2 and ring.return_count == ring.fill_count
+  expect ring.free_count() == ring.buffer_count and ring.return_count == ring.fill_count
   records
 }
 

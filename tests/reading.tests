@@ -1,6 +1,6 @@
 // Tests the package as its users see it.
 import bufring { Reader, Ring, Wire, encode, record_limit }
-import ./helpers { hex, read_all }
+import ./helpers { Small, hex, read_all, read_rest }
 
 type Name = Text where it.size <= 5
 data Note { id: u16, from: Name, body: List<u8> } where body.size <= 12
@@ -89,8 +89,6 @@ test "a skip loses nothing if no record was refused" {
   expect reader.next(edit ring) == note(1, "ann", "hi")
 }
 
-type Small = Size where 1 <= it <= 9
-
 // Sends records through a ring, and returns those that come out. Each turn says how many bytes the
 // producer offers, and how many times the reader asks for a record after that.
 fn relay<R: Wire>(records: [R], count: Small, size: Small, turns: [(Small, Small)]) -> List<R> {
@@ -103,14 +101,7 @@ fn relay<R: Wire>(records: [R], count: Small, size: Small, turns: [(Small, Small
     }
   }
 
-  loop {
-    sent += ring.write(stream[sent..])
-    while reader.next(edit ring) is some(record) { received.push(record) }
-    if sent == stream.size { break }
-  }
-
-  expect reader.is_between_records()
-  expect ring.free_count() == count and ring.return_count == ring.fill_count
+  received.append(read_rest(stream[sent..], edit ring, edit reader))
   received
 }
 
