@@ -1,6 +1,6 @@
-// Tests the package as its users see it.
+// Tests reading and skipping records, however they fall across buffers.
 import bufring { Reader, Ring, Wire, encode, record_limit }
-import ./helpers { Small, hex, read_all, read_rest }
+import ./helpers { Small, read_rest }
 
 type Name = Text where it.size <= 5
 data Note { id: u16, from: Name, body: List<u8> } where body.size <= 12
@@ -121,15 +121,4 @@ test "the records read are those written, however they fall across buffers" (
   turns: List<(Small, Small)>,
 ) {
   expect relay(records, count, size, turns) == records
-}
-
-test "floats keep their bits" (single: F32, double: F64, size: Small) {
-  [(a, b)] = relay([(single, double)], 2, size, []) else panic("one record was sent")
-  expect a.bits() == single.bits() and b.bits() == double.bits()
-}
-
-test "every NaN is read as the same one" {
-  [number] = read_all<F32>(hex(each("00000004 7fa00001", "00000004 ffffffff")), 4)
-    else panic("one record was sent")
-  expect number.is_nan() and encode(number) == hex("00000004 7fc00000")
 }

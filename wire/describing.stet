@@ -2,7 +2,7 @@
 
 part of wire
 
-fn describe_record<R: Wire>() -> Layout {
+pub fn describe_record<R: Wire>() -> Layout {
   var parts = List<Part>(), variants = Variants.new()
   R.describe(Place.whole_record(), none, edit parts, edit variants)
   Layout.of(parts, variants) else fail too_large()
