@@ -1,7 +1,6 @@
 import bufring { encode, record_limit }
-import ./helpers { expect_round_trip, hex, read_all, refusal_of }
+import ./helpers { Name, expect_round_trip, hex, read_all, refusal_of }
 
-type Name = Text where it.size <= 4
 type Digit = u8 where it <= 9
 
 data Empty {}

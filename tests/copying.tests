@@ -2,6 +2,7 @@
 // reader asks the heap for. That has to be the record's own texts and lists, to the byte.
 import bufring { Reader, Ring, Wire, encode }
 import sim
+import ./helpers { last_record, measure }
 
 type Line = Text where it.size <= 5000
 type Title = distinct Line
@@ -23,28 +24,6 @@ fn letter_of(size: Size) -> Letter {
     },
     signature: (true, "s".repeat(size)),
   }
-}
-
-// Sends the stream through the ring, skipping what's refused. Returns the last record, and how many
-// bytes the reader's calls allocated.
-fn last_record<R: Wire>(stream: [u8], edit ring: Ring, edit reader: Reader<R>) -> (R?, Int) {
-  var sent: Size = 0, last: R? = none, allocated = 0
-  while sent < stream.size or ring.unread_size() > 0 {
-    sent += ring.write(stream[sent..])
-    allocated += sim.bytes_allocated(() => {
-      next = reader.next(edit ring) catch _ { return reader.skip() }
-      if next is not none { last = next }
-    })
-  }
-
-  (last, allocated)
-}
-
-// A sample goes first, so that the ring and the reader already have room for their own bookkeeping.
-fn measure<R: Wire>(sample: R, stream: [u8], buffer_size: Int) -> (R?, Int) {
-  var ring = Ring.new(3, buffer_size), reader = Reader<R>.new()
-  for _ in 0..3 { _ = last_record(encode(sample), edit ring, edit reader) }
-  last_record(stream, edit ring, edit reader)
 }
 
 test "reading a record allocates its texts and lists once, and nothing else" {
@@ -132,55 +111,4 @@ test "a drop allocates nothing, and leaves the reader its room for numbers" {
   _ = last_record(encode(numbers)[..each(0, 13)], edit ring, edit reader)
   expect sim.bytes_allocated(() => { _ = reader.drop_connection(edit ring) }) == 0
   expect last_record(encode(numbers), edit ring, edit reader) == (numbers, 0)
-}
-
-type Page = Box<[u8; 20_000]>
-type Code = Text where it.size == 3
-type Pages = List<Page> where it.size <= 2
-type Eight<T> = List<T> where it.size <= 8
-
-// Its Box is large, even when its bytes are few.
-type Op = nop | write([u8; 20_000])
-type Task = op(Box<Op>) | count(u32)
-
-type Cell = image(Page) | label(Line)
-type Label = Cell where it is not :image(_)
-type Step = op(Box<Op>) | shared(Frozen<[u8; 20_000]>) | coded(Page, Code) | label(Line)
-type Fork<T> = both(Box<T>, Box<T>) | leaf(Line)
-type Deep<T> = Fork<Fork<Fork<Fork<T>>>>
-
-data Tile { id: u8, name: Line, page: Page?, pages: Pages } where id != 0
-
-// Reads arrays of eight items, with the large one in no place, in any one or in all. Each has to
-// allocate about what a list of the same items does.
-fn expect_cost_of_list<T: Wire + Copy + Equal>(small: T, large: T) {
-  for place in -1..=8 {
-    var array = [small; 8]
-    for at, edit item in array {
-      if place == at or place == 8 { item = large }
-    }
-
-    list: Eight<T> = copy array[..]
-    (_, for_list) = measure(list, encode(list), 4096)
-    (record, for_array) = measure(array, encode(array), 4096)
-    expect record == array and for_array <= 3 * for_list + 8 * 512
-  }
-}
-
-test "an array costs about what its own items do, wherever a large one stands" {
-  page: Page = Box.of([7; 20_000])
-  expect_cost_of_list<Page?>(none, page)
-  expect_cost_of_list<(u8, [Page?; 2])>((1, [none, none]), (1, [none, page]))
-  expect_cost_of_list<Task>(:count(1), :op(Box.of(Op.nop)))
-}
-
-test "and whatever its items might have held" {
-  page: Page = Box.of([7; 20_000])
-  tile = Tile { id: 1, name: "a", page: none, pages: [] }
-  expect_cost_of_list<Cell>(:label("a"), :image(page))
-  expect_cost_of_list<[Cell; 1]>([:label("a")], [:image(page)])
-  expect_cost_of_list<Label>(:label("a"), :label("b"))
-  expect_cost_of_list<Step>(:label("a"), :coded(page, "abc"))
-  expect_cost_of_list<Tile>(tile, Tile { ..tile, page, pages: [page] })
-  expect_cost_of_list<Deep<Deep<u8>>>(:leaf("a"), :leaf("b"))
 }

@@ -1,12 +1,9 @@
 // Tests starting afresh after a dropped connection.
 import bufring { Reader, Ring, encode }
-import ./helpers { Small, hex, ring_with, send }
+import ./helpers { Batch, Name, Small, hex, ring_with, send }
 
-type Name = Text where it.size <= 4
 type Contents = List<u8> where it.size <= 8
 type Command = ping | put(key: Name, value: Contents) | quit(u16)
-
-data Batch { pair: [u16; 2], note: Name?, tags: List<Name> } where tags.size <= 3
 
 const ping = "00000001 00"
 const quit = "00000003 02 0102"

@@ -2,9 +2,16 @@
 // internal_helpers.tests, beside the code.
 import bufring { Positive, Reader, Refusal, Ring, Wire, encode }
 import codec
+import sim
 
 // A count or a size of buffers that makes records straddle them and fill the ring.
 pub type Small = Size where 1 <= it <= 9
+
+pub type Name = Text where it.size <= 4
+
+pub data Batch { pair: [u16; 2], note: Name?, tags: List<Name> } where tags.size <= 3
+
+pub const noted = Batch { pair: [1, 2], note: "hi", tags: [] }
 
 pub fn hex(text: Str) -> List<u8> { codec.from_hex(text.replace(" ", "")) else panic("it's hex") }
 
@@ -63,4 +70,26 @@ pub fn refusal_of<R: Wire + Equal>(stream: [u8], following: R? = none) -> (Refus
 fn next_refusal<R: Wire>(edit reader: Reader<R>, edit ring: Ring) -> (Refusal, Size) {
   _ = reader.next(edit ring) catch refusal { return (refusal, ring.unread_size()) }
   panic("the record should be refused")
+}
+
+// Sends the stream through the ring, skipping what's refused. Returns the last record, and how many
+// bytes the reader's calls allocated.
+pub fn last_record<R: Wire>(stream: [u8], edit ring: Ring, edit reader: Reader<R>) -> (R?, Int) {
+  var sent: Size = 0, last: R? = none, allocated = 0
+  while sent < stream.size or ring.unread_size() > 0 {
+    sent += ring.write(stream[sent..])
+    allocated += sim.bytes_allocated(() => {
+      next = reader.next(edit ring) catch _ { return reader.skip() }
+      if next is not none { last = next }
+    })
+  }
+
+  (last, allocated)
+}
+
+// A sample goes first, so that the ring and the reader already have room for their own bookkeeping.
+pub fn measure<R: Wire>(sample: R, stream: [u8], buffer_size: Int) -> (R?, Int) {
+  var ring = Ring.new(3, buffer_size), reader = Reader<R>.new()
+  for _ in 0..3 { _ = last_record(encode(sample), edit ring, edit reader) }
+  last_record(stream, edit ring, edit reader)
 }

@@ -1,8 +1,7 @@
 import bufring { Reader, Ring, encode, record_limit }
-import ./helpers { expect_round_trip, hex, read_all, refusal_of }
+import ./helpers { Name, expect_round_trip, hex, read_all, refusal_of }
 import ./namesakes
 
-type Name = Text where it.size <= 4
 type Contents = List<u8> where it.size <= 8
 type Command = ping | put(key: Name, value: Contents) | quit(u16)
 
