@@ -1,4 +1,6 @@
-// Connects the caller's types to the stream, by going through their parts.
+// Connects the caller's types to the stream, by going through their parts. This file writes values
+// and builds them. The files in wire/ work out layouts, convert scalars, size values and choose
+// stand-ins. They're parts of this module, since only it can see the fields that a type lends Wire.
 
 part wire/describing, wire/scalars, wire/sizes, wire/stand_ins
 
@@ -47,6 +49,7 @@ pub trait Wire: Owned reads, builds {
   // Makes a value of those fields, starting at `next`, and moves `next` past them.
   internal build(edit values: [Value], edit next: Size) -> Self fails Invalid
 
+  // About how much memory its values take.
   internal footprint() -> Footprint
 
   // How much more this value holds than its type's least, apart from what's in its texts and lists.
