@@ -109,6 +109,14 @@ test "a type that can't be bounded is refused" {
   expect complaint<Huge>().contains("less than 4 GiB")
 }
 
+data ByAnd { n: u8, t: Text } where n > 0 and t.size <= 5
+data ByComma { n: u8, t: Text } where n > 0, t.size <= 5
+
+test "a limit beside a strict comparison is only read if a comma joins them" {
+  expect complaint<ByAnd>().contains("Join its conditions with commas")
+  expect shapes<ByComma>() == [:number(1), :bytes(5)]
+}
+
 data Packet { header: Header } where header.size < 3 and header.id != 0
 
 test "a rule on a nested record's field named `size` doesn't stop the build" {

@@ -101,3 +101,8 @@ unbuilt 'Link contains itself' 'data Link { next: Box<Link>? }
 data Record { links: [Link; 2] }'
 unbuilt 'less than 4 GiB' 'type Line = Text where it.size <= 5000
 type Record = List<Line> where it.size <= 1_000_000'
+
+# This is Stet's own limit on an array of values that own memory.
+declarations="$name
+type Record = [Name; 20001]"
+refused too-large "$read_record"

@@ -16,6 +16,13 @@ test "an array that needs a stand-in is refused if there's none" {
   expect complaint<(Code, Code)>() == "none" and complaint<[Tenth; 2]>() == "none"
 }
 
+data ByAnd { port: u16, name: Name } where port >= 1024 and name.size <= 8
+data ByComma { port: u16, name: Name } where port >= 1024, name.size <= 8
+
+test "a stand-in only follows a bound that's a condition of its own" {
+  expect complaint<[ByAnd; 2]>().contains("Use a tuple") and complaint<[ByComma; 2]>() == "none"
+}
+
 type Page = Box<[u8; 4096]>
 type Scan = image(Page) | coded(Code)
 type Inline = image([u8; 4096]) | coded(Code)
