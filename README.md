@@ -1,8 +1,16 @@
 # bufring
-A Stet package that simulates a ring of provided buffers, so that you can test record decoding before it meets real I/O. A producer fills the buffers in order. A reader consumes them a piece at a time, decodes length-prefixed records into your own type, and hands each buffer back once it's spent. A record may straddle any number of buffers, and may be larger than the whole ring.
+This Stet package simulates a ring of provided buffers, like those that modern kernels lend to network and storage code. Use it to test your record decoding before it meets real I/O.
 
-Add it with `stet add PATH/TO/THIS/FOLDER local/bufring`. It needs no grants.
+A producer fills the buffers in order. A reader consumes them a piece at a time, decodes length-prefixed records into your own type, and hands each buffer back once it's spent. A record may straddle any number of buffers, and may be larger than the whole ring.
 
+## Reading your first record
+Make a project, and add the package to it. It needs no grants.
+```sh
+stet new messages tool empty
+cd messages
+stet add PATH/TO/THIS/FOLDER local/bufring
+```
+Put this in src/main.stet. Then `stet run src/main.stet` prints `larger than the ring`.
 ```stet
 import local/bufring { Reader, Ring, encode }
 
@@ -19,8 +27,16 @@ fn main() {
   if not reader.is_between_records() { Console.print("the stream was cut short") }
 }
 ```
-demo/main.stet goes further: it has a record refused, and skips it.
+The `where` gives the text a *limit* of 24 bytes, and every text and list needs one. If a record is over a limit, or is bad in another way, `next` fails with a *refusal*, which says what's wrong. You can then skip that record, or *drop* the connection, which throws away all that's waiting. demo/main.stet has a record refused, and skips it.
 
+## What's proved and what's only tested
+It's proved that a filled buffer never goes back twice, or before all of its bytes have been consumed or dropped. It's also proved that a record is split into the same fields however its bytes fall across buffers. If its first fault is a length over its limit, it's proved to be refused with nothing past that consumed.
+
+For one sample type, which has numbers, texts, lists, variants and more, it's proved that the records that are read are exactly those that were written, in order. For your own types, the same code is only tested.
+
+It's only tested that no byte is copied twice, that the limits are read correctly from your type, and that no stream makes the package panic. [The proofs and tests in full](#the-proofs-and-tests-in-full) are listed below.
+
+## The calls
 | Call | What it does |
 |-|-|
 | `Ring.new(count, size)` | Makes a ring of `count` buffers, of `size` bytes each. |
@@ -33,6 +49,16 @@ demo/main.stet goes further: it has a record refused, and skips it.
 | `encode(record)`, `record_limit<R>()` | Give a record's bytes, and the most that its prefix may say. |
 
 To see what the ring is doing, use `free_count()`, `unread_size()`, `fill_count` and `return_count`.
+
+## Refusals
+| Refusal | When |
+|-|-|
+| `:record_too_long`, `:field_too_long` | A length prefix is over its limit. Nothing past that prefix has been consumed. |
+| `:too_many_items`, `:unknown_case` | A count is over its limit, or a tag isn't one of a variant's or an optional's. Nothing past that count or tag has been consumed. |
+| `:wrong_length` | The fields don't add up to the record's length. The one that would run past its end hasn't been consumed. |
+| `:invalid_field`, `:broken_rule` | A text isn't UTF-8, a Bool isn't 0 or 1, or the values break a rule of your type. Every item is tested, once the record is whole. |
+
+A refusal names its field by the whole path, such as `Command.put.key`, `Command.quit.0` or `Batch.tags[1]`. Positions count from 0, and an optional adds nothing.
 
 ## Records and their limits
 A record is its length and then its fields, in order. A length is a u32 that doesn't count itself, and every number is big-endian.
@@ -49,38 +75,14 @@ A record is its length and then its fields, in order. A length is a u32 that doe
 | An optional | The tag 0, or the tag 1 and then the value |
 | A refined or distinct type | The type beneath it |
 
-Any of these can be the whole record, and they nest in any way. A variant or an optional is described once, however often it occurs, so deep ones keep your program small. But a nested record or tuple is written out wherever it stands, at over 100 bytes a field, and Stet stops the build at 64 MB. That's several hundred thousand fields. Your own `stet prove` also slows down with depth: an expression of five operators takes it seconds at five levels, and minutes at six.
+Any of these can be the whole record, and they nest in any way. A record with private fields also needs the line `Message is bufring.Wire { may read, build }`.
 
-Each Text and `List<u8>` needs a byte limit, and any other list needs a limit on its count. Write it on the field's type, as in `Text where it.size <= 24`, or on the record that directly holds the field, as above. A list's limit doesn't limit its items. So a text or a list that's itself an item, an optional's value or a case's value needs a type with a limit, like Name below. A limit has to compare the field's own `.size` with a number, or with a constant that's just arithmetic on numbers. A record's limit is its longest encoding, so a variant counts as its tag and its longest case.
+Each Text and `List<u8>` needs a byte limit, and any other list needs a limit on its count. A limit compares the field's own `.size` with a number, or with a constant that's just arithmetic on numbers. Write it on the field's type, as in `Text where it.size <= 24`, or on the record that directly holds the field, as above. A list's limit doesn't limit its items. So a text or a list that's itself an item, an optional's value or a case's value needs a type with a limit, like Name below.
 
-One rule tells a limit from any other comparison: **an upper bound on a field's own `.size`, if it always has to hold, is a limit unless it names a field.** A limit is either applied at its prefix or stops the build. It stops it if it has to be computed, such as `u8.max_value()`, `widths["name"]` or a generic size, or if it's written backwards, as in `not name.size > 4`. So `name.size <= other.size` is no limit, and builds. A name doesn't count if it's in quotes, or is a case or a label. One that a pattern took from a field does. If you write the size as `@name.size`, as a claim has to, write the other field with `@` too.
-
-The build also stops, and says why, for a missing limit, a record's limit of 4 GiB or more, a variant of more than 256 cases, a type that contains itself, a list whose items take no bytes, and the arrays under "A limit on arrays".
-
-Any other `where` is only tested once the whole record has arrived. That includes `text.size is 1..=5`, `Int(text.size) <= n`, and one on `text.bytes.size`, on a field of a nested record, behind an `or` or inside an `if`. A record with private fields also needs the line `Message is bufring.Wire { may read, build }`.
-
-| Refusal | When |
-|-|-|
-| `:record_too_long`, `:field_too_long` | A length prefix is over its limit. Nothing past that prefix has been consumed. |
-| `:too_many_items`, `:unknown_case` | A count is over its limit, or a tag isn't one of a variant's or an optional's. Nothing past that count or tag has been consumed. |
-| `:wrong_length` | The fields don't add up to the record's length. The one that would run past its end hasn't been consumed. |
-| `:invalid_field`, `:broken_rule` | A text isn't UTF-8, a Bool isn't 0 or 1, or the values break a rule of your type. Every item is tested, once the record is whole. |
-
-A refusal names its field by the whole path, such as `Command.put.key`, `Command.quit.0` or `Batch.tags[1]`. Positions count from 0, and an optional adds nothing.
-
-Until a record is whole, the reader keeps 24 bytes for each of its numbers, tags, counts and texts, and it keeps that room for later records. So for bulk data, use a `List<u8>`, and not an array of u8.
-
-### A limit on arrays
-Stet makes an array by copying one value into every place, and the items then move in. If they hold no text or list, that value is the smallest item. Otherwise that would copy bytes twice, so the package makes up a *stand-in*, which you never see. It does so for an array of 0 items too. If the item's rules refuse every small stand-in that's tried, **the build stops. Use a tuple, which has the same bytes.**
-
-A stand-in's texts and lists are empty, or have one `a` or one item. Its numbers are 0 or 1, or the nearest whole number that a plain bound allows. So `[Name; 100]` works, even if a Name can't be empty, and so do items with `id != 0` or `port >= 1024`. But with `type Code = Text where it.size == 3`, write `(Code, Code)` for `[Code; 2]`. Your `where` is run on the stand-ins, so if it panics on one, the build stops too.
-
-A stand-in is *small* if it holds at most about 1 KiB more than the least that a value of its type can, on top of the room that each place takes anyway. So large cases are passed over, wherever they're declared, and an array costs about what its own items do. But `[Scan; 2]` stops the build, with `type Scan = image(Box<[u8; 4096]>) | coded(Code)`, since its only stand-in is an image. A list of large items counts as able to be empty, unless it has a bound such as `it.size >= 1`, or `not it.is_empty()` is a whole condition. An array of 0 items stops the build if even the least item holds more than about 1 KiB.
-
-An array's items also have to be Copy. That only rules out a record that skips a `unique` field, but generic code that makes its own `[T; n]` has to say `T: Wire + Copy`.
+A record's limit is its longest encoding, so a variant counts as its tag and its longest case. Any other `where` is only tested once the whole record has arrived. **Join your conditions with commas,** since an `and` can [stop the build](#rare-limits).
 
 ## Several kinds of message
-Make the record a variant. If you add new cases at the end, an old reader can skip the ones that it doesn't know.
+Make the record a variant. If you add new cases at the end, an old reader can skip the ones that it doesn't know, but it has to catch two refusals. A new case gets `:unknown_case` if it fits the old record's limit, and `:record_too_long` if it's longer. A damaged prefix can get that one too, and skipping then passes over good records. The refusal gives the length, so you can stop at one that no sender would write.
 ```stet
 import local/bufring { Reader, Ring, encode }
 
@@ -88,7 +90,13 @@ type Name = Text where it.size <= 8
 type Names = List<Name> where it.size <= 3
 
 type Command = ping | put(key: Name, note: Name?) | remove(Names)
-type NewCommand = ping | put(key: Name, note: Name?) | remove(Names) | resize([u16; 2])
+
+type NewCommand =
+  | ping
+  | put(key: Name, note: Name?)
+  | remove(Names)
+  | resize([u16; 2])
+  | sign([u8; 64])
 
 fn show(command: Command) {
   match command {
@@ -99,12 +107,20 @@ fn show(command: Command) {
 }
 
 fn main() {
-  sent: List<NewCommand> = [:ping, :put("a", none), :resize([640, 480]), :remove(["a", "b"])]
-  var ring = Ring.new(8, 8), reader = Reader<Command>.new()
+  sent: List<NewCommand> = [
+    :ping,
+    :put("a", none),
+    :resize([640, 480]),
+    :sign([0; 64]),
+    :remove(["a", "b"]),
+  ]
+  var ring = Ring.new(16, 8), reader = Reader<Command>.new()
   _ = ring.write(sent.flat_map(command => encode(command)))
   loop {
-    next = reader.next(edit ring) catch :unknown_case(field, tag) {
-      Console.print("skipped case {tag} of {field}")
+    next = reader.next(edit ring) catch refusal {
+      if refusal is not :unknown_case(_, _) | :record_too_long(_, _) { fail refusal }
+
+      Console.print("skipped: {refusal}")
       reader.skip()
       continue
     }
@@ -117,7 +133,8 @@ It prints:
 ```text
 ping
 put a: no note
-skipped case 3 of Command
+skipped: Command has no case with the tag 3
+skipped: a record has 65 bytes, and its limit is 41
 remove a and b
 ```
 
@@ -138,9 +155,7 @@ fn main() {
   }
 }
 ```
-A program that drops a buffer, or puts one back twice, doesn't compile. Putting one back in another ring panics, and `ring.has_lent(buffer)` asks first.
-
-**In a build with `--js`, each `put_back` and `has_lent` can take time in step with the bytes that the buffer was filled with.** They compare those bytes to tell it from another ring's, and there Stet can't see that both are the same memory. So consume a large buffer in a few loans, or keep your fills small. A `Reader` has no such cost.
+A program that loses a buffer, or puts one back twice, doesn't compile. Putting one back in another ring panics, and `ring.has_lent(buffer)` asks first.
 
 ## Dropping a connection
 One call gets a reader and its ring ready for the next connection, at any moment.
@@ -162,7 +177,8 @@ Every byte that's waiting is thrown away, even whole records, and every buffer i
 
 If you have a buffer on loan, the bytes still go at once, and you can write to the buffers that were already free. But the old connection's buffers are only freed when you put yours back, and whatever is left in it is thrown away then. Those bytes weren't waiting, so the result doesn't count them.
 
-## What's proved
+## The proofs and tests in full
+### What's proved
 These hold for every call that returns. That no stream causes a panic is only tested.
 
 **The ring**
@@ -186,25 +202,57 @@ These hold for every call that returns. That no stream causes a panic is only te
 - On any stream, a record that `next` returns holds the numbers and bytes that were split from it. Once they've all been split, `next` only refuses the record if no value of the type could hold them.
 - After `skip`, reading goes on at the byte where the refused record ends. If none was refused, `skip` changes nothing.
 
-## What's only tested
-- **That no byte is copied twice.** Tests count what the reader allocates, which has to be exactly the size of a flat record's texts and lists. Inside cases, optionals, lists and arrays, each further byte has to cost exactly one more, even in an array's first item. A script reads a flat and a nested record of 256 MiB, and checks its peak memory. A copy that allocated nothing wouldn't show. The tests only follow texts and lists: an array with neither in it does copy its smallest item into every place.
-- **That a drop frees the reader's texts, and changes nothing in a reader that's between records.** A script keeps 256 readers that were each dropped in a text of 1 MiB, and checks its peak memory.
-- **Which arrays have a stand-in,** and that the others stop the build.
-- **That an array costs about what its items do.** Tests compare what it allocates with a list of the same items, with a large one in each place. A script reads arrays of 4,096 items that can each hold 256 KiB, and checks its peak memory.
-- **That a limit is no looser than your `where`.** Only one step is proved: picking the lowest of the limits that were read from one `where`. The rest is tested against the longest value that the type accepts.
-- **That the build stops when it should,** and that some value is as long as a record's limit. A computed limit is found by the text of its condition, and the tests cross many ways to write each part of one.
-- **That signed numbers, floats and Bools have the usual bits, and that `none` has the tag 0.** The proofs only say that what `encode` writes is read back.
-- **Which refusal is given, and what it says,** including its path. Damaged streams are compared with a separate plain parser. It's proved that a prefix over its limit gets one of the two refusals for that, a count `:too_many_items`, and a tag `:unknown_case`.
-- **That no call slows down in a larger ring.** A script fills and empties a ring of a million buffers, asking about it for every record, and then drops a million connections on another.
-- **That reading takes time in step with the bytes.** A script reads a list of a million numbers through buffers of 7 bytes. Another times a build for node, with buffers from 64 bytes to 64 MiB.
-- **That deep variants build into a small program.** test/nesting.sh builds some of up to 20 levels.
-- **That misuse doesn't compile.** test/misuse.sh tries to drop, copy, reuse and alter a buffer.
-- **That a new project can use the package.** test/add.sh adds it, and builds, runs and proves the examples above, a record of 70 fields and one with long lists. slow/add.sh, which is run by hand, also has that project prove the package's own claims.
-- `is_between_records` at any time but after a drop, and that no stream makes the package's own code panic.
+### What's only tested
+- **No byte is copied twice.** Tests count what the reader allocates for texts and lists, however deep they lie, and a script checks the peak memory for records of 256 MiB. A copy that allocated nothing wouldn't show. The tests only follow texts and lists: an array with neither in it does copy its smallest item into every place.
+- **No stream makes the package's own code panic.**
+- **A limit is no looser than your `where`.** Only one step is proved, which is picking the lowest of the limits that were read from one `where`. The rest is tested against the longest value that the type accepts. It's also only tested that some value is as long as a record's limit.
+- **The build stops when it should.** That includes a computed limit, which is found by the text of its condition, and an array with no stand-in.
+- **A refusal is the right one, and has the right path and words.** Damaged streams are compared with a separate plain parser. It's proved that a prefix over its limit gets one of the two refusals for that, a count `:too_many_items`, and a tag `:unknown_case`.
+- **Signed numbers, floats and Bools have the usual bits, and `none` has the tag 0.** The proofs only say that what `encode` writes is read back.
+- **A drop frees the reader's texts,** and changes nothing in a reader that's between records.
+- **`is_between_records` is right.** That's only proved after a drop.
+- **Reading takes time in step with the bytes,** natively and in node, and no call slows down in a larger ring.
+- **An array takes about the memory that its items do,** and deep variants build into a small program.
+- **A program can't lose, copy, reuse or alter a buffer.** test/misuse.sh checks that none of those compiles.
+- **A new project can use the package.** test/add.sh adds it, and builds, runs and proves the examples above. slow/add.sh, which is run by hand, also has that project prove the package's own claims.
 
-## What's checked at run time
-It panics if you borrow or call `next` while a buffer is on loan, consume more than a buffer has, or put back a buffer that isn't the one on loan.
+### What's checked at run time
+The package panics if you borrow or call `next` while a buffer is on loan, consume more than a buffer has, or put back a buffer that isn't the one on loan.
 
 Your type's `where` runs on whatever the stream holds. If a function that it calls panics, say on an empty text, so does `next`. Have it return false.
 
+## Rare limits
+### Types that stop the build
+The build stops, and says why, for a missing limit, a record's limit of 4 GiB or more, a variant of more than 256 cases, a type that contains itself, and a list whose items take no bytes.
+
+A variant or an optional is described once, however often it occurs, so deep ones keep your program small. But a nested record or tuple is written out wherever it stands, at over 100 bytes a field, and Stet stops the build at 64 MB. That's several hundred thousand fields. Your own `stet prove` also slows down with depth: an expression of five operators takes it seconds at five levels, and minutes at six.
+
+### Conditions and claims
+One rule tells a limit from any other comparison: **an upper bound on a field's own `.size`, if it always has to hold, is a limit unless it names a field.** A limit is either applied at its prefix or stops the build. It stops it if it has to be computed, such as `u8.max_value()`, `widths["name"]` or a generic size, or if it's written backwards, as in `not name.size > 4`. So `name.size <= other.size` is no limit, and builds. A name doesn't count if it's in quotes, or is a case or a label. One that a pattern took from a field does. If you write the size as `@name.size`, as a claim has to, write the other field with `@` too.
+
+These conditions aren't limits, so they're only tested on the whole record: `text.size is 1..=5`, `Int(text.size) <= n`, and one on `text.bytes.size`, on a field of a nested record, behind an `or` or inside an `if`.
+
+A condition that joins a limit to something else by `and`, and has a `<` or a `>` in it, may stop the build, since the limit can't be read exactly. `n > 0 and t.size <= 5` does, so write `n > 0, t.size <= 5`.
+
+A type's claim that calls one of its methods, such as `claim @is_short()`, isn't tested when a record is read. So `next` can return a record that breaks it, and your own `stet prove` reports that claim as false. Write the rule as a `where` instead.
+
+### Arrays
+Stet makes an array by copying one value into every place, and the items then move in. If they hold no text or list, that value is the smallest item. Otherwise that would copy bytes twice, so the package makes up a *stand-in*, which you never see. It does so for an array of 0 items too, whatever they'd hold. If the item's rules refuse every small stand-in that's tried, **the build stops. Use a tuple, which has the same bytes.**
+
+A stand-in's texts and lists are empty, or have one `a` or one item. Its numbers are 0 or 1, or the nearest whole number that a plain bound allows. So `[Name; 100]` works, even if a Name can't be empty, and so do items with `id != 0` or `port >= 1024`. A bound has to be a condition of its own, so an array of items with `port >= 1024 and name.size <= 8` stops the build, and a comma mends that. With `type Code = Text where it.size == 3`, write `(Code, Code)` for `[Code; 2]`. Your `where` is run on the stand-ins, so if it panics on one, the build stops too.
+
+A stand-in is *small* if it holds at most about 1 KiB more than the least that a value of its type can, on top of the room that each place takes anyway. So large cases are passed over, wherever they're declared, and an array costs about what its own items do. But `[Scan; 2]` stops the build, with `type Scan = image(Box<[u8; 4096]>) | coded(Code)`, since its only stand-in is an image. A list of large items counts as able to be empty, unless it has a bound such as `it.size >= 1`, or `not it.is_empty()` is a whole condition. An array of 0 items stops the build if even the least item holds more than about 1 KiB.
+
+An array of 20,001 texts stops the build, since Stet allows at most 20,000 items that own memory, such as texts, lists and Boxes. Use a list instead.
+
+An array's items also have to be Copy. That only rules out a record that skips a `unique` field, but generic code that makes its own `[T; n]` has to say `T: Wire + Copy`.
+
+### Memory
+Each item of a list or an array takes the room of its largest case. With `type Op = nop | write([u8; 4096])`, a `nop` is one byte in the stream and 4 KiB in memory, even as a `Box<Op>`. Only your limit on the count bounds that.
+
+Until a record is whole, the reader keeps 24 bytes for each of its numbers, tags, counts and texts, and it keeps that room for later records. So for bulk data, use a `List<u8>`, and not an array of u8.
+
+### Borrowed buffers
 A ring knows its buffer by its id, its bytes and the offset that it was lent at. So if two rings have loans that are alike in all three, either one takes either buffer.
+
+**In a build with `--js`, each `put_back` and `has_lent` can take time in step with the bytes that the buffer was filled with.** They compare those bytes to tell it from another ring's, and there Stet can't see that both are the same memory. So consume a large buffer in a few loans, or keep your fills small. A `Reader` has no such cost.

@@ -36,7 +36,7 @@ start() {
 
 # Adds the package by the name that README.md's command gives it.
 add() {
-  name=$(sed -n 's|.*`stet add PATH/TO/THIS/FOLDER \([^`]*\)`.*|\1|p' "$package/README.md")
+  name=$(sed -n 's|^stet add PATH/TO/THIS/FOLDER ||p' "$package/README.md")
   passes add "$package" "$name"
 }
 
